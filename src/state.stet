@@ -1,0 +1,42 @@
+// The stored data, and the rules that every change to it has to pass.
+import server/saved_state { Tx }
+import server/store
+import ./game { Game }
+
+pub data GameIndexes { instructor: store.Index<Text> }
+
+pub GameIndexes is store.Indexes<Text, Game> {
+  fn add_keys(edit self, _id: Text, game: Game) { @instructor.add(game.instructor) }
+}
+
+pub type State { pub games: store.Table<Text, Game, store.InMemory, GameIndexes> = store.Table() }
+pub State is store.Tables
+
+pub const database = saved_state.Database<State>.new()
+
+pub State is saved_state.Stored {
+  keeps_members = true
+
+  fn rules(before: State, after: State, edit tx: Tx) {
+    State { games } = after
+
+    by_instructor = games.all_changes(before.games, (_, was, now) => match (was, now) {
+      (some(earlier), some(later)) => earlier.instructor == later.instructor
+      (some(game), none) | (none, some(game)) => game.instructor == tx.user_id
+      (none, none) => true
+    })
+
+    tx.guard_rule("a game is created and deleted only by its one instructor", by_instructor)
+
+    within_quota = games.all_new_values(
+      before.games,
+      game => game.instructor,
+      instructor => games.count_by(it => it.instructor, instructor) <= 100,
+    )
+    tx.guard_rule(
+      "an instructor has at most 100 games",
+      within_quota,
+      message: "You have 100 games. Delete one first.",
+    )
+  }
+}
