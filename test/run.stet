@@ -7,6 +7,9 @@ import web
 
 data Login is Json { name: Text, password: Text }
 data Joined is Json { token: Text }
+data Crossing { name: Text, mark: Int }
+data Track { name: Text, lap_hours: Int, crossings: List<Crossing> }
+data NewGame is Json { title: Text, tracks: List<Track> }
 data Identified is Json { id: Text }
 
 // Starts the server, and waits until it says that it's ready.
@@ -24,7 +27,8 @@ fn main() {
   login = Login { name: "ann", password: "a long password" }
   token = api.post_json<Joined>("/join", json.encode(login)).token
   api.auth = web.bearer_from_secret(copy token, url)
-  _ = api.post_json<Identified>("/games", `{"title":"Week one"}`)
+  tracks = (["x", "y"]).map(name => Track { name, lap_hours: 1, crossings: [] })
+  _ = api.post_json<Identified>("/games", json.encode(NewGame { title: "Week one", tracks }))
 
   // On Windows, :term is a kill.
   stopped = exec.stop(server, :term, 10s)

@@ -1,0 +1,14 @@
+// The small game that the tests play.
+import json
+import ./game { Game }
+import ./tracks { Tracks }
+
+// Satellites that start at mark 0 of these two meet at "north" at hours 48 and 144.
+pub const two_tracks = """
+  [\{"name": "polar", "lap_hours": 96, "crossings": [\{"name": "north", "mark": 48}]},
+   \{"name": "low", "lap_hours": 48, "crossings": [\{"name": "north", "mark": 0}]}]
+  """
+
+pub fn empty_game(instructor: Str) -> Game {
+  Game("Week one", instructor, json.decode<Tracks>(two_tracks))
+}
