@@ -3,11 +3,21 @@ import codec
 import json { Json }
 import server/http { Created, Reply, Request, Response, SignedIn }
 import server/verbs { Verbs }
+import ./access
 import ./game { Game, Title }
+import ./refusal { Refusal }
+import ./satellite { Drift, Offset, Operator, Satellite, Truth }
 import ./state { database }
-import ./tracks { Tracks }
+import ./tracks { Mark, Slot, Tracks }
+import ./units { Name }
+import ./views
 
-pub fn add_routes(edit router: http.Router<Text>) { router.write("POST /games", create) }
+pub fn add_routes(edit router: http.Router<Text>) {
+  router.write("POST /games", create)
+  router.write("DELETE /games/:id", delete)
+  router.write("POST /games/:id/satellites", place)
+  router.write("DELETE /games/:id/satellites/:name", remove)
+}
 
 data NewGame is Json { title: Title, tracks: Tracks }
 data CreatedGame is Json { id: Text }
@@ -18,5 +28,41 @@ fn create(caller: SignedIn<Text>, request: Request, new: NewGame) -> Response {
     game = Game(new.title, tx.user_id, new.tracks) catch refusal { fail refusal.to_error() }
     state.games.insert(id, game)
     Created(CreatedGame { id }).respond()
+  })
+}
+
+fn delete(caller: SignedIn<Text>, request: Request, id: Str) -> Response {
+  access.delete_game(request, caller, id)
+}
+
+data NewSatellite is Json {
+  name: Name,
+  operator: Text?,  // a member's name
+  track: Name,
+  mark: Mark,
+  offset_m: Offset = 0,
+  drift_m_per_hour: Drift = 0,
+}
+
+fn place(caller: SignedIn<Text>, request: Request, id: Str, new: NewSatellite) -> Response {
+  slot = Slot { track: new.track, mark: new.mark }
+  truth = Truth { offset_m: new.offset_m, drift_m_per_hour: new.drift_m_per_hour }
+  access.change_game(request, caller, id, (game, tx) => {
+    operator: Operator? = if new.operator is some(name) {
+      member = tx.members.by_name(name) else fail Refusal.no_such_player
+      Operator { id: member.id, name: member.name }
+    } else {
+      none
+    }
+
+    game.place(tx.user_id, Satellite(new.name, operator, slot, truth))
+    Created(views.game_view(game, tx.user_id)).respond()
+  })
+}
+
+fn remove(caller: SignedIn<Text>, request: Request, id: Str, name: Str) -> Response {
+  access.change_game(request, caller, id, (game, tx) => {
+    game.remove(tx.user_id, name)
+    http.empty(204)
   })
 }

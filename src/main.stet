@@ -12,10 +12,12 @@ import server/saved_state
 import ./accounts
 import ./instructing
 import ./state { database }
+import ./watching
 
 fn add_routes(edit router: http.Router<Text>) {
   accounts.add_routes(edit router)
   instructing.add_routes(edit router)
+  watching.add_routes(edit router)
   router.health("/healthz", () => true)
 }
 

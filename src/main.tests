@@ -1,7 +1,8 @@
 // These tests run the real server on a simulated network, disk and clock.
+import json
 import server/access_test { Customer }
 import server/request_search
-import server/scenarios { TestClient, anonymous, as_user, kill, start }
+import server/scenarios { Reply, TestClient, anonymous, as_user, kill, start }
 import ./samples
 
 with scenarios
@@ -35,11 +36,59 @@ test "a game is created once for each idempotency key, even across a crash" {
   })
 }
 
+fn place(
+  instructor: TestClient,
+  game: Str,
+  name: Str,
+  player: Str,
+  track: Str,
+  mark: Int = 0,
+) -> Reply {
+  body =
+    json.object().put("name", name).put("operator", player).put("track", track).put("mark", mark)
+  instructor.post("{game}/satellites", body.finish())
+}
+
+// Creates a game with no satellites, and returns its path.
+fn create_game(instructor: TestClient, title: Str = "Week one") -> Text {
+  "/games/{instructor.post("/games", new_game(title)).text_at("id")}"
+}
+
+test "a player is in a game for as long as they have a satellite in it" {
+  with_server(() => {
+    (ida, ann) = (sign_up("ida"), sign_up("ann"))
+    game = create_game(ida)
+    expect ann.get(game).status() == 404
+    expect place(ida, game, "a", "nobody", "polar").text_at("error") == "no_such_player"
+    expect place(ida, game, "a", "Ann", "polar").status() == 201
+    expect place(ida, game, "b", "ann", "low").status() == 201
+    expect ann.get(game).text_at("satellites.0.operator") == "ann"
+    expect ann.get("/games").int_at("games.size") == 1
+    expect ann.delete(game).status() == 403
+
+    for name in ["a", "b"] {
+      expect ida.delete("{game}/satellites/{name}").status() == 204
+    }
+
+    expect ann.get(game).status() == 404 and ann.get("/games").int_at("games.size") == 0
+    expect ida.delete(game).status() == 204 and ida.get(game).status() == 404
+  })
+}
+
 // A customer is one class. The next tests find each route by themselves.
 fn set_up_class(name: Str) -> Customer {
-  instructor = sign_up(name)
-  _ = instructor.post("/games", new_game("{name}'s week"))
-  Customer { people: [instructor] }
+  (instructor, ann, bo) = (sign_up(name), sign_up("{name}-ann"), sign_up("{name}-bo"))
+  game = create_game(instructor, "{name}'s week")
+  _ = place(instructor, game, "a", "{name}-ann", "polar")
+  _ = place(instructor, game, "b", "{name}-bo", "low")
+
+  draft = create_game(instructor, "{name}'s next week")
+  for (satellite, mark) in [("c", 1), ("d", 2)] {
+    _ = place(instructor, draft, satellite, "{name}-ann", "low", mark)
+  }
+
+  _ = instructor.delete("{draft}/satellites/d")
+  Customer { people: [instructor, ann, bo] }
 }
 
 test "each route keeps classes apart" {

@@ -1,11 +1,20 @@
 // Every way in which the game says no. A client gets the case's name as the error's code.
 import error
 
-pub table Refusal       | status: u16 | message: error.Sentence {
-  duplicate_track       | 400         | "Two tracks have the same name."
-  mark_off_track        | 400         | "A track's marks run from 0 to one less than its lap_hours."
-  overlapping_crossings | 400         | "Each crossing on a track needs its own name and its own mark."
-  lonely_crossing       | 400         | "A crossing has to be named on at least two tracks."
+pub table Refusal        | status: u16 | message: error.Sentence {
+  duplicate_track        | 400         | "Two tracks have the same name."
+  mark_off_track         | 400         | "A track's marks run from 0 to one less than its lap_hours."
+  overlapping_crossings  | 400         | "Each crossing on a track needs its own name and its own mark."
+  lonely_crossing        | 400         | "A crossing has to be named on at least two tracks."
+  no_such_track          | 400         | "The game has no track of that name."
+  no_such_player         | 400         | "Nobody has joined under the operator's name."
+  instructor_cannot_play | 400         | "The instructor knows the true positions, so can't operate a satellite."
+  not_the_instructor     | 403         | "Only the game's instructor may do that."
+  no_such_satellite      | 404         | "The game has no satellite of that name."
+  name_taken             | 409         | "Another satellite has that name."
+  mark_taken             | 409         | "Another satellite starts at that mark of that track."
+  too_many_satellites    | 409         | "A game has at most 30 satellites."
+  too_many_passes        | 409         | "A week has at most 2,000 passes."
 }
 
 pub fn Refusal.to_error(self) -> error.Error { error.new(@status, @message, code: "{self}") }

@@ -1,7 +1,9 @@
 // The small game that the tests play.
 import json
 import ./game { Game }
-import ./tracks { Tracks }
+import ./satellite { Operator, Satellite, Truth }
+import ./tracks { Mark, Slot, Tracks }
+import ./units { Name }
 
 // Satellites that start at mark 0 of these two meet at "north" at hours 48 and 144.
 pub const two_tracks = """
@@ -11,4 +13,9 @@ pub const two_tracks = """
 
 pub fn empty_game(instructor: Str) -> Game {
   Game("Week one", instructor, json.decode<Tracks>(two_tracks))
+}
+
+pub fn satellite(name: Name, player: Str, track: Name, mark: Mark) -> Satellite {
+  truth = Truth { offset_m: 0, drift_m_per_hour: 0 }
+  Satellite(name, Operator { id: player, name: player }, Slot { track, mark }, truth)
 }

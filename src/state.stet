@@ -3,10 +3,16 @@ import server/saved_state { Tx }
 import server/store
 import ./game { Game }
 
-pub data GameIndexes { instructor: store.Index<Text> }
+pub data GameIndexes { instructor: store.Index<Text>, person: store.Index<Text> }
 
 pub GameIndexes is store.Indexes<Text, Game> {
-  fn add_keys(edit self, _id: Text, game: Game) { @instructor.add(game.instructor) }
+  fn add_keys(edit self, _id: Text, game: Game) {
+    @instructor.add(game.instructor)
+    @person.add(game.instructor)
+    for satellite in game.satellites {
+      if satellite.operator is some(operator) { @person.add(operator.id) }
+    }
+  }
 }
 
 pub type State { pub games: store.Table<Text, Game, store.InMemory, GameIndexes> = store.Table() }
