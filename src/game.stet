@@ -3,24 +3,40 @@ import server/store
 import ./refusal { Refusal }
 import ./satellite { Satellite }
 import ./tracks { Pass, Tracks, check_layout, passes }
+import ./units { Hour, week_hours }
 
 const max_satellites = 30
 const max_passes = 2_000
 
 pub type Title = Text where 1 <= it.char_count() <= 80
 
+// How many real seconds a game's hour lasts.
+pub type Pace = Int where 1 <= it <= 86_400
+
+// A running game holds the real time at which its next hour begins.
+pub type Stage = setting_up | running(Moment) | over
+
 pub type Game {
   pub readonly title: Title,
   pub readonly instructor: Text,  // a member's id
   pub readonly tracks: Tracks,
   pub readonly satellites: List<Satellite> = [],
+  pub readonly seconds_per_hour: Pace,
+  pub readonly stage: Stage = :setting_up,
+  pub readonly hour: Hour = 0,
 }
+  claim (@stage is :over) == (@hour == week_hours)
 
 pub Game is store.Row
 
-pub fn Game.new(take title: Title, instructor: Str, take tracks: Tracks) -> Game {
+pub fn Game.new(
+  take title: Title,
+  instructor: Str,
+  take tracks: Tracks,
+  seconds_per_hour: Pace,
+) -> Game {
   check_layout(tracks)
-  Game { title, instructor, tracks }
+  Game { title, instructor, tracks, seconds_per_hour }
 }
 
 pub fn Game.includes(self, user: Str) -> Bool {
@@ -29,6 +45,18 @@ pub fn Game.includes(self, user: Str) -> Bool {
 
 pub fn Game.check_instructor(self, user: Str) {
   if @instructor != user { fail Refusal.not_the_instructor }
+}
+
+fn Game.check_setting_up(self) {
+  if @stage is not :setting_up { fail Refusal.already_started }
+}
+
+fn Game.check_running(self) {
+  match @stage {
+    :setting_up => fail Refusal.not_started
+    :running(_) => {}
+    :over => fail Refusal.week_is_over
+  }
 }
 
 // The position of a satellite in the game's list.
@@ -40,6 +68,7 @@ pub fn Game.passes(self) -> List<Pass> { passes(@tracks, @satellites.map(it => i
 
 pub fn Game.place(edit self, user: Str, take new: Satellite) {
   @check_instructor(user)
+  @check_setting_up()
   if new.is_operated_by(@instructor) { fail Refusal.instructor_cannot_play }
 
   track = @tracks.first_where(it => it.name == new.slot.track) else fail Refusal.no_such_track
@@ -55,5 +84,41 @@ pub fn Game.place(edit self, user: Str, take new: Satellite) {
 
 pub fn Game.remove(edit self, user: Str, name: Str) {
   @check_instructor(user)
+  @check_setting_up()
   _ = @satellites.remove(@find(name))
+}
+
+pub fn Game.next_hour_at(self) -> Moment? {
+  if @stage is :running(due) { due } else { none }
+}
+
+pub fn Game.start(edit self, user: Str, now: Moment) {
+  @check_instructor(user)
+  @check_setting_up()
+  @stage = :running(now + Duration.from_seconds(@seconds_per_hour))
+}
+
+// Begins the hour that's due. It counts as having begun on time, so a game that the server was down
+// for catches up.
+pub fn Game.tick(edit self) {
+  @begin_next_hour(@next_hour_at() else panic("only a running game ticks"))
+}
+
+// Lets a class move on without waiting. The hour that it reaches lasts its full length.
+pub fn Game.skip(edit self, user: Str, to_hour: Hour, now: Moment) {
+  @check_instructor(user)
+  @check_running()
+  if to_hour <= @hour { fail Refusal.hour_has_come }
+  while @hour < to_hour { @begin_next_hour(now) }
+}
+
+fn Game.begin_next_hour(edit self, began: Moment) {
+  require @hour < week_hours
+
+  @hour += 1
+  @stage = if @hour == week_hours {
+    :over
+  } else {
+    :running(began + Duration.from_seconds(@seconds_per_hour))
+  }
 }

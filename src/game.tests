@@ -35,9 +35,37 @@ test "a game has at most 30 satellites" {
 test "a week has at most 2,000 passes" {
   crossings: List<Crossing> = [Crossing { name: "hub", mark: 0 }]
   tracks = List.filled_by(6, i => Track { name: "t{i}", lap_hours: 1, crossings })
-  var game = Game("Busy", "ida", tracks)
+  var game = Game("Busy", "ida", tracks, 3600)
   for i in 0..5 { game.place("ida", satellite("s{i}", "ann", "t{i}", 0)) }
   expect game.passes().size == 10 * 168
   expect game.place("ida", satellite("more", "ann", "t5", 0)) fails :too_many_passes
   expect game.satellites.size == 5
+}
+
+test "the instructor starts the week once, and that fixes its satellites" {
+  var game = empty_game("ida")
+  game.place("ida", satellite("a", "ann", "polar", 0))
+  expect game.skip("ida", 1, Moment.epoch()) fails :not_started
+  expect game.start("ann", Moment.epoch()) fails :not_the_instructor
+
+  game.start("ida", Moment.epoch())
+  expect game.start("ida", Moment.epoch()) fails :already_started
+  expect game.place("ida", satellite("b", "bo", "low", 0)) fails :already_started
+  expect game.remove("ida", "a") fails :already_started
+}
+
+test "time only goes forward, and stops after 168 hours" {
+  var game = empty_game("ida")
+  start = Moment.epoch()
+  game.start("ida", start)
+  game.tick()
+  expect game.hour == 1 and game.next_hour_at() == start + 2h
+  expect game.skip("ida", 1, start) fails :hour_has_come
+  expect game.skip("ann", 2, start) fails :not_the_instructor
+
+  game.skip("ida", 167, start + 90m)
+  expect game.hour == 167 and game.next_hour_at() == start + 150m
+  game.tick()
+  expect game.stage is :over and game.next_hour_at() is none
+  expect game.skip("ida", 168, start) fails :week_is_over
 }

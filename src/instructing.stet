@@ -4,12 +4,12 @@ import json { Json }
 import server/http { Created, Reply, Request, Response, SignedIn }
 import server/verbs { Verbs }
 import ./access
-import ./game { Game, Title }
+import ./game { Game, Pace, Title }
 import ./refusal { Refusal }
 import ./satellite { Drift, Offset, Operator, Satellite, Truth }
 import ./state { database }
 import ./tracks { Mark, Slot, Tracks }
-import ./units { Name }
+import ./units { Hour, Name }
 import ./views
 
 pub fn add_routes(edit router: http.Router<Text>) {
@@ -17,15 +17,20 @@ pub fn add_routes(edit router: http.Router<Text>) {
   router.write("DELETE /games/:id", delete)
   router.write("POST /games/:id/satellites", place)
   router.write("DELETE /games/:id/satellites/:name", remove)
+  router.write("POST /games/:id/start", start)
+  router.write("POST /games/:id/skip", skip)
 }
 
-data NewGame is Json { title: Title, tracks: Tracks }
+data NewGame is Json { title: Title, tracks: Tracks, seconds_per_hour: Pace = 3600 }
 data CreatedGame is Json { id: Text }
 
 fn create(caller: SignedIn<Text>, request: Request, new: NewGame) -> Response {
   id = codec.hex(Random.bytes(12))
   database.write(request, caller, (state, tx) => {
-    game = Game(new.title, tx.user_id, new.tracks) catch refusal { fail refusal.to_error() }
+    game = Game(new.title, tx.user_id, new.tracks, new.seconds_per_hour) catch refusal {
+      fail refusal.to_error()
+    }
+
     state.games.insert(id, game)
     Created(CreatedGame { id }).respond()
   })
@@ -64,5 +69,21 @@ fn remove(caller: SignedIn<Text>, request: Request, id: Str, name: Str) -> Respo
   access.change_game(request, caller, id, (game, tx) => {
     game.remove(tx.user_id, name)
     http.empty(204)
+  })
+}
+
+fn start(caller: SignedIn<Text>, request: Request, id: Str) -> Response {
+  access.change_game(request, caller, id, (game, tx) => {
+    game.start(tx.user_id, tx.now)
+    http.json_of(200, views.game_view(game, tx.user_id))
+  })
+}
+
+data Skip is Json { to_hour: Hour }
+
+fn skip(caller: SignedIn<Text>, request: Request, id: Str, wanted: Skip) -> Response {
+  access.change_game(request, caller, id, (game, tx) => {
+    game.skip(tx.user_id, wanted.to_hour, tx.now)
+    http.json_of(200, views.game_view(game, tx.user_id))
   })
 }

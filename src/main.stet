@@ -10,6 +10,7 @@ import server/http
 import server/members
 import server/saved_state
 import ./accounts
+import ./clock
 import ./instructing
 import ./state { database }
 import ./watching
@@ -18,6 +19,7 @@ fn add_routes(edit router: http.Router<Text>) {
   accounts.add_routes(edit router)
   instructing.add_routes(edit router)
   watching.add_routes(edit router)
+  clock.add_job(edit router)
   router.health("/healthz", () => true)
 }
 

@@ -2,7 +2,7 @@
 import json
 import server/access_test { Customer }
 import server/request_search
-import server/scenarios { Reply, TestClient, anonymous, as_user, kill, start }
+import server/scenarios { Reply, TestClient, anonymous, as_user, day, kill, start, wait }
 import ./samples
 
 with scenarios
@@ -14,7 +14,7 @@ fn sign_up(name: Str) -> TestClient {
 }
 
 fn new_game(title: Str) -> Text {
-  "\{\"title\": \"{title}\", \"tracks\": {samples.two_tracks}}"
+  "\{\"title\": \"{title}\", \"seconds_per_hour\": 3600, \"tracks\": {samples.two_tracks}}"
 }
 
 test "a game whose tracks don't cross is refused, with the reason" {
@@ -75,12 +75,42 @@ test "a player is in a game for as long as they have a satellite in it" {
   })
 }
 
+fn skip(instructor: TestClient, game: Str, to_hour: Int) {
+  expect instructor.post("{game}/skip", json.object().put("to_hour", to_hour).finish()).status()
+    == 200
+}
+
+test "the week runs by itself, and catches up after the server has been down" {
+  with_server(() => {
+    ida = sign_up("ida")
+    game = create_game(ida)
+    wait(2h)
+    expect ida.post("{game}/start", "").int_at("hour") == 0
+    wait(150m)
+    expect ida.get(game).int_at("hour") == 2
+
+    kill()
+    wait(day)
+    start([])
+    wait(1m)
+    expect ida.get(game).int_at("hour") == 26
+
+    skip(ida, game, 167)
+    wait(59m)
+    expect ida.get(game).text_at("stage") == "running"
+    wait(2m)
+    expect ida.get(game).text_at("stage") == "over"
+  })
+}
+
 // A customer is one class. The next tests find each route by themselves.
 fn set_up_class(name: Str) -> Customer {
   (instructor, ann, bo) = (sign_up(name), sign_up("{name}-ann"), sign_up("{name}-bo"))
   game = create_game(instructor, "{name}'s week")
   _ = place(instructor, game, "a", "{name}-ann", "polar")
   _ = place(instructor, game, "b", "{name}-bo", "low")
+  _ = instructor.post("{game}/start", "")
+  skip(instructor, game, 1)
 
   draft = create_game(instructor, "{name}'s next week")
   for (satellite, mark) in [("c", 1), ("d", 2)] {

@@ -15,6 +15,10 @@ pub table Refusal        | status: u16 | message: error.Sentence {
   mark_taken             | 409         | "Another satellite starts at that mark of that track."
   too_many_satellites    | 409         | "A game has at most 30 satellites."
   too_many_passes        | 409         | "A week has at most 2,000 passes."
+  already_started        | 409         | "The week has already started."
+  not_started            | 409         | "The week hasn't started yet."
+  week_is_over           | 409         | "The week is over."
+  hour_has_come          | 409         | "That hour has already come. Choose a later one."
 }
 
 pub fn Refusal.to_error(self) -> error.Error { error.new(@status, @message, code: "{self}") }

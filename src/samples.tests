@@ -12,7 +12,7 @@ pub const two_tracks = """
   """
 
 pub fn empty_game(instructor: Str) -> Game {
-  Game("Week one", instructor, json.decode<Tracks>(two_tracks))
+  Game("Week one", instructor, json.decode<Tracks>(two_tracks), 3600)
 }
 
 pub fn satellite(name: Name, player: Str, track: Name, mark: Mark) -> Satellite {

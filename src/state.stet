@@ -3,11 +3,16 @@ import server/saved_state { Tx }
 import server/store
 import ./game { Game }
 
-pub data GameIndexes { instructor: store.Index<Text>, person: store.Index<Text> }
+pub data GameIndexes {
+  instructor: store.Index<Text>,
+  person: store.Index<Text>,
+  next_hour: store.Due,
+}
 
 pub GameIndexes is store.Indexes<Text, Game> {
   fn add_keys(edit self, _id: Text, game: Game) {
     @instructor.add(game.instructor)
+    @next_hour.add(game.next_hour_at())
     @person.add(game.instructor)
     for satellite in game.satellites {
       if satellite.operator is some(operator) { @person.add(operator.id) }
@@ -33,6 +38,13 @@ pub State is saved_state.Stored {
     })
 
     tx.guard_rule("a game is created and deleted only by its one instructor", by_instructor)
+
+    forward = games.all_changes(before.games, (_, was, now) => {
+      (some(earlier), some(later)) = (was, now) else return true
+      later.hour >= earlier.hour
+    })
+
+    tx.guard_rule("a game's time never goes back", forward)
 
     within_quota = games.all_new_values(
       before.games,

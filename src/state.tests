@@ -1,14 +1,22 @@
 // These tests break each rule in `State.rules` on purpose, which the routes never do.
 import ./samples { empty_game }
 
-// Whether the rules let `user_id` make this edit to a State that has one game of Ida's, "g".
-fn is_allowed(user_id: Str, make_edit: fn(edit State)) -> Bool {
+// Whether the rules let `user_id` make this edit to a State that has one game, "g".
+fn is_allowed_on(game: Game, user_id: Str, make_edit: fn(edit State)) -> Bool {
   var before = State {}
-  before.games.put("g", empty_game("ida"))
+  before.games.put("g", game)
   var after = copy before, tx = saved_state.fake_tx(user_id, Moment.epoch())
   make_edit(edit after)
   saved_state.run_rules(before, after, edit tx)
   tx.broken_rule is none
+}
+
+fn is_allowed(user_id: Str, make_edit: fn(edit State)) -> Bool {
+  is_allowed_on(empty_game("ida"), user_id, make_edit)
+}
+
+fn allows(user_id: Str, earlier: Game, later: Game) -> Bool {
+  is_allowed_on(earlier, user_id, state => state.games.put("g", later))
 }
 
 test "a game is created and deleted only by its one instructor" {
@@ -24,4 +32,11 @@ test "an instructor has at most 100 games" {
     "ida",
     state => for i in 0..100 { state.games.put("{i}", empty_game("ida")) },
   )
+}
+
+test "a game's time never goes back" {
+  var later = empty_game("ida")
+  later.start("ida", Moment.epoch())
+  later.tick()
+  expect allows("", empty_game("ida"), later) and not allows("ida", later, empty_game("ida"))
 }

@@ -10,6 +10,10 @@ pub data SatelliteView { name: Text, operator: Text?, track: Text, mark: Int }
 pub data GameView is Json {
   title: Text,
   you_instruct: Bool,
+  stage: Text,
+  hour: Int,
+  next_hour_at: Moment?,
+  seconds_per_hour: Int,
   tracks: List<Track>,
   satellites: List<SatelliteView>,
 }
@@ -27,6 +31,14 @@ pub fn game_view(game: Game, user: Str) -> GameView {
   GameView {
     title: game.title,
     you_instruct: game.instructor == user,
+    stage: match game.stage {
+      :setting_up => "setting_up"
+      :running(_) => "running"
+      :over => "over"
+    },
+    hour: game.hour,
+    next_hour_at: game.next_hour_at(),
+    seconds_per_hour: game.seconds_per_hour,
     tracks: game.tracks,
     satellites: game.satellites.map(satellite => satellite_view(satellite)),
   }

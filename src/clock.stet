@@ -1,0 +1,15 @@
+// Moves each running game on as real time passes.
+import server/http
+import server/jobs
+import server/saved_state { Tx }
+import ./state { database, State }
+
+pub fn add_job(edit router: http.Router<Text>) {
+  router.background(() => jobs.when_due(database, s => s.games.times(it => it.next_hour), tick))
+}
+
+fn tick(edit state: State, edit _tx: Tx, id: Str) {
+  var game = state.games.get(id) else panic("a game that's due is there")
+  game.tick()
+  state.games.put(id, game)
+}
