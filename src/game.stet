@@ -1,5 +1,6 @@
 // One training week. Nothing here uses a port: the routes pass in the time, the noise and the ids.
 import server/store
+import ./burns { Plan }
 import ./refusal { Refusal }
 import ./satellite { Satellite }
 import ./tracks { Pass, Tracks, check_layout, passes }
@@ -121,4 +122,27 @@ fn Game.begin_next_hour(edit self, began: Moment) {
   } else {
     :running(began + Duration.from_seconds(@seconds_per_hour))
   }
+}
+
+// The position of a satellite that this user may steer now.
+fn Game.find_own(self, user: Str, name: Str) -> Size {
+  at = @find(name)
+  if not @satellites[at].is_operated_by(user) { fail Refusal.not_your_satellite }
+  @check_running()
+  at
+}
+
+pub fn Game.schedule(edit self, user: Str, name: Str, plan: Plan) {
+  at = @find_own(user, name)
+  @satellites[at].tank.schedule(plan, @hour)
+}
+
+pub fn Game.cancel(edit self, user: Str, name: Str, burn_id: Str) {
+  at = @find_own(user, name)
+  @satellites[at].tank.cancel(burn_id, @hour)
+}
+
+pub fn Game.share(edit self, user: Str, name: Str, burn_id: Str) {
+  at = @find_own(user, name)
+  @satellites[at].tank.share(burn_id)
 }

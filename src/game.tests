@@ -1,4 +1,4 @@
-import ./samples { empty_game, satellite }
+import ./samples { duel, empty_game, plan, satellite }
 import ./tracks { Crossing, Track }
 
 test "a satellite needs a free mark on a real track, and its own name" {
@@ -68,4 +68,16 @@ test "time only goes forward, and stops after 168 hours" {
   game.tick()
   expect game.stage is :over and game.next_hour_at() is none
   expect game.skip("ida", 168, start) fails :week_is_over
+}
+
+test "only its operator steers a satellite, and only while the week runs" {
+  var game = duel()
+  game.schedule("ann", "a", plan(5, :ahead, 1))
+  other = each("bo", "ida")
+  expect game.schedule(other, "a", plan(6, :ahead, 1)) fails :not_your_satellite
+  expect game.cancel(other, "a", "at-5") fails :not_your_satellite
+  expect game.share(other, "a", "at-5") fails :not_your_satellite
+
+  game.skip("ida", 168, Moment.epoch())
+  expect game.schedule("ann", "a", plan(168, :ahead, 1)) fails :week_is_over
 }

@@ -4,6 +4,7 @@ import json { Json }
 import server/http { Created, Reply, Request, Response, SignedIn }
 import server/verbs { Verbs }
 import ./access
+import ./burns { Capacity }
 import ./game { Game, Pace, Title }
 import ./refusal { Refusal }
 import ./satellite { Drift, Offset, Operator, Satellite, Truth }
@@ -47,6 +48,7 @@ data NewSatellite is Json {
   mark: Mark,
   offset_m: Offset = 0,
   drift_m_per_hour: Drift = 0,
+  fuel: Capacity = 10,
 }
 
 fn place(caller: SignedIn<Text>, request: Request, id: Str, new: NewSatellite) -> Response {
@@ -60,7 +62,7 @@ fn place(caller: SignedIn<Text>, request: Request, id: Str, new: NewSatellite) -
       none
     }
 
-    game.place(tx.user_id, Satellite(new.name, operator, slot, truth))
+    game.place(tx.user_id, Satellite(new.name, operator, slot, truth, new.fuel))
     Created(views.game_view(game, tx.user_id)).respond()
   })
 }

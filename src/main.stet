@@ -12,12 +12,14 @@ import server/saved_state
 import ./accounts
 import ./clock
 import ./instructing
+import ./playing
 import ./state { database }
 import ./watching
 
 fn add_routes(edit router: http.Router<Text>) {
   accounts.add_routes(edit router)
   instructing.add_routes(edit router)
+  playing.add_routes(edit router)
   watching.add_routes(edit router)
   clock.add_job(edit router)
   router.health("/healthz", () => true)

@@ -1,5 +1,6 @@
 // These tests run the real server on a simulated network, disk and clock.
 import json
+import tasks
 import server/access_test { Customer }
 import server/request_search
 import server/scenarios { Reply, TestClient, anonymous, as_user, day, kill, start, wait }
@@ -103,22 +104,103 @@ test "the week runs by itself, and catches up after the server has been down" {
   })
 }
 
+// A running game at hour 0, in which Ann's "a" and Bo's "b" will collide at hours 48 and 144.
+data Duel { game: Text, ida: TestClient, ann: TestClient, bo: TestClient }
+
+fn start_duel(class: Str = "class") -> Duel {
+  (ida, ann, bo) = (sign_up("{class}-ida"), sign_up("{class}-ann"), sign_up("{class}-bo"))
+  game = create_game(ida, "{class}'s week")
+  _ = place(ida, game, "a", ann.name, "polar")
+  _ = place(ida, game, "b", bo.name, "low")
+  expect ida.post("{game}/start", "").status() == 200
+  Duel { game, ida, ann, bo }
+}
+
+fn burn(
+  player: TestClient,
+  game: Str,
+  satellite: Str,
+  hour: Int,
+  fuel: Int,
+  shared: Bool = false,
+) -> Reply {
+  body = json.object()
+    .put("hour", hour)
+    .put("direction", "ahead")
+    .put("fuel", fuel)
+    .put("shared", shared)
+  player.post("{game}/satellites/{satellite}/burns", body.finish())
+}
+
+test "a burn takes whole units of fuel" {
+  with_server(() => {
+    Duel { game, ann, .. } = start_duel()
+    for fuel in ["0", "-1", "1.5"] {
+      body = `{"hour":1,"direction":"ahead","shared":true,"fuel":FUEL}`.replace("FUEL", fuel)
+      expect ann.post("{game}/satellites/a/burns", body).status() == 400
+    }
+
+    expect burn(ann, game, "a", 1, 11).text_at("error") == "not_enough_fuel"
+    expect burn(ann, game, "a", 1, 10).status() == 201
+  })
+}
+
+test "a rival sees a burn once it's shared, and the fuel once the week is over" {
+  with_server(() => {
+    Duel { game, ida, ann, bo } = start_duel()
+    id = burn(ann, game, "a", 5, 2).text_at("id")
+    _ = burn(ann, game, "a", 6, 3)
+    expect ann.get(game).int_at("satellites.0.fuel.uncommitted") == 5
+    expect bo.get(game).int_at("satellites.0.burns.size") == 0
+
+    expect ann.post("{game}/satellites/a/burns/{id}/share", "").status() == 204
+    expect bo.get(game).int_at("satellites.0.burns.size") == 1
+    expect not bo.get(game).json_at("satellites.0").contains("remaining")
+
+    skip(ida, game, 168)
+    expect bo.get(game).int_at("satellites.0.burns.size") == 2
+    expect bo.get(game).int_at("satellites.0.fuel.remaining") == 5
+  })
+}
+
+test "burns that are sent together can't share the same fuel" {
+  with_server(() => {
+    Duel { game, ann, .. } = start_duel()
+    statuses =
+      simulate(only: [], () => tasks.map_index(3, i => burn(ann, game, "a", 1 + i, 4).status()))
+    expect statuses.sorted() == [201, 201, 409]
+  })
+}
+
+test "whatever fails, an acknowledged burn is kept and a retry doesn't pay twice" {
+  with_server(() => {
+    Duel { game, ann, .. } = start_duel()
+    senders = ["k", "l"].map(key => ann.with_header("idempotency-key", key))
+    replies = simulate(() => tasks.map(senders, sender => burn(sender, game, "a", 9, 3)))
+    for reply in replies {
+      if reply.end is :status(201) { expect ann.get(game).contains(reply.text_at("id")) }
+    }
+
+    for sender in senders { expect burn(sender, game, "a", 9, 3).status() == 201 }
+    expect ann.get(game).int_at("satellites.0.fuel.uncommitted") == 4
+  })
+}
+
 // A customer is one class. The next tests find each route by themselves.
 fn set_up_class(name: Str) -> Customer {
-  (instructor, ann, bo) = (sign_up(name), sign_up("{name}-ann"), sign_up("{name}-bo"))
-  game = create_game(instructor, "{name}'s week")
-  _ = place(instructor, game, "a", "{name}-ann", "polar")
-  _ = place(instructor, game, "b", "{name}-bo", "low")
-  _ = instructor.post("{game}/start", "")
-  skip(instructor, game, 1)
+  Duel { game, ida, ann, bo } = start_duel(name)
+  skip(ida, game, 1)
+  ids = [20, 30, 40].map(hour => burn(ann, game, "a", hour, 2).text_at("id"))
+  _ = ann.post("{game}/satellites/a/burns/{ids[0]}/share", "")
+  _ = ann.delete("{game}/satellites/a/burns/{ids[1]}")
 
-  draft = create_game(instructor, "{name}'s next week")
+  draft = create_game(ida, "{name}'s next week")
   for (satellite, mark) in [("c", 1), ("d", 2)] {
-    _ = place(instructor, draft, satellite, "{name}-ann", "low", mark)
+    _ = place(ida, draft, satellite, ann.name, "low", mark)
   }
 
-  _ = instructor.delete("{draft}/satellites/d")
-  Customer { people: [instructor, ann, bo] }
+  _ = ida.delete("{draft}/satellites/d")
+  Customer { people: [ida, ann, bo] }
 }
 
 test "each route keeps classes apart" {
@@ -127,5 +209,6 @@ test "each route keeps classes apart" {
 }
 
 test "no sequence of requests breaks a rule" (seed: request_search.Seed) {
+  set_time_limit(5m)
   request_search.run(with_server, seed, set_up_class)
 }

@@ -19,6 +19,10 @@ pub table Refusal        | status: u16 | message: error.Sentence {
   not_started            | 409         | "The week hasn't started yet."
   week_is_over           | 409         | "The week is over."
   hour_has_come          | 409         | "That hour has already come. Choose a later one."
+  not_your_satellite     | 403         | "Only a satellite's operator may do that."
+  no_such_burn           | 404         | "The satellite has no such burn."
+  not_enough_fuel        | 409         | "The burn needs more fuel than remains uncommitted."
+  already_fired          | 409         | "The burn has already fired."
 }
 
 pub fn Refusal.to_error(self) -> error.Error { error.new(@status, @message, code: "{self}") }

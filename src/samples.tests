@@ -1,9 +1,10 @@
 // The small game that the tests play.
 import json
+import ./burns { Burn, Direction, Plan, Sharing, Units }
 import ./game { Game }
 import ./satellite { Operator, Satellite, Truth }
 import ./tracks { Mark, Slot, Tracks }
-import ./units { Name }
+import ./units { Hour, Name }
 
 // Satellites that start at mark 0 of these two meet at "north" at hours 48 and 144.
 pub const two_tracks = """
@@ -17,5 +18,18 @@ pub fn empty_game(instructor: Str) -> Game {
 
 pub fn satellite(name: Name, player: Str, track: Name, mark: Mark) -> Satellite {
   truth = Truth { offset_m: 0, drift_m_per_hour: 0 }
-  Satellite(name, Operator { id: player, name: player }, Slot { track, mark }, truth)
+  Satellite(name, Operator { id: player, name: player }, Slot { track, mark }, truth, 10)
+}
+
+// A game at hour 0, in which Ann's "a" and Bo's "b" will collide at hours 48 and 144.
+pub fn duel() -> Game {
+  var game = empty_game("ida")
+  game.place("ida", satellite("a", "ann", "polar", 0))
+  game.place("ida", satellite("b", "bo", "low", 0))
+  game.start("ida", Moment.epoch())
+  game
+}
+
+pub fn plan(hour: Hour, direction: Direction, fuel: Units, sharing: Sharing = :private) -> Plan {
+  Plan { id: "at-{hour}", burn: Burn { hour, direction, fuel }, sharing }
 }

@@ -1,5 +1,6 @@
 // A satellite, with its hidden true motion.
 import server/store
+import ./burns { Capacity, Tank }
 import ./tracks { Slot }
 import ./units { Name }
 
@@ -16,6 +17,7 @@ pub type Satellite {
   pub readonly name: Name,
   pub readonly operator: Operator?,  // Debris has none, so it never dodges.
   pub readonly slot: Slot,
+  pub tank: Tank,
   truth: Truth,
 }
 
@@ -26,8 +28,9 @@ pub fn Satellite.new(
   take operator: Operator?,
   take slot: Slot,
   truth: Truth,
+  fuel: Capacity,
 ) -> Satellite {
-  Satellite { name, operator, slot, truth }
+  Satellite { name, operator, slot, tank: Tank(fuel), truth }
 }
 
 pub fn Satellite.is_operated_by(self, user: Str) -> Bool {

@@ -39,12 +39,14 @@ pub State is saved_state.Stored {
 
     tx.guard_rule("a game is created and deleted only by its one instructor", by_instructor)
 
-    forward = games.all_changes(before.games, (_, was, now) => {
-      (some(earlier), some(later)) = (was, now) else return true
-      later.hour >= earlier.hour
-    })
+    past_is_kept = games.all_changes(before.games, (_, was, now) => keeps_past(was, now))
+    tx.guard_rule("what has happened stays as it was", past_is_kept)
 
-    tx.guard_rule("a game's time never goes back", forward)
+    steered_by_operators = games.all_changes(
+      before.games,
+      (_, was, now) => is_steered_by_operators(was, now, tx.user_id),
+    )
+    tx.guard_rule("nobody steers another's satellite", steered_by_operators)
 
     within_quota = games.all_new_values(
       before.games,
@@ -57,4 +59,22 @@ pub State is saved_state.Stored {
       message: "You have 100 games. Delete one first.",
     )
   }
+}
+
+fn keeps_past(before: Game?, after: Game?) -> Bool {
+  (some(earlier), some(later)) = (before, after) else return true
+  if earlier.stage is :setting_up { return true }
+
+  later.stage is not :setting_up
+    and later.hour >= earlier.hour
+    and later.satellites.map(it => it.tank.fired(earlier.hour))
+      == earlier.satellites.map(it => it.tank.fired(earlier.hour))
+}
+
+fn is_steered_by_operators(before: Game?, after: Game?, user: Str) -> Bool {
+  (some(earlier), some(later)) = (before, after) else return true
+  earlier.satellites.all(was => {
+    now = later.satellites.first_where(it => it.name == was.name) else return true
+    now.tank.plans == was.tank.plans or was.is_operated_by(user)
+  })
 }

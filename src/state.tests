@@ -1,5 +1,5 @@
 // These tests break each rule in `State.rules` on purpose, which the routes never do.
-import ./samples { empty_game }
+import ./samples { duel, empty_game, plan }
 
 // Whether the rules let `user_id` make this edit to a State that has one game, "g".
 fn is_allowed_on(game: Game, user_id: Str, make_edit: fn(edit State)) -> Bool {
@@ -34,9 +34,20 @@ test "an instructor has at most 100 games" {
   )
 }
 
-test "a game's time never goes back" {
-  var later = empty_game("ida")
-  later.start("ida", Moment.epoch())
-  later.tick()
-  expect allows("", empty_game("ida"), later) and not allows("ida", later, empty_game("ida"))
+test "what has happened stays as it was" {
+  var burned = duel(), coasted = duel()
+  burned.schedule("ann", "a", plan(1, :ahead, 1))
+  burned.tick()
+  coasted.tick()
+  expect allows("", duel(), coasted) and not allows("ida", coasted, duel())
+  expect not allows("ann", burned, coasted) and not allows("ann", coasted, burned)
+}
+
+test "nobody steers another's satellite" {
+  var steered = duel()
+  steered.schedule("ann", "a", plan(1, :ahead, 1))
+  expect allows("ann", duel(), steered) and allows("ann", steered, duel())
+
+  other = each("bo", "ida", "")
+  expect not allows(other, duel(), steered) and not allows(other, steered, duel())
 }

@@ -1,0 +1,100 @@
+// Burns, and the fuel that pays for them.
+import json { Json }
+import server/store
+import ./refusal { Refusal }
+import ./units { Hour }
+
+// Each unit of fuel makes a satellite slide this many meters an hour, for the rest of the week. So
+// an early burn does more than a late one, and goes on to change later passes.
+const slide_per_unit = 10
+
+pub type Capacity = Int where 0 <= it <= 100
+pub type Units = Int where 1 <= it <= 100
+pub type Direction = ahead | behind
+
+// A burn fires as its hour begins.
+pub data Burn is Json { hour: Hour, direction: Direction, fuel: Units }
+
+// The drift that it adds, in meters an hour.
+pub fn Burn.drift(self) -> Int {
+  match @direction {
+    :ahead => slide_per_unit * @fuel
+    :behind => -slide_per_unit * @fuel
+  }
+}
+
+// How many meters ahead it has moved its satellite by hour `at`.
+pub fn Burn.slide(self, at: Hour) -> Int {
+  if at > @hour { @drift() * (at - @hour) } else { 0 }
+}
+
+pub fn total_slide(burns: [Burn], at: Hour) -> Int { burns.sum(burn => burn.slide(at)) }
+
+pub type Sharing = private | shared
+
+pub data Plan { id: Text, burn: Burn, sharing: Sharing }
+
+// A satellite's fuel. A plan commits its fuel at once, and stays in the list after it has fired.
+pub type Tank { pub readonly capacity: Capacity, pub readonly plans: List<Plan> = [] }
+  // No more is ever spent or promised than the satellite started with.
+  claim @plans.sum(plan => plan.burn.fuel) <= @capacity
+
+pub Tank is store.Row
+
+pub fn Tank.new(capacity: Capacity) -> Tank { Tank { capacity } }
+
+pub fn Tank.burns(self) -> List<Burn> { @plans.map(plan => plan.burn) }
+
+pub fn Tank.fired(self, now: Hour) -> List<Burn> { @burns().filter(burn => burn.hour <= now) }
+
+pub fn Tank.shared(self) -> List<Burn> {
+  @plans.filter(plan => plan.sharing is not :private).map(plan => plan.burn)
+}
+
+// The fuel that's still on board, including what later burns will need.
+pub fn Tank.remaining(self, now: Hour) -> Int { @capacity - @fired(now).sum(burn => burn.fuel) }
+
+pub fn Tank.uncommitted(self) -> Int {
+  claim 0 <= result <= @capacity
+
+  @capacity - @plans.sum(plan => plan.burn.fuel)
+}
+
+pub fn Tank.refusal(self, burn: Burn, now: Hour) -> Refusal? {
+  if burn.hour <= now { return :hour_has_come }
+  if burn.fuel > @uncommitted() { return :not_enough_fuel }
+  none
+}
+
+pub fn Tank.schedule(edit self, plan: Plan, now: Hour) {
+  claim fails
+    == (plan.burn.hour <= now or (old @plans).sum(it => it.burn.fuel) + plan.burn.fuel > @capacity)
+  claim @plans == if succeeds { old @plans + [plan] } else { old @plans }
+  claim @capacity == old @capacity
+  claim @fired(now) == (old self).fired(now)
+
+  if @refusal(plan.burn, now) is some(reason) { fail reason }
+  @plans.push(plan)
+}
+
+fn Tank.find(self, id: Str) -> Size {
+  @plans.find_where(plan => plan.id == id) else fail Refusal.no_such_burn
+}
+
+pub fn Tank.cancel(edit self, id: Str, now: Hour) {
+  claim @capacity == old @capacity
+  claim @fired(now) == (old self).fired(now)
+
+  at = @find(id)
+  if @plans[at].burn.hour <= now { fail Refusal.already_fired }
+  _ = @plans.remove(at)
+}
+
+// Owning up to a burn that has already fired is allowed, and corrects the warnings.
+pub fn Tank.share(edit self, id: Str) {
+  claim @capacity == old @capacity
+  claim @burns() == (old self).burns()
+
+  at = @find(id)
+  if @plans[at].sharing is :private { @plans[at].sharing = :shared }
+}

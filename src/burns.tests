@@ -1,0 +1,44 @@
+fn plan(id: Str, hour: Hour, fuel: Units) -> Plan {
+  Plan { id, burn: Burn { hour, direction: :ahead, fuel }, sharing: :private }
+}
+
+test "a burn slides its satellite 10 m an hour for each unit, from its hour on" {
+  burn = Burn { hour: 10, direction: :behind, fuel: 3 }
+  expect [burn.slide(9), burn.slide(10), burn.slide(11), burn.slide(34)] == [0, 0, -30, -720]
+  expect total_slide([burn, Burn { hour: 20, direction: :ahead, fuel: 3 }], 168) == -300
+}
+
+test "fuel is committed when a burn is scheduled, and spent when it fires" {
+  var tank = Tank(10)
+  tank.schedule(plan("first", 5, 6), 0)
+  expect tank.uncommitted() == 4 and tank.remaining(4) == 10 and tank.remaining(5) == 4
+  expect tank.schedule(plan("second", 9, 5), 0) fails :not_enough_fuel
+  expect tank.schedule(plan("second", 9, 5), 6) fails :not_enough_fuel
+
+  tank.schedule(plan("second", 9, 4), 0)
+  expect tank.uncommitted() == 0
+}
+
+test "canceling frees a burn's fuel, until it fires" {
+  var tank = Tank(10)
+  tank.schedule(plan("first", 5, 6), 0)
+  expect tank.cancel("first", 5) fails :already_fired
+  expect tank.cancel("other", 0) fails :no_such_burn
+
+  tank.cancel("first", 4)
+  expect tank.uncommitted() == 10
+}
+
+test "a burn can't be scheduled for an hour that has come" {
+  var tank = Tank(10)
+  expect tank.schedule(plan("late", each(0, 4, 5), 1), 5) fails :hour_has_come
+}
+
+test "only shared burns are listed as shared" {
+  var tank = Tank(10)
+  for id in ["first", "second"] { tank.schedule(plan(id, id.size, 1), 0) }
+  expect tank.shared() == []
+
+  tank.share("second")
+  expect tank.shared().map(burn => burn.hour) == [6]
+}
