@@ -23,6 +23,10 @@ pub fn Burn.drift(self) -> Int {
   }
 }
 
+pub fn Burn.drift_by(self, at: Hour) -> Int {
+  if at >= @hour { @drift() } else { 0 }
+}
+
 // How many meters ahead it has moved its satellite by hour `at`.
 pub fn Burn.slide(self, at: Hour) -> Int {
   if at > @hour { @drift() * (at - @hour) } else { 0 }
@@ -46,6 +50,12 @@ pub fn Tank.new(capacity: Capacity) -> Tank { Tank { capacity } }
 pub fn Tank.burns(self) -> List<Burn> { @plans.map(plan => plan.burn) }
 
 pub fn Tank.fired(self, now: Hour) -> List<Burn> { @burns().filter(burn => burn.hour <= now) }
+
+// How many meters ahead all of its burns will have moved the satellite by hour `at`.
+pub fn Tank.slide(self, at: Hour) -> Int { @plans.sum(plan => plan.burn.slide(at)) }
+
+// The drift that they'll have added by then.
+pub fn Tank.drift(self, at: Hour) -> Int { @plans.sum(plan => plan.burn.drift_by(at)) }
 
 pub fn Tank.shared(self) -> List<Burn> {
   @plans.filter(plan => plan.sharing is not :private).map(plan => plan.burn)

@@ -1,10 +1,13 @@
 // One training week. Nothing here uses a port: the routes pass in the time, the noise and the ids.
+import random { Rng }
 import server/store
-import ./burns { Plan }
+import ./burns { Burn, Plan }
 import ./refusal { Refusal }
 import ./satellite { Satellite }
+import ./tracking { Tracked, draw_noise, sweep_hours }
 import ./tracks { Pass, Tracks, check_layout, passes }
 import ./units { Hour, week_hours }
+import ./warnings { Warning, upcoming }
 
 const max_satellites = 30
 const max_passes = 2_000
@@ -101,22 +104,26 @@ pub fn Game.start(edit self, user: Str, now: Moment) {
 
 // Begins the hour that's due. It counts as having begun on time, so a game that the server was down
 // for catches up.
-pub fn Game.tick(edit self) {
-  @begin_next_hour(@next_hour_at() else panic("only a running game ticks"))
+pub fn Game.tick(edit self, edit rng: Rng) {
+  @begin_next_hour(@next_hour_at() else panic("only a running game ticks"), edit rng)
 }
 
 // Lets a class move on without waiting. The hour that it reaches lasts its full length.
-pub fn Game.skip(edit self, user: Str, to_hour: Hour, now: Moment) {
+pub fn Game.skip(edit self, user: Str, to_hour: Hour, now: Moment, edit rng: Rng) {
   @check_instructor(user)
   @check_running()
   if to_hour <= @hour { fail Refusal.hour_has_come }
-  while @hour < to_hour { @begin_next_hour(now) }
+  while @hour < to_hour { @begin_next_hour(now, edit rng) }
 }
 
-fn Game.begin_next_hour(edit self, began: Moment) {
+fn Game.begin_next_hour(edit self, began: Moment, edit rng: Rng) {
   require @hour < week_hours
 
   @hour += 1
+  if @hour % sweep_hours == 0 {
+    for edit satellite in @satellites { satellite.sweep(@hour, draw_noise(edit rng)) }
+  }
+
   @stage = if @hour == week_hours {
     :over
   } else {
@@ -145,4 +152,19 @@ pub fn Game.cancel(edit self, user: Str, name: Str, burn_id: Str) {
 pub fn Game.share(edit self, user: Str, name: Str, burn_id: Str) {
   at = @find_own(user, name)
   @satellites[at].tank.share(burn_id)
+}
+
+pub fn Game.tracked(self) -> List<Tracked> { @satellites.map(satellite => satellite.tracked()) }
+
+pub fn Game.warnings(self) -> List<Warning> { upcoming(@tracks, @tracked(), @hour) }
+
+// The warnings as they'd be if that satellite shared this burn too. It uses nothing secret, so a
+// player may try it on a rival's satellite, and it doesn't look at the fuel.
+pub fn Game.preview(self, name: Str, burn: Burn) -> List<Warning> {
+  at = @find(name)
+  if burn.hour <= @hour { fail Refusal.hour_has_come }
+
+  var tracked = @tracked()
+  tracked[at].shared.push(burn)
+  upcoming(@tracks, tracked, @hour)
 }

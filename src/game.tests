@@ -1,4 +1,4 @@
-import ./samples { duel, empty_game, plan, satellite }
+import ./samples { duel, empty_game, plan, satellite, skip_to }
 import ./tracks { Crossing, Track }
 
 test "a satellite needs a free mark on a real track, and its own name" {
@@ -45,7 +45,7 @@ test "a week has at most 2,000 passes" {
 test "the instructor starts the week once, and that fixes its satellites" {
   var game = empty_game("ida")
   game.place("ida", satellite("a", "ann", "polar", 0))
-  expect game.skip("ida", 1, Moment.epoch()) fails :not_started
+  expect skip_to(edit game, 1) fails :not_started
   expect game.start("ann", Moment.epoch()) fails :not_the_instructor
 
   game.start("ida", Moment.epoch())
@@ -56,18 +56,19 @@ test "the instructor starts the week once, and that fixes its satellites" {
 
 test "time only goes forward, and stops after 168 hours" {
   var game = empty_game("ida")
+  var rng = random.new(1)
   start = Moment.epoch()
   game.start("ida", start)
-  game.tick()
+  game.tick(edit rng)
   expect game.hour == 1 and game.next_hour_at() == start + 2h
-  expect game.skip("ida", 1, start) fails :hour_has_come
-  expect game.skip("ann", 2, start) fails :not_the_instructor
+  expect game.skip("ida", 1, start, edit rng) fails :hour_has_come
+  expect game.skip("ann", 2, start, edit rng) fails :not_the_instructor
 
-  game.skip("ida", 167, start + 90m)
+  game.skip("ida", 167, start + 90m, edit rng)
   expect game.hour == 167 and game.next_hour_at() == start + 150m
-  game.tick()
+  game.tick(edit rng)
   expect game.stage is :over and game.next_hour_at() is none
-  expect game.skip("ida", 168, start) fails :week_is_over
+  expect game.skip("ida", 168, start, edit rng) fails :week_is_over
 }
 
 test "only its operator steers a satellite, and only while the week runs" {
@@ -78,6 +79,37 @@ test "only its operator steers a satellite, and only while the week runs" {
   expect game.cancel(other, "a", "at-5") fails :not_your_satellite
   expect game.share(other, "a", "at-5") fails :not_your_satellite
 
-  game.skip("ida", 168, Moment.epoch())
+  skip_to(edit game, 168)
   expect game.schedule("ann", "a", plan(168, :ahead, 1)) fails :week_is_over
+}
+
+test "tracking improves at each sweep as a pass nears" {
+  var game = duel(), uncertainties = List<Int>()
+  for hour in [5, 6, 24, 47] {
+    skip_to(edit game, hour)
+    uncertainties.push(game.warnings()[0].uncertainty_m)
+  }
+
+  expect uncertainties == [818, 722, 434, 146]
+}
+
+test "a private burn is in no warning until a sweep has measured it" {
+  var quiet = duel(), sly = duel()
+  sly.schedule("ann", "a", plan(6, :ahead, 1))
+  for hour in 1..=6 {
+    expect sly.warnings() == quiet.warnings()
+    skip_to(edit quiet, hour)
+    skip_to(edit sly, hour)
+  }
+
+  expect sly.tracked()[0].predict(48) == quiet.tracked()[0].predict(48) + 420
+}
+
+test "a preview shows what sharing that burn would" {
+  var game = duel()
+  dodge = plan(8, :behind, 4, :shared)
+  previewed = game.preview("b", dodge.burn)
+  game.schedule("bo", "b", dodge)
+  expect previewed == game.warnings() and previewed[0].predicted_miss_m == 1600
+  expect game.preview("b", plan(0, :ahead, 1).burn) fails :hour_has_come
 }

@@ -5,10 +5,12 @@ import server/http { Created, Reply, Request, Response, SignedIn }
 import server/verbs { Verbs }
 import ./access
 import ./burns { Capacity }
+import ./clock
 import ./game { Game, Pace, Title }
 import ./refusal { Refusal }
 import ./satellite { Drift, Offset, Operator, Satellite, Truth }
 import ./state { database }
+import ./tracking
 import ./tracks { Mark, Slot, Tracks }
 import ./units { Hour, Name }
 import ./views
@@ -54,6 +56,8 @@ data NewSatellite is Json {
 fn place(caller: SignedIn<Text>, request: Request, id: Str, new: NewSatellite) -> Response {
   slot = Slot { track: new.track, mark: new.mark }
   truth = Truth { offset_m: new.offset_m, drift_m_per_hour: new.drift_m_per_hour }
+  var rng = clock.fresh_noise()
+  noise = tracking.draw_noise(edit rng)
   access.change_game(request, caller, id, (game, tx) => {
     operator: Operator? = if new.operator is some(name) {
       member = tx.members.by_name(name) else fail Refusal.no_such_player
@@ -62,7 +66,7 @@ fn place(caller: SignedIn<Text>, request: Request, id: Str, new: NewSatellite) -
       none
     }
 
-    game.place(tx.user_id, Satellite(new.name, operator, slot, truth, new.fuel))
+    game.place(tx.user_id, Satellite(new.name, operator, slot, truth, new.fuel, noise))
     Created(views.game_view(game, tx.user_id)).respond()
   })
 }
@@ -84,8 +88,10 @@ fn start(caller: SignedIn<Text>, request: Request, id: Str) -> Response {
 data Skip is Json { to_hour: Hour }
 
 fn skip(caller: SignedIn<Text>, request: Request, id: Str, wanted: Skip) -> Response {
+  fresh = clock.fresh_noise()
   access.change_game(request, caller, id, (game, tx) => {
-    game.skip(tx.user_id, wanted.to_hour, tx.now)
+    var rng = copy fresh
+    game.skip(tx.user_id, wanted.to_hour, tx.now, edit rng)
     http.json_of(200, views.game_view(game, tx.user_id))
   })
 }

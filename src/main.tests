@@ -4,6 +4,7 @@ import tasks
 import server/access_test { Customer }
 import server/request_search
 import server/scenarios { Reply, TestClient, anonymous, as_user, day, kill, start, wait }
+import server/two_worlds
 import ./samples
 
 with scenarios
@@ -186,10 +187,35 @@ test "whatever fails, an acknowledged burn is kept and a retry doesn't pay twice
   })
 }
 
+test "both operators are sent the same warning, which follows shared burns" {
+  with_server(() => {
+    Duel { game, ann, bo, .. } = start_duel()
+    before = ann.get("{game}/warnings").json_at("warnings.0")
+    previewed = bo.get("{game}/satellites/a/preview?hour=8&direction=ahead&fuel=6")
+    _ = burn(ann, game, "a", 8, 6, shared: true)
+
+    after = ann.get("{game}/warnings?satellite=a")
+    expect after.body == bo.get("{game}/warnings?satellite=b").body and after.body == previewed.body
+    expect after.json_at("warnings.0") != before and after.text_at("warnings.0.status") == "cleared"
+    expect ann.get("{game}/warnings?satellite=z").status() == 404
+  })
+}
+
+test "Bo can't tell that Ann has a private plan" {
+  set_time_limit(5m)
+  two_worlds.run(with_server, worlds => {
+    Duel { game, ann, bo, .. } = start_duel()
+    _ = worlds.secretly(owner: ann, outsiders: [bo, anonymous()], () => burn(ann, game, "a", 8, 6))
+    worlds.also_get(["{game}/satellites/a/preview?hour=9&direction=ahead&fuel=6"])
+  })
+}
+
 // A customer is one class. The next tests find each route by themselves.
 fn set_up_class(name: Str) -> Customer {
   Duel { game, ida, ann, bo } = start_duel(name)
   skip(ida, game, 1)
+  _ = ann.get("{game}/warnings?satellite=a")
+  _ = ann.get("{game}/satellites/a/preview?hour=9&direction=ahead&fuel=1")
   ids = [20, 30, 40].map(hour => burn(ann, game, "a", hour, 2).text_at("id"))
   _ = ann.post("{game}/satellites/a/burns/{ids[0]}/share", "")
   _ = ann.delete("{game}/satellites/a/burns/{ids[1]}")

@@ -1,8 +1,10 @@
 // The small game that the tests play.
 import json
+import random
 import ./burns { Burn, Direction, Plan, Sharing, Units }
 import ./game { Game }
 import ./satellite { Operator, Satellite, Truth }
+import ./tracking { Noise }
 import ./tracks { Mark, Slot, Tracks }
 import ./units { Hour, Name }
 
@@ -16,9 +18,11 @@ pub fn empty_game(instructor: Str) -> Game {
   Game("Week one", instructor, json.decode<Tracks>(two_tracks), 3600)
 }
 
+const no_noise = Noise { offset_m: 0, drift_m_per_hour: 0 }
+
 pub fn satellite(name: Name, player: Str, track: Name, mark: Mark) -> Satellite {
   truth = Truth { offset_m: 0, drift_m_per_hour: 0 }
-  Satellite(name, Operator { id: player, name: player }, Slot { track, mark }, truth, 10)
+  Satellite(name, Operator { id: player, name: player }, Slot { track, mark }, truth, 10, no_noise)
 }
 
 // A game at hour 0, in which Ann's "a" and Bo's "b" will collide at hours 48 and 144.
@@ -32,4 +36,9 @@ pub fn duel() -> Game {
 
 pub fn plan(hour: Hour, direction: Direction, fuel: Units, sharing: Sharing = :private) -> Plan {
   Plan { id: "at-{hour}", burn: Burn { hour, direction, fuel }, sharing }
+}
+
+pub fn skip_to(edit game: Game, hour: Hour) {
+  var rng = random.new(hour)
+  game.skip("ida", hour, Moment.epoch(), edit rng)
 }

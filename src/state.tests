@@ -1,5 +1,5 @@
 // These tests break each rule in `State.rules` on purpose, which the routes never do.
-import ./samples { duel, empty_game, plan }
+import ./samples { duel, empty_game, plan, skip_to }
 
 // Whether the rules let `user_id` make this edit to a State that has one game, "g".
 fn is_allowed_on(game: Game, user_id: Str, make_edit: fn(edit State)) -> Bool {
@@ -37,8 +37,8 @@ test "an instructor has at most 100 games" {
 test "what has happened stays as it was" {
   var burned = duel(), coasted = duel()
   burned.schedule("ann", "a", plan(1, :ahead, 1))
-  burned.tick()
-  coasted.tick()
+  skip_to(edit burned, 1)
+  skip_to(edit coasted, 1)
   expect allows("", duel(), coasted) and not allows("ida", coasted, duel())
   expect not allows("ann", burned, coasted) and not allows("ann", coasted, burned)
 }

@@ -1,9 +1,13 @@
-// The names and the time that the rest of the game is measured in.
+// The names, times and distances that the rest of the game is measured in.
 
 pub const week_hours = 168
 
 // A game's time, in whole hours since its start.
 pub type Hour = Int where 0 <= it <= week_hours
+
+// A pass nearer than the first of these is a collision, and one nearer than the second is close.
+pub const collision_m = 200
+pub const close_m = 500
 
 const name_characters = ascii_set("abcdefghijklmnopqrstuvwxyz0123456789-")
 

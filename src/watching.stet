@@ -3,12 +3,17 @@ import json { Json }
 import server/http { Request, SignedIn }
 import server/verbs { Verbs }
 import ./access
+import ./burns { Burn, Direction, Units }
 import ./state { database }
+import ./units { Hour }
 import ./views { GameView }
+import ./warnings { Warning }
 
 pub fn add_routes(edit router: http.Router<Text>) {
   router.read("GET /games", list)
   router.read("GET /games/:id", show)
+  router.read("GET /games/:id/warnings", list_warnings)
+  router.read("GET /games/:id/satellites/:name/preview", preview)
 }
 
 data Wanted is http.Query { from: Text = "" }
@@ -25,4 +30,30 @@ fn list(caller: SignedIn<Text>, request: Request, wanted: Wanted) -> GameList {
 
 fn show(caller: SignedIn<Text>, request: Request, id: Str) -> GameView {
   access.read_game(request, caller, id, game => views.game_view(game, caller.id))
+}
+
+data About is http.Query { satellite: Text? }
+data WarningList is Json { hour: Int, warnings: List<Warning> }
+
+fn list_warnings(caller: SignedIn<Text>, request: Request, id: Str, about: About) -> WarningList {
+  access.read_game(request, caller, id, game => {
+    name = about.satellite else return WarningList { hour: game.hour, warnings: game.warnings() }
+    _ = game.find(name)
+    WarningList { hour: game.hour, warnings: warnings.about(game.warnings(), name) }
+  })
+}
+
+data Trial is http.Query { hour: Hour, direction: Direction, fuel: Units }
+
+fn preview(
+  caller: SignedIn<Text>,
+  request: Request,
+  id: Str,
+  name: Str,
+  trial: Trial,
+) -> WarningList {
+  burn = Burn { hour: trial.hour, direction: trial.direction, fuel: trial.fuel }
+  access.read_game(request, caller, id, game => {
+    WarningList { hour: game.hour, warnings: warnings.about(game.preview(name, burn), name) }
+  })
 }

@@ -1,0 +1,45 @@
+// What the radar reports, and what can be predicted from it. Nothing here can reach a true
+// position.
+import random { Rng }
+import ./burns { Burn, total_slide }
+import ./tracks { Slot }
+import ./units { Hour, Name }
+
+// The radar measures every satellite this often.
+pub const sweep_hours = 6
+
+pub const max_offset_error = 25
+pub const max_drift_error = 8
+
+pub type OffsetError = Int where -max_offset_error <= it <= max_offset_error
+pub type DriftError = Int where -max_drift_error <= it <= max_drift_error
+
+// How far off one measurement is.
+pub data Noise { offset_m: OffsetError, drift_m_per_hour: DriftError }
+
+pub fn draw_noise(edit rng: Rng) -> Noise {
+  Noise {
+    offset_m: rng.between(-max_offset_error, max_offset_error),
+    drift_m_per_hour: rng.between(-max_drift_error, max_drift_error),
+  }
+}
+
+// One noisy measurement. It includes the effect of every burn that had fired by its hour.
+pub data Fix { hour: Hour, offset_m: Int, drift_m_per_hour: Int }
+
+// All that the service may know of a satellite when it predicts a pass.
+pub data Tracked { name: Name, slot: Slot, fix: Fix, shared: List<Burn> }
+
+// How many meters ahead of its mark the satellite should be at hour `at`.
+pub fn Tracked.predict(self, at: Hour) -> Int {
+  unmeasured = @shared.filter(burn => burn.hour > @fix.hour)
+  @fix.offset_m + @fix.drift_m_per_hour * (at - @fix.hour) + total_slide(unmeasured, at)
+}
+
+// The most that noise can put that prediction out by. The drift's error builds up with every hour
+// after the fix, which is why tracking improves as a pass nears.
+pub fn Tracked.margin(self, at: Hour) -> Int {
+  require @fix.hour <= at
+
+  max_offset_error + max_drift_error * (at - @fix.hour)
+}

@@ -1,0 +1,75 @@
+// Predicts close passes. It's given only `Tracked` satellites, and isn't told who is asking.
+import json { Json }
+import ./burns { total_slide }
+import ./tracking { Tracked }
+import ./tracks { Pass, Track, passes }
+import ./units { Hour, Name, close_m, collision_m }
+
+// How far ahead the service looks.
+const horizon_hours = 72
+
+// A pass is a threat if it could be close. It's a `new_threat` if only shared burns have made it
+// one, and `cleared` if they're what has made it safe.
+pub type Status = threat | new_threat | cleared
+
+pub data Warning is Json {
+  hour: Hour,
+  crossing: Name,
+  satellites: List<Name>,
+  status: Status,
+  predicted_miss_m: Int,
+  uncertainty_m: Int,
+  collision_percent: Int,
+  ahead: Name?,  // which should reach the crossing first, or none for a dead heat
+}
+
+pub data Forecast { gap_m: Int, uncertainty_m: Int }  // The gap is how far `a` is ahead of `b`.
+
+pub fn forecast(a: Tracked, b: Tracked, at: Hour) -> Forecast {
+  Forecast { gap_m: a.predict(at) - b.predict(at), uncertainty_m: a.margin(at) + b.margin(at) }
+}
+
+fn Forecast.could_be_close(self) -> Bool { @gap_m.abs() - @uncertainty_m < close_m }
+
+// The chance of a collision if no plan changes. Two evenly spread errors add up to a triangle, so
+// each possible error is weighted by its distance from the edge. It's rounded up, so 0 means none.
+fn Forecast.collision_percent(self) -> Int {
+  edge = @uncertainty_m + 1
+  var weight = 0
+  for gap in 1 - collision_m..collision_m { weight += max(edge - (gap - @gap_m).abs(), 0) }
+  (100 * weight).ceil_div(edge * edge)
+}
+
+// Returns none if the pass is safe, and would be without the shared burns too.
+pub fn warning(a: Tracked, b: Tracked, pass: Pass) -> Warning? {
+  planned = forecast(a, b, pass.hour)
+  dodged_m = total_slide(a.shared, pass.hour) - total_slide(b.shared, pass.hour)
+  coasting = Forecast { ..planned, gap_m: planned.gap_m - dodged_m }
+  status: Status = match (coasting.could_be_close(), planned.could_be_close()) {
+    (true, true) => :threat
+    (false, true) => :new_threat
+    (true, false) => :cleared
+    (false, false) => return none
+  }
+
+  Warning {
+    hour: pass.hour,
+    crossing: pass.crossing,
+    satellites: [a.name, b.name],
+    status,
+    predicted_miss_m: planned.gap_m.abs(),
+    uncertainty_m: planned.uncertainty_m,
+    collision_percent: planned.collision_percent(),
+    ahead: if planned.gap_m > 0 { a.name } else if planned.gap_m < 0 { b.name } else { none },
+  }
+}
+
+pub fn upcoming(tracks: [Track], satellites: [Tracked], now: Hour) -> List<Warning> {
+  passes(tracks, satellites.map(it => it.slot))
+    .filter(pass => now < pass.hour <= now + horizon_hours)
+    .filter_map(pass => warning(satellites[pass.a], satellites[pass.b], pass))
+}
+
+pub fn about(warnings: [Warning], satellite: Str) -> List<Warning> {
+  warnings.filter(it => it.satellites.any(name => name == satellite))
+}

@@ -1,0 +1,46 @@
+import json
+import ./burns { Burn }
+import ./samples
+import ./tracking { Fix }
+import ./tracks { Slot, Tracks }
+
+fn tracked(name: Name, track: Name, offset_m: Int, shared: List<Burn> = []) -> Tracked {
+  fix = Fix { hour: 24, offset_m, drift_m_per_hour: 0 }
+  Tracked { name, slot: Slot { track, mark: 0 }, fix, shared }
+}
+
+// The warning for a pass at hour 48, a day after the fixes, with "a" that far ahead of "b".
+fn warned(offset_m: Int, shared: List<Burn> = []) -> Warning? {
+  pass = Pass { hour: 48, crossing: "north", a: 0, b: 1 }
+  warning(tracked("a", "polar", offset_m, shared), tracked("b", "low", 0), pass)
+}
+
+test "a pass is warned of if its uncertainty reaches inside 500 m" {
+  expect warned(-300) is some(it) and it.predicted_miss_m == 300 and it.ahead == "b"
+  expect warned(0)?.uncertainty_m == 434 and warned(0)?.ahead is none
+  expect warned(933)?.status == :threat and warned(934) is none
+}
+
+test "shared burns move the prediction, and can clear a threat or make one" {
+  dodge: List<Burn> = [Burn { hour: 28, direction: :ahead, fuel: 5 }]
+  expect warned(0, dodge)?.status == :cleared and warned(0, dodge)?.predicted_miss_m == 1000
+  expect warned(-1100, dodge)?.status == :new_threat and warned(-1100, dodge)?.ahead == "b"
+}
+
+test "a burn that the fix has measured isn't counted twice" {
+  expect warned(100, [Burn { hour: 24, direction: :ahead, fuel: 1 }])?.predicted_miss_m == 100
+  expect warned(100, [Burn { hour: 25, direction: :ahead, fuel: 1 }])?.predicted_miss_m == 330
+}
+
+test "the chance of a collision is 0 only if there can't be one" {
+  chance = [0, 400, 633, 634].map(offset_m => warned(offset_m)?.collision_percent)
+  expect chance == [some(71), some(15), some(1), some(0)]
+  expect Forecast { gap_m: -133, uncertainty_m: 66 }.collision_percent() == 100
+}
+
+test "warnings cover the next 72 hours" {
+  tracks = json.decode<Tracks>(samples.two_tracks)
+  both = [tracked("a", "polar", 0), tracked("b", "low", 0)]
+  hours = ([47, 48, 71, 72]).map(now => upcoming(tracks, both, now).map(it => it.hour))
+  expect hours == [[48], [], [], [144]]
+}
