@@ -7,7 +7,7 @@ import ./satellite { Satellite }
 import ./tracking { Tracked, draw_noise, sweep_hours }
 import ./tracks { Pass, Tracks, check_layout, passes }
 import ./units { Hour, week_hours }
-import ./warnings { Warning, upcoming }
+import ./warnings { Warning, about, upcoming }
 
 const max_satellites = 30
 const max_passes = 2_000
@@ -157,6 +157,13 @@ pub fn Game.share(edit self, user: Str, name: Str, burn_id: Str) {
 pub fn Game.tracked(self) -> List<Tracked> { @satellites.map(satellite => satellite.tracked()) }
 
 pub fn Game.warnings(self) -> List<Warning> { upcoming(@tracks, @tracked(), @hour) }
+
+// One satellite's warnings, or everyone's if no name is given.
+pub fn Game.warnings_about(self, satellite: Str?) -> List<Warning> {
+  name = satellite else return @warnings()
+  _ = @find(name)
+  about(@warnings(), name)
+}
 
 // The warnings as they'd be if that satellite shared this burn too. It uses nothing secret, so a
 // player may try it on a rival's satellite, and it doesn't look at the fuel.

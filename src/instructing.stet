@@ -8,6 +8,7 @@ import ./burns { Capacity }
 import ./clock
 import ./game { Game, Pace, Title }
 import ./refusal { Refusal }
+import ./results { Encounter }
 import ./satellite { Drift, Offset, Operator, Satellite, Truth }
 import ./state { database }
 import ./tracking
@@ -22,6 +23,7 @@ pub fn add_routes(edit router: http.Router<Text>) {
   router.write("DELETE /games/:id/satellites/:name", remove)
   router.write("POST /games/:id/start", start)
   router.write("POST /games/:id/skip", skip)
+  router.read("GET /games/:id/truth", show_truth)
 }
 
 data NewGame is Json { title: Title, tracks: Tracks, seconds_per_hour: Pace = 3600 }
@@ -93,5 +95,13 @@ fn skip(caller: SignedIn<Text>, request: Request, id: Str, wanted: Skip) -> Resp
     var rng = copy fresh
     game.skip(tx.user_id, wanted.to_hour, tx.now, edit rng)
     http.json_of(200, views.game_view(game, tx.user_id))
+  })
+}
+
+data AnswerKey is Json { passes: List<Encounter> }
+
+fn show_truth(caller: SignedIn<Text>, request: Request, id: Str) -> AnswerKey {
+  access.read_game(request, caller, id, game => AnswerKey {
+    passes: results.answer_key(game, caller.id),
   })
 }

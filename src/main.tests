@@ -210,12 +210,31 @@ test "Bo can't tell that Ann has a private plan" {
   })
 }
 
+test "a player returns to the true miss distances and their fuel" {
+  with_server(() => {
+    Duel { game, ida, ann, bo } = start_duel()
+    _ = burn(ann, game, "a", 8, 2)
+    expect ann.get("{game}/truth").status() == 403
+    expect ida.get("{game}/truth").int_at("passes.0.miss_m") == 800
+    expect ann.get("{game}/report").int_at("passes.size") == 0
+
+    skip(ida, game, 144)
+    report = ann.get("{game}/report?satellite=a&after_hour=48")
+    expect report.int_at("passes.size") == 1 and report.int_at("passes.0.miss_m") == 2720
+    expect report.int_at("standings.0.fuel_remaining") == 8
+      and report.int_at("standings.0.score") == 8
+    expect bo.get("{game}/report").json_at("standings.0")
+      == `{"satellite":"a","operator":"class-ann","collisions":0}`
+  })
+}
+
 // A customer is one class. The next tests find each route by themselves.
 fn set_up_class(name: Str) -> Customer {
   Duel { game, ida, ann, bo } = start_duel(name)
   skip(ida, game, 1)
   _ = ann.get("{game}/warnings?satellite=a")
   _ = ann.get("{game}/satellites/a/preview?hour=9&direction=ahead&fuel=1")
+  _ = ann.get("{game}/report?satellite=a&after_hour=0")
   ids = [20, 30, 40].map(hour => burn(ann, game, "a", hour, 2).text_at("id"))
   _ = ann.post("{game}/satellites/a/burns/{ids[0]}/share", "")
   _ = ann.delete("{game}/satellites/a/burns/{ids[1]}")

@@ -3,7 +3,7 @@ import json
 import random
 import ./burns { Burn, Direction, Plan, Sharing, Units }
 import ./game { Game }
-import ./satellite { Operator, Satellite, Truth }
+import ./satellite { Drift, Offset, Operator, Satellite, Truth }
 import ./tracking { Noise }
 import ./tracks { Mark, Slot, Tracks }
 import ./units { Hour, Name }
@@ -20,8 +20,15 @@ pub fn empty_game(instructor: Str) -> Game {
 
 const no_noise = Noise { offset_m: 0, drift_m_per_hour: 0 }
 
-pub fn satellite(name: Name, player: Str, track: Name, mark: Mark) -> Satellite {
-  truth = Truth { offset_m: 0, drift_m_per_hour: 0 }
+pub fn satellite(
+  name: Name,
+  player: Str,
+  track: Name,
+  mark: Mark,
+  offset_m: Offset = 0,
+  drift: Drift = 0,
+) -> Satellite {
+  truth = Truth { offset_m, drift_m_per_hour: drift }
   Satellite(name, Operator { id: player, name: player }, Slot { track, mark }, truth, 10, no_noise)
 }
 

@@ -58,3 +58,7 @@ pub fn Satellite.tracked(self) -> Tracked {
 pub fn Satellite.is_operated_by(self, user: Str) -> Bool {
   @operator is some(operator) and operator.id == user
 }
+
+// How many meters ahead of its mark it really is at hour `at`, if its plans don't change.
+// package.stet keeps this from every module but results.stet.
+pub fn Satellite.true_offset(self, at: Hour) -> Int { @truth.offset_at(at) + @tank.slide(at) }

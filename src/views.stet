@@ -3,9 +3,11 @@
 import json { Json }
 import ./burns { Burn, Direction, Plan, Sharing }
 import ./game { Game }
+import ./results { Encounter }
 import ./satellite { Satellite }
 import ./tracks { Track }
 import ./units { Hour }
+import ./warnings { Warning }
 
 pub data BurnView is Json {
   id: Text,
@@ -44,13 +46,22 @@ pub fn burn_view(plan: Plan, now: Hour) -> BurnView {
   BurnView { id: plan.id, hour, direction, fuel, sharing: plan.sharing, has_fired: hour <= now }
 }
 
+// Someone who is still playing against this satellite, and so mustn't see its private plans or its
+// fuel.
+spec fn is_rival(game: Game, satellite: Satellite, user: Str) -> Bool {
+  game.hour < 168 and user != game.instructor and satellite.operator?.id != user
+}
+
+fn may_see_secrets(game: Game, satellite: Satellite, user: Str) -> Bool {
+  satellite.is_operated_by(user) or user == game.instructor or game.stage is :over
+}
+
 fn satellite_view(game: Game, satellite: Satellite, user: Str) -> SatelliteView {
-  // While the week runs, a rival is shown no private plan and no fuel gauge.
-  claim if game.stage is not :over and user != game.instructor and satellite.operator?.id != user {
+  claim if is_rival(game, satellite, user) {
     result.fuel is none and every burn in result.burns { burn.sharing is not :private }
   }
 
-  sees_all = satellite.is_operated_by(user) or user == game.instructor or game.stage is :over
+  sees_all = may_see_secrets(game, satellite, user)
   tank = satellite.tank
   fuel = FuelView { remaining: tank.remaining(game.hour), uncommitted: tank.uncommitted() }
   plans = tank.plans.filter(plan => sees_all or plan.sharing is not :private)
@@ -79,5 +90,57 @@ pub fn game_view(game: Game, user: Str) -> GameView {
     seconds_per_hour: game.seconds_per_hour,
     tracks: game.tracks,
     satellites: game.satellites.map(satellite => satellite_view(game, satellite, user)),
+  }
+}
+
+pub data Standing {
+  satellite: Text,
+  operator: Text,
+  collisions: Int,
+  fuel_remaining: Int?,
+  score: Int?,
+}
+
+// What a player comes back to.
+pub data Report is Json {
+  hour: Int,
+  passes: List<Encounter>,
+  new_threats: List<Warning>,
+  standings: List<Standing>,
+}
+
+// Debris has no standing.
+fn standing(game: Game, satellite: Satellite, user: Str, past: [Encounter]) -> Standing? {
+  claim if is_rival(game, satellite, user) and result is some(shown) {
+    shown.fuel_remaining is none and shown.score is none
+  }
+
+  operator = try satellite.operator
+  collisions = results.collisions(past, satellite.name)
+  fuel_remaining: Int? = if may_see_secrets(game, satellite, user) {
+    satellite.tank.remaining(game.hour)
+  } else {
+    none
+  }
+
+  score = fuel_remaining.map(fuel => results.score(fuel, collisions))
+  Standing { satellite: satellite.name, operator: operator.name, collisions, fuel_remaining, score }
+}
+
+// `after_hour` and `about`, which is a satellite's name, narrow the passes and not the standings.
+pub fn report(game: Game, user: Str, after_hour: Hour, about: Str?) -> Report {
+  claim if succeeds {
+    every pass in result.passes { pass.hour <= game.hour }
+  }
+
+  threats = game.warnings_about(about).filter(it => it.status is :new_threat)
+  past = results.so_far(game)
+  Report {
+    hour: game.hour,
+    passes: past.filter(
+      it => it.hour > after_hour and (about is not some(name) or it.involves(name))
+    ),
+    new_threats: threats,
+    standings: game.satellites.filter_map(satellite => standing(game, satellite, user, past)),
   }
 }

@@ -6,7 +6,7 @@ import ./access
 import ./burns { Burn, Direction, Units }
 import ./state { database }
 import ./units { Hour }
-import ./views { GameView }
+import ./views { GameView, Report }
 import ./warnings { Warning }
 
 pub fn add_routes(edit router: http.Router<Text>) {
@@ -14,6 +14,7 @@ pub fn add_routes(edit router: http.Router<Text>) {
   router.read("GET /games/:id", show)
   router.read("GET /games/:id/warnings", list_warnings)
   router.read("GET /games/:id/satellites/:name/preview", preview)
+  router.read("GET /games/:id/report", report)
 }
 
 data Wanted is http.Query { from: Text = "" }
@@ -37,9 +38,7 @@ data WarningList is Json { hour: Int, warnings: List<Warning> }
 
 fn list_warnings(caller: SignedIn<Text>, request: Request, id: Str, about: About) -> WarningList {
   access.read_game(request, caller, id, game => {
-    name = about.satellite else return WarningList { hour: game.hour, warnings: game.warnings() }
-    _ = game.find(name)
-    WarningList { hour: game.hour, warnings: warnings.about(game.warnings(), name) }
+    WarningList { hour: game.hour, warnings: game.warnings_about(about.satellite) }
   })
 }
 
@@ -56,4 +55,15 @@ fn preview(
   access.read_game(request, caller, id, game => {
     WarningList { hour: game.hour, warnings: warnings.about(game.preview(name, burn), name) }
   })
+}
+
+data Since is http.Query { after_hour: Hour = 0, satellite: Text? }
+
+fn report(caller: SignedIn<Text>, request: Request, id: Str, since: Since) -> Report {
+  access.read_game(
+    request,
+    caller,
+    id,
+    game => views.report(game, caller.id, since.after_hour, since.satellite),
+  )
 }
