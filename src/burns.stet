@@ -34,7 +34,8 @@ pub fn Burn.slide(self, at: Hour) -> Int {
 
 pub fn total_slide(burns: [Burn], at: Hour) -> Int { burns.sum(burn => burn.slide(at)) }
 
-pub type Sharing = private | shared
+// An `agreed` burn came from a proposal. It's shared, and binding.
+pub type Sharing = private | shared | agreed
 
 pub data Plan { id: Text, burn: Burn, sharing: Sharing }
 
@@ -97,6 +98,7 @@ pub fn Tank.cancel(edit self, id: Str, now: Hour) {
 
   at = @find(id)
   if @plans[at].burn.hour <= now { fail Refusal.already_fired }
+  if @plans[at].sharing is :agreed { fail Refusal.agreed_burn }
   _ = @plans.remove(at)
 }
 

@@ -1,13 +1,16 @@
 // One training week. Nothing here uses a port: the routes pass in the time, the noise and the ids.
+part negotiating
+
 import random { Rng }
 import server/store
 import ./burns { Burn, Plan }
+import ./proposals { Proposal, Terms }
 import ./refusal { Refusal }
 import ./satellite { Satellite }
 import ./tracking { Tracked, draw_noise, sweep_hours }
 import ./tracks { Pass, Tracks, check_layout, passes }
 import ./units { Hour, week_hours }
-import ./warnings { Warning, about, upcoming }
+import ./warnings { Forecast, Warning, about, forecast, upcoming }
 
 const max_satellites = 30
 const max_passes = 2_000
@@ -28,6 +31,7 @@ pub type Game {
   pub readonly seconds_per_hour: Pace,
   pub readonly stage: Stage = :setting_up,
   pub readonly hour: Hour = 0,
+  pub readonly proposals: List<Proposal> = [],
 }
   claim (@stage is :over) == (@hour == week_hours)
 

@@ -23,6 +23,15 @@ pub table Refusal        | status: u16 | message: error.Sentence {
   no_such_burn           | 404         | "The satellite has no such burn."
   not_enough_fuel        | 409         | "The burn needs more fuel than remains uncommitted."
   already_fired          | 409         | "The burn has already fired."
+  agreed_burn            | 409         | "A burn that both sides agreed on can't be canceled."
+  no_such_pass           | 400         | "Those two satellites don't meet at that hour."
+  nothing_proposed       | 400         | "A proposal needs an offer, an ask or both."
+  too_late_for_pass      | 400         | "A proposed burn has to fire before the pass."
+  debris_cannot_answer   | 400         | "Debris has no operator to propose to."
+  no_such_proposal       | 404         | "You have no such proposal."
+  proposal_closed        | 409         | "The proposal is no longer open."
+  proposer_lacks_fuel    | 409         | "The proposer has since committed the fuel that their burn needs."
+  too_many_proposals     | 409         | "A satellite can make at most 30 proposals."
 }
 
 pub fn Refusal.to_error(self) -> error.Error { error.new(@status, @message, code: "{self}") }

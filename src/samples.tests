@@ -3,6 +3,7 @@ import json
 import random
 import ./burns { Burn, Direction, Plan, Sharing, Units }
 import ./game { Game }
+import ./proposals { Terms }
 import ./satellite { Drift, Offset, Operator, Satellite, Truth }
 import ./tracking { Noise }
 import ./tracks { Mark, Slot, Tracks }
@@ -22,14 +23,21 @@ const no_noise = Noise { offset_m: 0, drift_m_per_hour: 0 }
 
 pub fn satellite(
   name: Name,
-  player: Str,
+  player: Str?,
   track: Name,
   mark: Mark,
   offset_m: Offset = 0,
   drift: Drift = 0,
 ) -> Satellite {
   truth = Truth { offset_m, drift_m_per_hour: drift }
-  Satellite(name, Operator { id: player, name: player }, Slot { track, mark }, truth, 10, no_noise)
+  Satellite(
+    name,
+    player.map(id => Operator { id, name: id }),
+    Slot { track, mark },
+    truth,
+    10,
+    no_noise,
+  )
 }
 
 // A game at hour 0, in which Ann's "a" and Bo's "b" will collide at hours 48 and 144.
@@ -48,4 +56,15 @@ pub fn plan(hour: Hour, direction: Direction, fuel: Units, sharing: Sharing = :p
 pub fn skip_to(edit game: Game, hour: Hour) {
   var rng = random.new(hour)
   game.skip("ida", hour, Moment.epoch(), edit rng)
+}
+
+// Ann proposes that they dodge apart before the pass at hour 48.
+pub fn split_dodge() -> Terms {
+  Terms {
+    from: "a",
+    to: "b",
+    pass_hour: 48,
+    offer: plan(8, :ahead, 2).burn,
+    ask: plan(18, :behind, 3).burn,
+  }
 }

@@ -33,7 +33,7 @@ fn Forecast.could_be_close(self) -> Bool { @gap_m.abs() - @uncertainty_m < close
 
 // The chance of a collision if no plan changes. Two evenly spread errors add up to a triangle, so
 // each possible error is weighted by its distance from the edge. It's rounded up, so 0 means none.
-fn Forecast.collision_percent(self) -> Int {
+pub fn Forecast.collision_percent(self) -> Int {
   edge = @uncertainty_m + 1
   var weight = 0
   for gap in 1 - collision_m..collision_m { weight += max(edge - (gap - @gap_m).abs(), 0) }

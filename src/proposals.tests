@@ -1,0 +1,94 @@
+import ./game { Game }
+import ./refusal { Refusal }
+import ./samples { duel, empty_game, plan, satellite, skip_to, split_dodge }
+
+fn statuses(game: Game) -> List<Status> { game.proposals.map(it => it.status(game.hour)) }
+
+fn uncommitted(game: Game) -> List<Int> { game.satellites.map(it => it.tank.uncommitted()) }
+
+test "a proposal changes nothing until it's accepted, and then binds both sides" {
+  var game = duel()
+  game.propose("ann", "p", split_dodge())
+  expect game.warnings() == duel().warnings() and uncommitted(game) == [10, 10]
+  expect game.forecast_if_agreed(split_dodge()).gap_m == 1700
+
+  game.accept("bo", "p")
+  expect game.warnings()[0].predicted_miss_m == 1700 and uncommitted(game) == [8, 7]
+  expect game.cancel("ann", "a", "p") fails :agreed_burn
+  expect game.accept("bo", "p") fails :proposal_closed
+}
+
+test "if either side has since committed its fuel, neither burn is scheduled" {
+  var game = duel()
+  game.propose("ann", "p", split_dodge())
+  (player, name, reason) =
+    each(("ann", "a", Refusal.proposer_lacks_fuel), ("bo", "b", Refusal.not_enough_fuel))
+  game.schedule(player, name, plan(9, :ahead, 9))
+  expect game.accept("bo", "p") fails refusal and refusal == reason
+  expect uncommitted(game).sum() == 11 and statuses(game) == [:open]
+}
+
+test "only the receiver answers, and only the sender withdraws" {
+  var game = duel()
+  expect game.propose("bo", "p", split_dodge()) fails :not_your_satellite
+
+  for id in ["p", "q"] { game.propose("ann", id, split_dodge()) }
+  expect game.accept(each("ann", "ida"), "p") fails :not_your_satellite
+  expect game.decline("ann", "p") fails :not_your_satellite
+  expect game.withdraw("bo", "p") fails :not_your_satellite
+  expect game.accept("cy", "p") fails :no_such_proposal
+
+  game.decline("bo", "p")
+  game.withdraw("ann", "q")
+  expect statuses(game) == [:declined, :withdrawn]
+  expect game.accept("bo", each("p", "q")) fails :proposal_closed
+}
+
+test "accepting a proposal supersedes the others about that pass" {
+  var game = duel()
+  game.propose("ann", "p", split_dodge())
+  game.propose("bo", "q", Terms { ..split_dodge(), from: "b", to: "a" })
+  game.propose("ann", "r", Terms { ..split_dodge(), pass_hour: 144 })
+  game.accept("ann", "q")
+  expect statuses(game) == [:superseded, :accepted, :open]
+}
+
+test "a proposal expires when its first burn would have fired" {
+  var game = duel()
+  game.propose("ann", "p", split_dodge())
+  skip_to(edit game, 7)
+  expect statuses(game) == [:open]
+
+  skip_to(edit game, 8)
+  expect statuses(game) == [:expired]
+  expect game.accept("bo", "p") fails :proposal_closed
+  expect game.propose("ann", "q", split_dodge()) fails :hour_has_come
+}
+
+test "a proposal needs a real pass, and a burn that could change it" {
+  var game = duel()
+  terms = split_dodge()
+  expect game.propose("ann", "p", Terms { ..terms, pass_hour: 47 }) fails :no_such_pass
+  expect game.propose("ann", "p", Terms { ..terms, to: "a" }) fails :no_such_pass
+  expect game.propose("ann", "p", Terms { ..terms, offer: none, ask: none }) fails :nothing_proposed
+  expect game.propose("ann", "p", Terms {
+    ..terms,
+    ask: plan(48, :ahead, 1).burn,
+  }) fails :too_late_for_pass
+
+  expect game.propose("ann", "p", Terms {
+    ..terms,
+    offer: plan(8, :ahead, 11).burn,
+  }) fails :not_enough_fuel
+
+  for i in 0..30 { game.propose("ann", "{i}", terms) }
+  expect game.propose("ann", "p", terms) fails :too_many_proposals
+}
+
+test "debris can't be asked" {
+  var game = empty_game("ida")
+  game.place("ida", satellite("a", "ann", "polar", 0))
+  game.place("ida", satellite("b", none, "low", 0))
+  game.start("ida", Moment.epoch())
+  expect game.propose("ann", "p", split_dodge()) fails :debris_cannot_answer
+}
