@@ -228,6 +228,77 @@ test "a player returns to the true miss distances and their fuel" {
   })
 }
 
+// Ann proposes that they dodge apart before the pass at hour 48. Returns the proposal's path.
+fn propose(ann: TestClient, game: Str) -> Text {
+  reply = ann.post(
+    "{game}/proposals",
+    """
+      \{"from": "a", "to": "b", "pass_hour": 48, "note": "Split it?",
+       "offer": \{"hour": 8, "direction": "ahead", "fuel": 2},
+       "ask": \{"hour": 8, "direction": "behind", "fuel": 3}}
+      """,
+  )
+  "{game}/proposals/{reply.text_at("id")}"
+}
+
+test "a proposal's prediction becomes the warning once it's accepted" {
+  with_server(() => {
+    Duel { game, ida, ann, bo } = start_duel()
+    proposal = propose(ann, game)
+    listed = bo.get("{game}/proposals")
+    expect listed.body == ann.get("{game}/proposals").body
+    expect ann.post("{proposal}/accept", "").status() == 403
+    expect bo.post("{proposal}/accept", "").status() == 204
+    expect ann.get("{game}/warnings").int_at("warnings.0.predicted_miss_m")
+      == listed.int_at("proposals.0.if_accepted.predicted_miss_m")
+
+    kill()
+    start([])
+    skip(ida, game, 48)
+    expect ann.get("{game}/proposals").text_at("proposals.0.status") == "accepted"
+    expect ann.get("{game}/report").int_at("passes.0.miss_m") == 2000
+  })
+}
+
+test "a third player can't see or answer a proposal" {
+  with_server(() => {
+    players = ["ann", "bo", "cy"].map(name => sign_up(name))
+    ida = sign_up("ida")
+    game = create_game(ida)
+    _ = place(ida, game, "a", "ann", "polar")
+    _ = place(ida, game, "b", "bo", "low")
+    _ = place(ida, game, "c", "cy", "low", 1)
+    _ = ida.post("{game}/start", "")
+
+    proposal = propose(players[0], game)
+    expect players[2].get("{game}/proposals").int_at("proposals.size") == 0
+    expect players[2].post("{proposal}/accept", "").status() == 404
+    expect ida.get("{game}/proposals").int_at("proposals.size") == 1
+  })
+}
+
+test "when an acceptance races the proposer, both burns are scheduled or neither is" {
+  with_server(() => {
+    Duel { game, ida, ann, bo } = start_duel()
+    proposal = propose(ann, game)
+    spends_fuel = each(true, false)
+    statuses = simulate(only: [], () => tasks.map_index(2, i => {
+      if i == 0 { return bo.post("{proposal}/accept", "").status() }
+      if spends_fuel {
+        burn(ann, game, "a", 9, 9).status()
+      } else {
+        ann.post("{proposal}/withdraw", "").status()
+      }
+    }))
+
+    expect statuses.count(status => status == 409) == 1
+    seen = ida.get(game)
+    left = [0, 1].map(at => seen.int_at("satellites.{at}.fuel.uncommitted"))
+    expect left
+      == if statuses[0] == 204 { [8, 7] } else if spends_fuel { [1, 10] } else { [10, 10] }
+  })
+}
+
 // A customer is one class. The next tests find each route by themselves.
 fn set_up_class(name: Str) -> Customer {
   Duel { game, ida, ann, bo } = start_duel(name)
@@ -238,6 +309,11 @@ fn set_up_class(name: Str) -> Customer {
   ids = [20, 30, 40].map(hour => burn(ann, game, "a", hour, 2).text_at("id"))
   _ = ann.post("{game}/satellites/a/burns/{ids[0]}/share", "")
   _ = ann.delete("{game}/satellites/a/burns/{ids[1]}")
+
+  _ = bo.post("{propose(ann, game)}/decline", "")
+  _ = ann.post("{propose(ann, game)}/withdraw", "")
+  _ = bo.post("{propose(ann, game)}/accept", "")
+  _ = propose(ann, game)
 
   draft = create_game(ida, "{name}'s next week")
   for (satellite, mark) in [("c", 1), ("d", 2)] {

@@ -2,6 +2,7 @@
 import server/saved_state { Tx }
 import server/store
 import ./game { Game }
+import ./proposals { Terms }
 
 pub data GameIndexes {
   instructor: store.Index<Text>,
@@ -71,10 +72,25 @@ fn keeps_past(before: Game?, after: Game?) -> Bool {
       == earlier.satellites.map(it => it.tank.fired(earlier.hour))
 }
 
+// A satellite's plans are changed only by its operator, or by someone taking up the operator's
+// offer.
 fn is_steered_by_operators(before: Game?, after: Game?, user: Str) -> Bool {
   (some(earlier), some(later)) = (before, after) else return true
   earlier.satellites.all(was => {
     now = later.satellites.first_where(it => it.name == was.name) else return true
-    now.tank.plans == was.tank.plans or was.is_operated_by(user)
+    if was.is_operated_by(user) { return true }
+    if terms_from(later, was.name) != terms_from(earlier, was.name) { return false }
+
+    now.tank.plans == was.tank.plans or earlier.proposals.any(proposal => {
+      offer = proposal.terms.offer else return false
+      proposal.terms.from == was.name
+        and proposal.status(earlier.hour) is :open
+        and earlier.satellites.any(it => it.name == proposal.terms.to and it.is_operated_by(user))
+        and now.tank.burns() == was.tank.burns() + [offer]
+    })
   })
+}
+
+fn terms_from(game: Game, satellite: Str) -> List<Terms> {
+  game.proposals.filter(it => it.terms.from == satellite).map(it => it.terms)
 }

@@ -1,5 +1,5 @@
 // These tests break each rule in `State.rules` on purpose, which the routes never do.
-import ./samples { duel, empty_game, plan, skip_to }
+import ./samples { duel, empty_game, plan, skip_to, split_dodge }
 
 // Whether the rules let `user_id` make this edit to a State that has one game, "g".
 fn is_allowed_on(game: Game, user_id: Str, make_edit: fn(edit State)) -> Bool {
@@ -50,4 +50,17 @@ test "nobody steers another's satellite" {
 
   other = each("bo", "ida", "")
   expect not allows(other, duel(), steered) and not allows(other, steered, duel())
+}
+
+test "an offer is made only by its operator, and taken up only by its receiver" {
+  var offered = duel()
+  offered.propose("ann", "p", split_dodge())
+  expect allows("ann", duel(), offered) and not allows("bo", duel(), offered)
+
+  var agreed = copy offered
+  agreed.accept("bo", "p")
+  expect allows("bo", offered, agreed) and not allows(each("ann", "ida"), offered, agreed)
+
+  offered.withdraw("ann", "p")
+  expect not allows("bo", offered, agreed)
 }

@@ -3,6 +3,7 @@
 import json { Json }
 import ./burns { Burn, Direction, Plan, Sharing }
 import ./game { Game }
+import ./proposals { Proposal, Status, Terms }
 import ./results { Encounter }
 import ./satellite { Satellite }
 import ./tracks { Track }
@@ -143,4 +144,38 @@ pub fn report(game: Game, user: Str, after_hour: Hour, about: Str?) -> Report {
     new_threats: threats,
     standings: game.satellites.filter_map(satellite => standing(game, satellite, user, past)),
   }
+}
+
+pub data Outlook { predicted_miss_m: Int, uncertainty_m: Int, collision_percent: Int }
+
+pub data ProposalView is Json {
+  id: Text,
+  from: Text,
+  to: Text,
+  pass_hour: Int,
+  offer: Burn?,
+  ask: Burn?,
+  note: Text,
+  status: Status,
+  if_accepted: Outlook?,  // while it's open
+}
+
+pub fn proposal_view(game: Game, proposal: Proposal) -> ProposalView {
+  Terms { from, to, pass_hour, offer, ask, note } = proposal.terms
+  status = proposal.status(game.hour)
+  if_accepted: Outlook? = if status is :open { outlook(game, proposal.terms) } else { none }
+  ProposalView { id: proposal.id, from, to, pass_hour, offer, ask, note, status, if_accepted }
+}
+
+fn outlook(game: Game, terms: Terms) -> Outlook {
+  forecast = game.forecast_if_agreed(terms)
+  Outlook {
+    predicted_miss_m: forecast.gap_m.abs(),
+    uncertainty_m: forecast.uncertainty_m,
+    collision_percent: forecast.collision_percent(),
+  }
+}
+
+pub fn proposal_views(game: Game, user: Str) -> List<ProposalView> {
+  game.proposals.filter(it => game.may_see(user, it)).map(it => proposal_view(game, it))
 }
