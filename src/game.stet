@@ -164,6 +164,10 @@ pub fn Game.warnings(self) -> List<Warning> { upcoming(@tracks, @tracked(), @hou
 
 // One satellite's warnings, or everyone's if no name is given.
 pub fn Game.warnings_about(self, satellite: Str?) -> List<Warning> {
+  claim if succeeds {
+    result == if satellite is some(wanted) { about(@warnings(), wanted) } else { @warnings() }
+  }
+
   name = satellite else return @warnings()
   _ = @find(name)
   about(@warnings(), name)

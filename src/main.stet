@@ -11,6 +11,7 @@ import server/members
 import server/saved_state
 import ./accounts
 import ./clock
+import ./fairness
 import ./instructing
 import ./playing
 import ./state { database }
