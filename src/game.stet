@@ -145,17 +145,17 @@ fn Game.find_own(self, user: Str, name: Str) -> Size {
 
 pub fn Game.schedule(edit self, user: Str, name: Str, plan: Plan) {
   at = @find_own(user, name)
-  @satellites[at].tank.schedule(plan, @hour)
+  @satellites[at].schedule(plan, @hour)
 }
 
 pub fn Game.cancel(edit self, user: Str, name: Str, burn_id: Str) {
   at = @find_own(user, name)
-  @satellites[at].tank.cancel(burn_id, @hour)
+  @satellites[at].cancel(burn_id, @hour)
 }
 
 pub fn Game.share(edit self, user: Str, name: Str, burn_id: Str) {
   at = @find_own(user, name)
-  @satellites[at].tank.share(burn_id)
+  @satellites[at].share(burn_id)
 }
 
 pub fn Game.tracked(self) -> List<Tracked> { @satellites.map(satellite => satellite.tracked()) }

@@ -50,11 +50,11 @@ pub fn Game.accept(edit self, user: Str, id: Str) {
   if not can_pay(@satellites[from], terms.offer) { fail Refusal.proposer_lacks_fuel }
 
   if terms.offer is some(burn) {
-    @satellites[from].tank.schedule(Plan { id, burn, sharing: :agreed }, @hour)
+    @satellites[from].schedule(Plan { id, burn, sharing: :agreed }, @hour)
   }
 
   if terms.ask is some(burn) {
-    @satellites[to].tank.schedule(Plan { id, burn, sharing: :agreed }, @hour)
+    @satellites[to].schedule(Plan { id, burn, sharing: :agreed }, @hour)
   }
 
   // Otherwise two offers that crossed in the post could both be accepted, and undo each other.

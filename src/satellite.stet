@@ -1,7 +1,7 @@
 // A satellite, with its hidden true motion.
 import server/store
-import ./burns { Capacity, Tank }
-import ./tracking { Fix, Noise, Tracked }
+import ./burns { Capacity, Plan, Tank }
+import ./tracking { Fix, Noise, Tracked, max_drift_error, max_offset_error }
 import ./tracks { Slot }
 import ./units { Hour, Name }
 
@@ -20,10 +20,21 @@ pub type Satellite {
   pub readonly name: Name,
   pub readonly operator: Operator?,  // Debris has none, so it never dodges.
   pub readonly slot: Slot,
-  pub tank: Tank,
+  pub readonly tank: Tank,
   pub readonly fix: Fix,  // the latest
   truth: Truth,
 }
+  // The fix is never further from the truth than the radar's noise, whatever is done to the plans.
+  claim -max_offset_error
+    <= @fix.offset_m
+      - @truth.offset_at(@fix.hour)
+      - @tank.plans.sum(plan => plan.burn.slide(@fix.hour))
+    <= max_offset_error
+  claim -max_drift_error
+    <= @fix.drift_m_per_hour
+      - @truth.drift_m_per_hour
+      - @tank.plans.sum(plan => plan.burn.drift_by(@fix.hour))
+    <= max_drift_error
 
 pub Satellite is store.Row
 
@@ -51,6 +62,20 @@ pub fn Satellite.sweep(edit self, now: Hour, noise: Noise) {
   @fix = measure(@truth, @tank, now, noise)
 }
 
+pub fn Satellite.schedule(edit self, plan: Plan, now: Hour) {
+  require @fix.hour <= now
+
+  @tank.schedule(plan, now)
+}
+
+pub fn Satellite.cancel(edit self, burn_id: Str, now: Hour) {
+  require @fix.hour <= now
+
+  @tank.cancel(burn_id, now)
+}
+
+pub fn Satellite.share(edit self, burn_id: Str) { @tank.share(burn_id) }
+
 pub fn Satellite.tracked(self) -> Tracked {
   Tracked { name: @name, slot: @slot, fix: @fix, shared: @tank.shared() }
 }
@@ -62,3 +87,49 @@ pub fn Satellite.is_operated_by(self, user: Str) -> Bool {
 // How many meters ahead of its mark it really is at hour `at`, if its plans don't change.
 // package.stet keeps this from every module but results.stet.
 pub fn Satellite.true_offset(self, at: Hour) -> Int { @truth.offset_at(at) + @tank.slide(at) }
+
+// Whether the service knows of every burn: each was shared, or had fired before the latest fix.
+pub spec fn Satellite.hides_nothing(self) -> Bool {
+  every plan in @tank.plans { plan.sharing is not :private or plan.burn.hour <= @fix.hour }
+}
+
+pub proof fn prediction_is_within_margin(satellite: Satellite, at: Hour) {
+  require satellite.hides_nothing() and satellite.fix.hour <= at
+
+  claim (satellite.tracked().predict(at) - satellite.true_offset(at)).abs()
+    <= satellite.tracked().margin(at)
+
+  Satellite { fix, truth, tank, .. } = satellite
+  slide_splits_at_fix(tank.plans, fix.hour, at)
+  error_builds_up(
+    fix.drift_m_per_hour,
+    truth.drift_m_per_hour,
+    tank.plans.sum(plan => plan.burn.drift_by(fix.hour)),
+    fix.hour,
+    at,
+  )
+}
+
+proof fn error_builds_up(measured: Int, natural: Int, burned: Int, fixed: Hour, at: Hour) {
+  require fixed <= at and (measured - natural - burned).abs() <= max_drift_error
+
+  claim (measured * (at - fixed) - (natural * at - natural * fixed) - burned * (at - fixed)).abs()
+    <= max_drift_error * (at - fixed)
+}
+
+// A slide is what the fix saw of it, plus the drift that the fix saw, plus the later shared burns.
+proof fn slide_splits_at_fix(plans: [Plan], fixed: Hour, at: Hour) {
+  require fixed <= at
+  require every plan in plans { plan.sharing is not :private or plan.burn.hour <= fixed }
+
+  claim plans.sum(plan => plan.burn.slide(at))
+    == plans.sum(plan => plan.burn.slide(fixed))
+      + plans.sum(plan => plan.burn.drift_by(fixed)) * (at - fixed)
+      + plans
+        .filter(plan => plan.sharing is not :private)
+        .map(plan => plan.burn)
+        .filter(burn => burn.hour > fixed)
+        .sum(burn => burn.slide(at))
+
+  if plans.size > 0 { slide_splits_at_fix(plans[..plans.size - 1], fixed, at) }
+}
