@@ -65,16 +65,29 @@ pub fn Satellite.sweep(edit self, now: Hour, noise: Noise) {
 pub fn Satellite.schedule(edit self, plan: Plan, now: Hour) {
   require @fix.hour <= now
 
+  // A pass that has happened keeps its true distance.
+  claim every at: Hour {
+    if at <= now { @true_offset(at) == (old self).true_offset(at) }
+  }
+
   @tank.schedule(plan, now)
 }
 
 pub fn Satellite.cancel(edit self, burn_id: Str, now: Hour) {
   require @fix.hour <= now
 
+  claim every at: Hour {
+    if at <= now { @true_offset(at) == (old self).true_offset(at) }
+  }
+
   @tank.cancel(burn_id, now)
 }
 
-pub fn Satellite.share(edit self, burn_id: Str) { @tank.share(burn_id) }
+pub fn Satellite.share(edit self, burn_id: Str) {
+  claim every at: Hour { @true_offset(at) == (old self).true_offset(at) }
+
+  @tank.share(burn_id)
+}
 
 pub fn Satellite.tracked(self) -> Tracked {
   Tracked { name: @name, slot: @slot, fix: @fix, shared: @tank.shared() }
