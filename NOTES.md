@@ -9,7 +9,8 @@ SPEC.md is a brief, so these were decided here. Each is the owner's to change.
 - **Is an accepted proposal binding?** Yes. Its burns can't be canceled, where any other burn can be
   until it fires.
 - **Can tracking see a burn that was never shared?** Yes, once it has fired and the next sweep has
-  measured the satellite. Until then it's in no warning.
+  measured the satellite. Until then it's in no warning. A report also shows how far each side had slid
+  by a pass that has happened, so a rival can work out the private burns that have fired.
 
 ## Rules that must always hold
 1. A warning uses only tracking data and plans that have been shared. It never uses a true position,
@@ -23,5 +24,31 @@ SPEC.md is a brief, so these were decided here. Each is the owner's to change.
    and then both of its burns are scheduled, or neither is.
 6. What has happened stays as it was. Nobody adds or cancels a burn in the past, so a true miss
    distance never changes once I've seen it.
-7. Until the week is over, no rival sees my private plans or my fuel, and no player sees a pass's true
-   distance before it happens. People outside a game see nothing of it.
+7. Until the week is over, no rival is shown my private plans or my fuel, and no player is shown a
+   pass's true distance before it happens. People outside a game see nothing of it.
+
+## Other rules
+- An instructor names each operator by their account, without asking them. One player may operate
+  several satellites.
+- Satellites can be placed and removed only before the start, and each needs its own starting mark.
+  Burns and proposals wait for the start. The first pass can be at hour 1.
+- A burn has to be for a later hour than the current one. One that has fired can still be shared, and
+  sharing can't be undone.
+- Even your own private burns are left out of your warnings and previews.
+- `collision_percent` is an estimate from the latest sweep alone, and assumes that no plan changes.
+- An encounter is `created_by_dodge` if its outcome (clear, close or collision) is worse than it would
+  have been had neither satellite ever burned.
+- A proposal is about a real pass with an operated satellite, and its burns come before that pass. Only
+  its two sides and the instructor see it.
+- An open proposal holds no fuel. If the proposer has since committed what their offer needs, accepting
+  is refused, and the receiver is told why.
+- A proposal expires at the hour of its first burn. Accepting one supersedes the other open ones about
+  the same pass.
+- The instructor sees every plan and fuel gauge, and so does everyone once the week is over.
+- A game's clock runs on while the server is down, and the game catches up when it's back. After a
+  skip, the new hour lasts its full length.
+- An instructor has at most 100 games. A game has 2 to 16 tracks, at most 30 satellites and 2,000 passes,
+  and an hour of 1 to 86,400 seconds. A track has a lap of 1 to 168 hours and at most 32 crossings.
+- A satellite starts within 50 km of its mark, drifts at most 100 m an hour, has at most 100 units of
+  fuel, and makes at most 30 proposals. A note has at most 200 characters, and a title 80.
+- Accounts can't be deleted.

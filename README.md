@@ -1,3 +1,106 @@
 # Who Moves First
 
-A slow game for satellite operators, as an HTTP service. SPEC.md has the brief, and NOTES.md the rules.
+A slow game for satellite operators, as an HTTP service that stores its data. An instructor puts
+satellites on tracks that cross. For a week, players get uncertain warnings of close passes, and decide
+whether to spend scarce fuel now, wait for better tracking, or talk the other side into moving.
+
+## Run it
+
+    stet build
+    tmp/main
+
+It listens on 127.0.0.1:8080 and saves to data/. `HOST`, `PORT` and `DATA` change those, and `HOSTS`
+lists the names that it answers to. In another shell:
+
+    url=http://127.0.0.1:8080
+    join() { curl -s $url/join -d "name=$1&password=a+long+password" | sed 's/.*"token":"\([^"]*\)".*/\1/'; }
+    ida=$(join ida) ann=$(join ann) bob=$(join bob) cyd=$(join cyd)
+    game=$url/games/$(examples/week.sh $url $ida ann bob cyd)
+    as() { token=$1; shift; curl -s -w '\n' -H "Authorization: Bearer $token" "$@"; }
+
+    as $ida -X POST $game/start
+    as $ann "$game/warnings?satellite=aster"
+    as $ann "$game/satellites/aster/preview?hour=2&direction=behind&fuel=2"
+    id=$(as $ann $game/proposals --json '{"from": "aster", "to": "birch", "pass_hour": 30,
+      "offer": {"hour": 2, "direction": "behind", "fuel": 1},
+      "ask": {"hour": 2, "direction": "ahead", "fuel": 1}, "note": "Split it?"}' | cut -d '"' -f 4)
+    as $bob -X POST $game/proposals/$id/accept
+    as $cyd $game/satellites/cedar/burns --json '{"hour": 20, "direction": "ahead", "fuel": 1, "shared": false}'
+    as $ida $game/skip --json '{"to_hour": 110}'
+    as $ann $game/report
+
+## How it plays
+
+- **Time.** A week is 168 hours. Each lasts a real hour, unless the instructor sets
+  `seconds_per_hour` or skips ahead.
+- **Tracks.** A track is a ring of `lap_hours` marks, and every satellite moves on by one mark an hour.
+  Tracks that name the same crossing meet there. Two satellites on one crossing in the same hour make
+  a *pass*.
+- **Distance.** Each satellite is really some meters ahead of its mark or behind it, and drifts. Only
+  the instructor knows by how much. A pass's miss distance is the difference between the two. Under
+  500 m is close, and under 200 m is a collision.
+- **Burns.** Each unit of fuel slides a satellite 10 m an hour, from the burn's hour to the end of the
+  week. So an early burn is cheap, and any burn changes later passes. A burn is shared or private.
+  It commits its fuel at once, and can be canceled until it fires.
+- **Tracking.** Radar measures every satellite each 6 hours, with noise. A prediction is good to
+  50 m, plus 16 m for each hour from that sweep to the pass: 818 m two days out, and 146 m or less at
+  the end.
+- **Warnings** cover the next 72 hours. A pass is a `threat` if it could be close, a `new_threat` if
+  shared burns made it one, and `cleared` if they made it safe. `ahead` names the satellite that should
+  get there first. If both sides dodge the same way, they gain nothing.
+- **Proposals** offer a burn, ask for one, or both. Accepting schedules both, shared and binding.
+- **Score.** A satellite gets a point for each unit of fuel that it has left, and loses 20 for each
+  collision.
+
+## Routes
+
+`POST /join` and `POST /login` take a `name` and a `password`, and return a `token`. The rest need it
+as a bearer token, and `POST /logout` ends it. A refusal is `{"error": CODE, "message": …}`, and
+src/refusal.stet lists the game's codes. Send an `idempotency-key` header to make a write safe to retry.
+Below, `G` is `/games/ID` and `S` is `G/satellites/NAME`.
+
+| Who | Route | Takes or gives |
+|-|-|-|
+| Anyone | `POST /games` | `title`, `tracks` (see examples/week.sh), and optionally `seconds_per_hour` |
+| | `GET /games` | Your games, 50 at a time. Pass `next` back as `?from=` |
+| Instructor | `POST G/satellites` | `name`, `track`, `mark`, and optionally `operator` (none for debris), `offset_m`, `drift_m_per_hour` and `fuel` (10) |
+| | `DELETE S`, `DELETE G` | |
+| | `GET G/truth` | The whole week's true passes, if no plan changes |
+| | `POST G/start`, `POST G/skip` | A skip takes `to_hour` |
+| In the game | `GET G` | The hour, tracks, satellites, shared burns, and your own burns and fuel |
+| | `GET G/warnings` | Optionally `?satellite=` |
+| | `GET S/preview?hour=&direction=&fuel=` | Any satellite's warnings, if it shared that burn |
+| | `GET G/report` | True misses, the encounters and threats that dodges created, fuel and scores. Optionally `?satellite=` and `?after_hour=` |
+| | `GET G/proposals` | Yours, with what each open one would do to its pass |
+| Operator | `POST S/burns` | `hour`, `direction` (`ahead` or `behind`), `fuel` and `shared` |
+| | `POST S/burns/ID/share`, `DELETE S/burns/ID` | |
+| | `POST G/proposals` | `from`, `to`, `pass_hour`, an `offer` or an `ask` or both, and optionally a `note` |
+| | `POST G/proposals/ID/accept`, `/decline` or `/withdraw` | |
+
+## What's checked
+
+The numbers are those of the rules in NOTES.md.
+
+**Proved**
+- (1) Two games with the same tracks, hour, satellite names and marks, tracking data and shared plans get
+  the same warnings, whatever their true positions and private plans are.
+- (2) A warning in one satellite's list is in the other satellite's too, with the same numbers.
+- (3) A satellite's tank refuses a burn exactly when it needs more fuel than is uncommitted, or its hour
+  has come. A satellite's burns never add up to more than it started with.
+- (4) If every burn of two satellites is shared or has been measured, and no plan changes, then their true
+  miss is within the warning's uncertainty, and a pass that will be close is rated a threat. A later
+  sweep gives a smaller uncertainty. Finding the passes to rate is only tested.
+- (6) Scheduling, canceling or sharing a burn doesn't change where a satellite was at any hour so far.
+- (7) Until the week is over, a rival's view of a satellite has no private burn, fuel gauge or score. A
+  report has no pass that's still to come, and only the instructor is given the whole week's truth.
+
+**Checked on every write.** A satellite's plans change only at its operator's request, or when their
+open offer is taken up by its receiver (5). Time doesn't go back, and fired burns stay as they were (6).
+
+**Only tested**
+- That the routes pass the right caller to those functions and send what they return, and that
+  outsiders see nothing of a game.
+- Previews, proposals (including that both burns are scheduled or neither is), scores,
+  `collision_percent` and which encounters a dodge created.
+- The motion itself. Generated weeks are compared with a model that flies an hour at a time.
+- The clock, races for the same fuel, crashes and disk faults, and the largest allowed game.
