@@ -102,5 +102,5 @@ open offer is taken up by its receiver (5). Time doesn't go back, and fired burn
   outsiders see nothing of a game.
 - Previews, proposals (including that both burns are scheduled or neither is), scores,
   `collision_percent` and which encounters a dodge created.
-- The motion itself. Generated weeks are compared with a model that flies an hour at a time.
+- That tracking is noisy, and the motion itself. Generated weeks are compared with a model that flies an hour at a time.
 - The clock, races for the same fuel, crashes and disk faults, and the largest allowed game.

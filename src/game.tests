@@ -113,3 +113,10 @@ test "a preview shows what sharing that burn would" {
   expect previewed == game.warnings() and previewed[0].predicted_miss_m == 1600
   expect game.preview("b", plan(0, :ahead, 1).burn) fails :hour_has_come
 }
+
+test "an hour lasts as long as the instructor chose" {
+  var game = Game("Quick", "ida", empty_game("ida").tracks, 5), rng = random.new(1)
+  game.start("ida", Moment.epoch())
+  game.tick(edit rng)
+  expect game.next_hour_at() == Moment.epoch() + 10s
+}

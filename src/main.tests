@@ -201,6 +201,24 @@ test "both operators are sent the same warning, which follows shared burns" {
   })
 }
 
+// The true miss here is 0, so noise that was missing or repeated would give the same number each
+// time.
+test "each sweep draws new noise, whether the hour is skipped to or comes by itself" {
+  with_server(() => {
+    Duel { game, ida, ann, .. } = start_duel()
+    is_skipped = each(true, false)
+    var errors = Set<Int>()
+    for sweep in 1..=7 {
+      if is_skipped { skip(ida, game, 6 * sweep) } else { wait(361m, jumps: 10) }
+      seen = ann.get("{game}/warnings")
+      expect seen.int_at("hour") == 6 * sweep and seen.body == ann.get("{game}/warnings").body
+      errors.add(seen.int_at("warnings.0.predicted_miss_m"))
+    }
+
+    expect errors.size >= 4
+  })
+}
+
 test "Bo can't tell that Ann has a private plan" {
   set_time_limit(5m)
   two_worlds.run(with_server, worlds => {
