@@ -219,6 +219,40 @@ test "each sweep draws new noise, whether the hour is skipped to or comes by its
   })
 }
 
+type Measured = on_placing | in_a_skip | by_the_clock
+
+// Twenty games are set up alike, with a true miss of 0 at hour 48, so a prediction is all error.
+test "every kind of fix is out in both position and drift, by an amount that can't be foreseen" {
+  with_server(() => {
+    ida = sign_up("ida")
+    games = List.filled_by(20, _ => create_game(ida))
+    for game in games {
+      for (name, track) in [("a", "polar"), ("b", "low")] {
+        debris = json.object().put("name", name).put("track", track).put("mark", 0)
+        expect ida.post("{game}/satellites", debris.finish()).status() == 201
+      }
+
+      expect ida.post("{game}/start", "").status() == 200
+    }
+
+    measured = each(Measured.all)
+    match measured {
+      :on_placing => {}
+      :in_a_skip => for game in games { skip(ida, game, 6) }
+      :by_the_clock => wait(361m, jumps: 10)
+    }
+
+    hours_left = if measured is :on_placing { 48 } else { 42 }
+    warned = games.map(game => ida.get("{game}/warnings"))
+    expect warned.all(it => it.int_at("warnings.0.uncertainty_m") == 50 + 16 * hours_left)
+
+    errors = warned.map(it => it.int_at("warnings.0.predicted_miss_m"))
+    expect Set.of(errors).size >= 15
+    expect errors.count(error => error > 100) >= 10  // Position alone gives at most 50 m.
+    expect errors.count(error => error % hours_left != 0) >= 15  // Drift alone gives a multiple.
+  })
+}
+
 test "Bo can't tell that Ann has a private plan" {
   set_time_limit(5m)
   two_worlds.run(with_server, worlds => {

@@ -5,7 +5,7 @@ import ./burns { Burn, Direction, Plan, Sharing, Units }
 import ./game { Game }
 import ./proposals { Terms }
 import ./satellite { Drift, Offset, Operator, Satellite, Truth }
-import ./tracking { Noise }
+import ./tracking { Noise, draw_noise }
 import ./tracks { Mark, Slot, Tracks }
 import ./units { Hour, Name }
 
@@ -19,7 +19,16 @@ pub fn empty_game(instructor: Str) -> Game {
   Game("Week one", instructor, json.decode<Tracks>(two_tracks), 3600)
 }
 
-const no_noise = Noise { offset_m: 0, drift_m_per_hour: 0 }
+// Noise can only be drawn, so this draws until it gets none.
+fn draw_no_noise() -> Noise {
+  var rng = random.new(1)
+  loop {
+    noise = draw_noise(edit rng)
+    if noise.offset_m == 0 and noise.drift_m_per_hour == 0 { return noise }
+  }
+}
+
+const no_noise = draw_no_noise()
 
 pub fn satellite(
   name: Name,

@@ -46,6 +46,8 @@ pub fn Satellite.new(
   fuel: Capacity,
   noise: Noise,
 ) -> Satellite {
+  claim result.has_fix(0, noise)
+
   tank = Tank(fuel)
   Satellite { name, operator, slot, fix: measure(truth, tank, 0, noise), tank, truth }
 }
@@ -59,7 +61,17 @@ fn measure(truth: Truth, tank: Tank, now: Hour, noise: Noise) -> Fix {
 }
 
 pub fn Satellite.sweep(edit self, now: Hour, noise: Noise) {
+  claim @has_fix(now, noise)
+
   @fix = measure(@truth, @tank, now, noise)
+}
+
+// Whether the fix is for that hour, and is out by all of that noise, in position and in speed.
+pub spec fn Satellite.has_fix(self, hour: Hour, noise: Noise) -> Bool {
+  @fix.hour == hour
+    and @fix.offset_m == @true_offset(hour) + noise.offset_m
+    and @fix.drift_m_per_hour
+      == @truth.drift_m_per_hour + @tank.drift(hour) + noise.drift_m_per_hour
 }
 
 pub fn Satellite.schedule(edit self, plan: Plan, now: Hour) {

@@ -14,8 +14,8 @@ pub const max_drift_error = 8
 pub type OffsetError = Int where -max_offset_error <= it <= max_offset_error
 pub type DriftError = Int where -max_drift_error <= it <= max_drift_error
 
-// How far off one measurement is.
-pub data Noise { offset_m: OffsetError, drift_m_per_hour: DriftError }
+// How far off one measurement is. Other modules can't build one, so they have to draw it.
+pub type Noise { pub readonly offset_m: OffsetError, pub readonly drift_m_per_hour: DriftError }
 
 pub fn draw_noise(edit rng: Rng) -> Noise {
   Noise {
