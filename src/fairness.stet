@@ -1,12 +1,22 @@
 // Proofs that warnings are fair and honest. None of this runs.
-import ./burns { Plan }
+import ./burns { Burn, Plan }
 import ./game { Game }
+import ./proposals { Proposal }
+import ./refusal { Refusal }
 import ./results { encounter }
 import ./satellite { Satellite, prediction_is_within_margin }
 import ./tracking { Tracked }
 import ./tracks { Pass }
 import ./units { Hour }
+import ./views { proposal_view, report }
 import ./warnings { about, forecast, warning }
+
+// A refusal can give a secret away too, so the proofs compare those as well as replies.
+pub type Outcome<T> = replied(T) | refused(Refusal)
+
+pub fn outcome<T>(reply: fn() -> T fails Refusal) -> Outcome<T> {
+  :replied(reply() catch refusal { return :refused(refusal) })
+}
 
 spec fn is_announced(plan: Plan) -> Bool { plan.sharing is :shared or plan.sharing is :agreed }
 
@@ -20,15 +30,74 @@ spec fn look_alike(one: Satellite, other: Satellite) -> Bool {
       == other.tank.plans.filter(plan => is_announced(plan))
 }
 
+pub spec fn are_tracked_alike(one: Game, other: Game) -> Bool {
+  one.tracks == other.tracks
+    and one.hour == other.hour
+    and one.satellites.size == other.satellites.size
+    and every i in 0..one.satellites.size { look_alike(one.satellites[i], other.satellites[i]) }
+}
+
 // Warnings use only tracking data and shared plans: two games that agree on those get the same
 // ones.
 pub proof fn secrets_change_no_warning(one: Game, other: Game) {
-  require one.tracks == other.tracks and one.hour == other.hour
-  require one.satellites.size == other.satellites.size
-  require every i in 0..one.satellites.size { look_alike(one.satellites[i], other.satellites[i]) }
+  require are_tracked_alike(one, other)
 
   claim one.tracked() == other.tracked()
   claim one.warnings() == other.warnings()
+}
+
+proof fn is_found_alike(one: Game, other: Game, name: Str) {
+  require are_tracked_alike(one, other)
+
+  spec at = one.satellites.find_where(it => it.name == name)
+  claim at == other.satellites.find_where(it => it.name == name)
+  claim if at is some(i) { one.satellites[i].tracked() == other.satellites[i].tracked() }
+}
+
+// The same goes for every other prediction that players are sent, and for its refusals.
+pub fn secrets_change_no_list(one: Game, other: Game, satellite: Str?) -> Bool fails nothing {
+  proved require are_tracked_alike(one, other)
+
+  claim result
+
+  outcome(() => one.warnings_about(satellite)) == outcome(() => other.warnings_about(satellite))
+}
+
+pub fn secrets_change_no_preview(one: Game, other: Game, satellite: Str, burn: Burn) -> Bool
+    fails nothing {
+  proved require are_tracked_alike(one, other)
+
+  claim result
+
+  proof secrets_change_no_warning(one, other)
+  outcome(() => one.preview(satellite, burn)) == outcome(() => other.preview(satellite, burn))
+}
+
+pub fn secrets_change_no_proposal(one: Game, other: Game, proposal: Proposal) -> Bool
+    fails nothing {
+  proved require are_tracked_alike(one, other)
+
+  claim result
+
+  proof secrets_change_no_warning(one, other)
+  proof is_found_alike(one, other, proposal.terms.from)
+  proof is_found_alike(one, other, proposal.terms.to)
+  outcome(() => proposal_view(one, proposal)) == outcome(() => proposal_view(other, proposal))
+}
+
+pub fn secrets_change_no_new_threat(
+  one: Game,
+  other: Game,
+  user: Str,
+  after_hour: Hour,
+  satellite: Str?,
+) -> Bool fails nothing {
+  proved require are_tracked_alike(one, other)
+
+  claim result
+
+  outcome(() => report(one, user, after_hour, satellite).new_threats)
+    == outcome(() => report(other, user, after_hour, satellite).new_threats)
 }
 
 // A warning in one satellite's list is in the other's too, with the same numbers.

@@ -293,6 +293,31 @@ fn propose(ann: TestClient, game: Str) -> Text {
   "{game}/proposals/{reply.text_at("id")}"
 }
 
+// The earlier two-worlds test tries these. With them, this scene is too large to run.
+const writes_apart_from_proposals = [
+  "POST /join",
+  "POST /login",
+  "POST /logout",
+  "POST /games",
+  "DELETE /games/:id",
+  "POST /games/:id/satellites",
+  "DELETE /games/:id/satellites/:name",
+  "POST /games/:id/start",
+  "POST /games/:id/skip",
+  "POST /games/:id/satellites/:name/burns",
+  "DELETE /games/:id/satellites/:name/burns/:burn",
+  "POST /games/:id/satellites/:name/burns/:burn/share",
+]
+
+test "Bo can't tell from Ann's proposal that she has a private plan" {
+  set_time_limit(5m)
+  two_worlds.run(with_server, worlds => {
+    Duel { game, ann, bo, .. } = start_duel()
+    _ = propose(ann, game)
+    _ = worlds.secretly(owner: ann, outsiders: [bo], () => burn(ann, game, "a", 8, 6))
+  }, except: writes_apart_from_proposals)
+}
+
 test "a proposal's prediction becomes the warning once it's accepted" {
   with_server(() => {
     Duel { game, ida, ann, bo } = start_duel()
