@@ -8,6 +8,9 @@ SPEC.md is a brief, so these were decided here. Each is the owner's to change.
   out for the rest of the week.
 - **Is an accepted proposal binding?** Yes. Its burns can't be canceled, where any other burn can be
   until it fires.
+- **Does an open offer commit fuel?** Yes, until it's answered, withdrawn or expires, and each offer
+  holds its own, even if two are about the same pass. Otherwise accepting could fail for lack of the
+  proposer's fuel, which would give their private plans away and break rule 7.
 - **Can tracking see a burn that was never shared?** Yes, once it has fired and the next sweep has
   measured the satellite. Until then it's in no warning. A report also shows how far each side had slid
   by a pass that has happened, so a rival can work out the private burns that have fired.
@@ -40,8 +43,10 @@ SPEC.md is a brief, so these were decided here. Each is the owner's to change.
   have been had neither satellite ever burned.
 - A proposal is about a real pass with an operated satellite, and its burns come before that pass. Only
   its two sides and the instructor see it.
-- An open proposal holds no fuel. If the proposer has since committed what their offer needs, accepting
-  is refused, and the receiver is told why.
+- An ask holds none of the receiver's fuel. They need it when they accept, and may then use what their
+  own offers about that pass held.
+- In a game that was saved before offers held fuel, every proposal that was open with an offer has
+  expired.
 - A proposal expires at the hour of its first burn. Accepting one supersedes the other open ones about
   the same pass.
 - The instructor sees every plan and fuel gauge, and so does everyone once the week is over.

@@ -49,6 +49,7 @@ lists the names that it answers to. In another shell:
   shared burns made it one, and `cleared` if they made it safe. `ahead` names the satellite that should
   get there first. If both sides dodge the same way, they gain nothing.
 - **Proposals** offer a burn, ask for one, or both. Accepting schedules both, shared and binding.
+  An offer commits its fuel while it's open, and your fuel gauge shows that as `offered`.
 - **Score.** A satellite gets a point for each unit of fuel that it has left, and loses 20 for each
   collision.
 

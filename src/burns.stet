@@ -65,7 +65,8 @@ pub fn Tank.shared(self) -> List<Burn> {
 // The fuel that's still on board, including what later burns will need.
 pub fn Tank.remaining(self, now: Hour) -> Int { @capacity - @fired(now).sum(burn => burn.fuel) }
 
-pub fn Tank.uncommitted(self) -> Int {
+// The fuel that no plan needs. Some of it may be held for an open offer.
+pub fn Tank.unplanned(self) -> Int {
   claim 0 <= result <= @capacity
 
   @capacity - @plans.sum(plan => plan.burn.fuel)
@@ -73,7 +74,7 @@ pub fn Tank.uncommitted(self) -> Int {
 
 pub fn Tank.refusal(self, burn: Burn, now: Hour) -> Refusal? {
   if burn.hour <= now { return :hour_has_come }
-  if burn.fuel > @uncommitted() { return :not_enough_fuel }
+  if burn.fuel > @unplanned() { return :not_enough_fuel }
   none
 }
 

@@ -11,12 +11,12 @@ test "a burn slides its satellite 10 m an hour for each unit, from its hour on" 
 test "fuel is committed when a burn is scheduled, and spent when it fires" {
   var tank = Tank(10)
   tank.schedule(plan("first", 5, 6), 0)
-  expect tank.uncommitted() == 4 and tank.remaining(4) == 10 and tank.remaining(5) == 4
+  expect tank.unplanned() == 4 and tank.remaining(4) == 10 and tank.remaining(5) == 4
   expect tank.schedule(plan("second", 9, 5), 0) fails :not_enough_fuel
   expect tank.schedule(plan("second", 9, 5), 6) fails :not_enough_fuel
 
   tank.schedule(plan("second", 9, 4), 0)
-  expect tank.uncommitted() == 0
+  expect tank.unplanned() == 0
 }
 
 test "canceling frees a burn's fuel, until it fires" {
@@ -26,7 +26,7 @@ test "canceling frees a burn's fuel, until it fires" {
   expect tank.cancel("other", 0) fails :no_such_burn
 
   tank.cancel("first", 4)
-  expect tank.uncommitted() == 10
+  expect tank.unplanned() == 10
 }
 
 test "a burn can't be scheduled for an hour that has come" {

@@ -1,10 +1,10 @@
 // One training week. Nothing here uses a port: the routes pass in the time, the noise and the ids.
-part negotiating
+part negotiating, upgrading
 
 import random { Rng }
 import server/store
 import ./burns { Burn, Plan }
-import ./proposals { Proposal, Terms }
+import ./proposals { Proposal, Terms, after_accepting, offered }
 import ./refusal { Refusal }
 import ./satellite { Satellite }
 import ./tracking { Tracked, draw_noise, sweep_hours }
@@ -34,8 +34,19 @@ pub type Game {
   pub readonly proposals: List<Proposal> = [],
 }
   claim (@stage is :over) == (@hour == week_hours)
-
-pub Game is store.Row
+  claim if @stage is :setting_up { @proposals.is_empty() }
+  // allow(slow-guard): A game has at most 30 satellites.
+  claim every i in 0..@satellites.size {
+    every j in 0..i { @satellites[i].name != @satellites[j].name }
+  }
+  claim every proposal in @proposals { proposal.terms.from != proposal.terms.to }
+  // Plans and open offers never add up to more than a satellite started with.
+  // allow(slow-guard): Each satellite makes at most 30 proposals.
+  claim every satellite in @satellites {
+    satellite.tank.plans.sum(plan => plan.burn.fuel)
+        + @proposals.sum(it => it.holds(satellite.name, @hour))
+      <= satellite.tank.capacity
+  }
 
 pub fn Game.new(
   take title: Title,
@@ -69,6 +80,10 @@ fn Game.check_running(self) {
 
 // The position of a satellite in the game's list.
 pub fn Game.find(self, name: Str) -> Size {
+  claim if succeeds {
+    result < @satellites.size and @satellites[result].name == name
+  }
+
   @satellites.find_where(satellite => satellite.name == name) else fail Refusal.no_such_satellite
 }
 
@@ -137,14 +152,39 @@ fn Game.begin_next_hour(edit self, began: Moment, edit rng: Rng) {
 
 // The position of a satellite that this user may steer now.
 fn Game.find_own(self, user: Str, name: Str) -> Size {
+  claim if succeeds {
+    result < @satellites.size and @satellites[result].name == name
+  }
+
   at = @find(name)
   if not @satellites[at].is_operated_by(user) { fail Refusal.not_your_satellite }
   @check_running()
   at
 }
 
+// The fuel that neither a plan nor an open offer needs.
+pub fn Game.uncommitted(self, satellite: Satellite) -> Int {
+  claim result
+    == satellite.tank.capacity
+      - satellite.tank.plans.sum(plan => plan.burn.fuel)
+      - @proposals.sum(it => it.holds(satellite.name, @hour))
+
+  satellite.tank.unplanned() - offered(@proposals, satellite.name, @hour)
+}
+
 pub fn Game.schedule(edit self, user: Str, name: Str, plan: Plan) {
+  // While the week runs, an operator's burn is refused exactly if it's late or short of fuel.
+  claim every it in old @satellites {
+    if it.name == name and it.is_operated_by(user) and @stage is :running(_) {
+      committed = it.tank.plans.sum(planned => planned.burn.fuel)
+        + @proposals.sum(proposal => proposal.holds(it.name, @hour))
+      fails == (plan.burn.hour <= @hour or committed + plan.burn.fuel > it.tank.capacity)
+    }
+  }
+
   at = @find_own(user, name)
+  if plan.burn.hour <= @hour { fail Refusal.hour_has_come }
+  if plan.burn.fuel > @uncommitted(@satellites[at]) { fail Refusal.not_enough_fuel }
   @satellites[at].schedule(plan, @hour)
 }
 

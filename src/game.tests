@@ -1,4 +1,4 @@
-import ./samples { duel, empty_game, plan, satellite, skip_to }
+import ./samples { duel, empty_game, plan, satellite, skip_to, split_dodge }
 import ./tracks { Crossing, Track }
 
 test "a satellite needs a free mark on a real track, and its own name" {
@@ -119,4 +119,20 @@ test "an hour lasts as long as the instructor chose" {
   game.start("ida", Moment.epoch())
   game.tick(edit rng)
   expect game.next_hour_at() == Moment.epoch() + 10s
+}
+
+test "the open offers of a game that was saved before they held fuel all lapse" {
+  var game = duel()
+  game.schedule("ann", "a", plan(9, :ahead, each(1, 9)))
+  proposals: List<Proposal> = [
+    Proposal { id: "offer", terms: split_dodge() },
+    Proposal { id: "ask", terms: Terms { ..split_dodge(), offer: none } },
+    Proposal { id: "answered", terms: split_dodge(), answer: :declined },
+  ]
+
+  Game { title, instructor, tracks, satellites, seconds_per_hour, stage, .. } = game
+  saved = GameV1 { title, instructor, tracks, satellites, seconds_per_hour, stage, proposals }
+  upgraded = Game.upgrade(saved)
+  expect upgraded.proposals.map(it => it.status(0)) == [:expired, :open, :declined]
+  expect Game { ..upgraded, proposals: [] } == game
 }

@@ -313,8 +313,20 @@ test "Bo can't tell from Ann's proposal that she has a private plan" {
   set_time_limit(5m)
   two_worlds.run(with_server, worlds => {
     Duel { game, ann, bo, .. } = start_duel()
-    _ = propose(ann, game)
-    _ = worlds.secretly(owner: ann, outsiders: [bo], () => burn(ann, game, "a", 8, 6))
+    (first, second) = (propose(ann, game), propose(ann, game))
+    _ = worlds.secretly(owner: ann, outsiders: [bo], () => {
+      // She takes all the fuel that she can get, and tries for the offers' too.
+      greedy = burn(ann, game, "a", 8, 10)
+      if greedy.status() == 201 { greedy } else { burn(ann, game, "a", 8, 6) }
+    })
+
+    _ = bo.get("{game}/proposals")
+    _ = bo.post(
+      "{game}/proposals",
+      `{"from":"b","to":"a","pass_hour":144,"ask":{"hour":9,"direction":"ahead","fuel":5}}`,
+    )
+    for answer in ["withdraw", "decline"] { _ = bo.post("{first}/{answer}", "") }
+    _ = bo.post("{second}/accept", "")
   }, except: writes_apart_from_proposals)
 }
 
@@ -354,25 +366,35 @@ test "a third player can't see or answer a proposal" {
   })
 }
 
-test "when an acceptance races the proposer, both burns are scheduled or neither is" {
+test "when an acceptance races a withdrawal, both burns are scheduled or neither is" {
   with_server(() => {
     Duel { game, ida, ann, bo } = start_duel()
     proposal = propose(ann, game)
-    spends_fuel = each(true, false)
     statuses = simulate(only: [], () => tasks.map_index(2, i => {
       if i == 0 { return bo.post("{proposal}/accept", "").status() }
-      if spends_fuel {
-        burn(ann, game, "a", 9, 9).status()
-      } else {
-        ann.post("{proposal}/withdraw", "").status()
-      }
+      ann.post("{proposal}/withdraw", "").status()
     }))
 
-    expect statuses.count(status => status == 409) == 1
+    expect statuses.sorted() == [204, 409]
     seen = ida.get(game)
     left = [0, 1].map(at => seen.int_at("satellites.{at}.fuel.uncommitted"))
-    expect left
-      == if statuses[0] == 204 { [8, 7] } else if spends_fuel { [1, 10] } else { [10, 10] }
+    expect left == if statuses[0] == 204 { [8, 7] } else { [10, 10] }
+  })
+}
+
+test "when an acceptance races the proposer's burn for its fuel, the acceptance wins" {
+  with_server(() => {
+    Duel { game, ida, ann, bo } = start_duel()
+    proposal = propose(ann, game)
+    expect ann.get(game).json_at("satellites.0.fuel")
+      == `{"remaining":10,"offered":2,"uncommitted":8}`
+    replies = simulate(only: [], () => tasks.map_index(2, i => {
+      if i == 0 { bo.post("{proposal}/accept", "") } else { burn(ann, game, "a", 9, 9) }
+    }))
+
+    expect replies.map(it => it.status()) == [204, 409]
+    seen = ida.get(game)
+    expect [0, 1].map(at => seen.int_at("satellites.{at}.fuel.uncommitted")) == [8, 7]
   })
 }
 

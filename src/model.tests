@@ -7,6 +7,7 @@ import ./proposals { Terms }
 import ./results
 import ./samples { satellite, skip_to }
 import ./tracks { Tracks }
+import ./units { Hour }
 
 type Who = Int where 0 <= it < 3
 type Delay = Int where 0 <= it <= 12
@@ -16,7 +17,22 @@ type Wander = Int where -10 <= it <= 10
 
 data Move { delay: Delay, direction: Direction, fuel: Small }
 
-type Step = burn(Who, Move, Bool) | cancel(Who) | share(Who) | agree(Move, Move) | wait(Small)
+type Hop = Int where 1 <= it <= 2
+
+// A proposal goes to the satellite that's `hop` places on from its sender.
+data Deal { from: Who, hop: Hop, offer: Move?, ask: Move? }
+
+// `accept` answers the oldest open proposal, and the two after it the newest.
+type Step =
+  | burn(Who, Move, Bool)
+  | cancel(Who)
+  | share(Who)
+  | wait(Small)
+  | agree(Deal)
+  | propose(Deal)
+  | accept
+  | decline
+  | withdraw
 
 // Each satellite has its own track and is at mark 0 at hour 0. They cross at marks 0.
 const laps = [4, 6, 9]
@@ -37,12 +53,27 @@ data Craft {
   last_secret_burn: Int = -1,
 }
 
-data Model { crafts: List<Craft>, hour: Int = 0, misses: List<(Int, Int)> = [] }
+data Open { id: Text, from: Int, to: Int, offer: Waiting?, ask: Waiting? }
 
-fn Craft.free_fuel(self) -> Int { @fuel - @waiting.sum(it => it.push.abs()) }
+data Model {
+  crafts: List<Craft>,
+  hour: Int = 0,
+  misses: List<(Int, Int)> = [],
+  open: List<Open> = [],
+  senders: List<Int> = [],
+}
+
+fn cost(burn: Waiting?) -> Int { (burn?.push else 0).abs() }
+
+fn Model.free_fuel(self, who: Int) -> Int {
+  planned = @crafts[who].waiting.sum(it => it.push.abs())
+  @crafts[who].fuel - planned - @open.filter(it => it.from == who).sum(it => cost(it.offer))
+}
 
 fn Model.fly_one_hour(edit self) {
   @hour += 1
+  hour = @hour
+  @open.retain(it => it.offer?.hour != hour and it.ask?.hour != hour)
   for edit craft in @crafts {
     craft.offset += craft.speed
     for burn in craft.waiting.filter(it => it.hour == @hour) {
@@ -75,13 +106,61 @@ fn works<E>(action: fn() fails E) -> Bool {
   true
 }
 
+// Each pair's proposals are about its last pass of the week.
+fn propose(edit game: Game, edit model: Model, deal: Deal, id: Str) -> Bool {
+  (now, from, to) = (model.hour, deal.from, (deal.from + deal.hop) % 3)
+  pass_hour: Hour = match from + to {
+    1 => 168
+    2 => 144
+    else => 162
+  }
+
+  terms = Terms {
+    from: "s{from}",
+    to: "s{to}",
+    pass_hour,
+    offer: deal.offer.map(move => move.burn(now)),
+    ask: deal.ask.map(move => move.burn(now)),
+  }
+
+  [offer, ask] = [deal.offer, deal.ask].map(side => {
+    side.map(move => Waiting { ..move.waiting(id, now, true), is_binding: true })
+  }) else panic("there are two sides")
+
+  hours = [offer, ask].filter_map(side => side?.hour)
+  is_allowed = not hours.is_empty()
+    and hours.all(hour => now < hour < pass_hour)
+    and cost(offer) <= model.free_fuel(from)
+    and model.senders.count(it => it == from) < 30
+  expect works(() => game.propose("p{from}", id, terms)) == is_allowed
+  if is_allowed {
+    model.open.push(Open { id, from, to, offer, ask })
+    model.senders.push(from)
+  }
+
+  is_allowed
+}
+
+// Only the receiver's own fuel can stand in the way.
+fn accept(edit game: Game, edit model: Model, at: Int) {
+  Open { id, from, to, offer, ask } = copy model.open[at]
+  var agreed = copy model
+  agreed.open.retain(it => it.from + it.to != from + to)
+  if offer is some(burn) { agreed.crafts[from].waiting.push(burn) }
+  if ask is some(burn) { agreed.crafts[to].waiting.push(burn) }
+
+  is_allowed = agreed.free_fuel(to) >= 0
+  expect works(() => game.accept("p{to}", id)) == is_allowed
+  if is_allowed { model = agreed }
+}
+
 fn take_step(edit game: Game, edit model: Model, step: Step, id: Str) {
   now = model.hour
   match step {
     :burn(who, move, is_shared) => {
       plan = Plan { id, burn: move.burn(now), sharing: if is_shared { :shared } else { :private } }
       wanted = move.waiting(id, now, is_shared)
-      is_allowed = wanted.hour > now and move.fuel <= model.crafts[who].free_fuel()
+      is_allowed = wanted.hour > now and move.fuel <= model.free_fuel(who)
       expect works(() => game.schedule("p{who}", "s{who}", plan)) == is_allowed
       if is_allowed { model.crafts[who].waiting.push(wanted) }
     }
@@ -94,30 +173,13 @@ fn take_step(edit game: Game, edit model: Model, step: Step, id: Str) {
       game.share("p{who}", "s{who}", burn.id)
       burn.is_shared = true
     }
-    :agree(offer, ask) => {
-      terms = Terms {
-        from: "s0",
-        to: "s1",
-        pass_hour: 168,
-        offer: offer.burn(now),
-        ask: ask.burn(now),
-      }
-
-      sides = [offer, ask].map(move => Waiting { ..move.waiting(id, now, true), is_binding: true })
-      is_allowed = every who, side in sides {
-        now < side.hour < 168 and side.push.abs() <= model.crafts[who].free_fuel()
-      }
-
-      has_room = game.proposals.size < 30
-      expect works(() => {
-        game.propose("p0", id, terms)
-        game.accept("p1", id)
-      }) == (is_allowed and has_room)
-
-      if is_allowed and has_room {
-        for who, side in sides { model.crafts[who].waiting.push(side) }
-      }
+    :agree(deal) => if propose(edit game, edit model, deal, id) {
+      accept(edit game, edit model, model.open.size - 1)
     }
+    :propose(deal) => _ = propose(edit game, edit model, deal, id)
+    :accept => if not model.open.is_empty() { accept(edit game, edit model, 0) }
+    :decline => if model.open.pop() is some(it) { game.decline("p{it.to}", it.id) }
+    :withdraw => if model.open.pop() is some(it) { game.withdraw("p{it.from}", it.id) }
     :wait(hours) => if now < 168 {
       until = min(now + hours * hours, 168)
       skip_to(edit game, until)
@@ -166,8 +228,10 @@ test "a week goes as the model says" (starts: [(Start, Wander); 3], steps: List<
   for number, step in steps + List.filled(5, Step.wait(6)) {
     take_step(edit game, edit model, step, "{number}")
     expect results.so_far(game).map(it => (Int(it.hour), it.miss_m)) == model.misses
-    expect game.satellites.map(it => (it.tank.remaining(game.hour), it.tank.uncommitted()))
-      == model.crafts.map(it => (it.fuel, it.free_fuel()))
+    expect game.satellites.map(it => (it.tank.remaining(game.hour), game.uncommitted(it)))
+      == [0, 1, 2].map(who => (model.crafts[who].fuel, model.free_fuel(who)))[..]
+    expect game.proposals.filter(it => it.status(game.hour) is :open).map(it => it.id)
+      == model.open.map(it => it.id)
     expect_honest_warnings(game, model)
   }
 }

@@ -1,4 +1,4 @@
-// Making and answering proposals. An open one is seen only by its two sides, and holds no fuel.
+// Making and answering proposals. An open one is seen only by its two sides.
 part of game
 
 const max_proposals_per_satellite = 30
@@ -9,7 +9,7 @@ pub fn Game.propose(edit self, user: Str, id: Str, take terms: Terms) {
 
   pair = (min(from, to), max(from, to))
   meet = @passes().any(pass => pass.hour == terms.pass_hour and (pass.a, pass.b) == pair)
-  if not meet { fail Refusal.no_such_pass }
+  if from == to or not meet { fail Refusal.no_such_pass }
 
   burns = terms.burns()
   if burns.is_empty() { fail Refusal.nothing_proposed }
@@ -17,15 +17,13 @@ pub fn Game.propose(edit self, user: Str, id: Str, take terms: Terms) {
   if burns.any(burn => burn.hour >= terms.pass_hour) { fail Refusal.too_late_for_pass }
 
   // The ask isn't checked against the other side's fuel, which would give their private plans away.
-  if not can_pay(@satellites[from], terms.offer) { fail Refusal.not_enough_fuel }
+  if terms.offer is some(burn) and burn.fuel > @uncommitted(@satellites[from]) {
+    fail Refusal.not_enough_fuel
+  }
 
   sent = @proposals.count(it => it.terms.from == terms.from)
   if sent >= max_proposals_per_satellite { fail Refusal.too_many_proposals }
   @proposals.push(Proposal { id, terms })
-}
-
-fn can_pay(satellite: Satellite, burn: Burn?) -> Bool {
-  burn is not some(wanted) or wanted.fuel <= satellite.tank.uncommitted()
 }
 
 pub fn Game.may_see(self, user: Str, proposal: Proposal) -> Bool {
@@ -35,6 +33,10 @@ pub fn Game.may_see(self, user: Str, proposal: Proposal) -> Bool {
 }
 
 fn Game.find_open(self, user: Str, id: Str) -> Size {
+  claim if succeeds {
+    result < @proposals.size and @proposals[result].status(@hour) is :open
+  }
+
   at = @proposals.find_where(it => it.id == id and @may_see(user, it))
     else fail Refusal.no_such_proposal
   if @proposals[at].status(@hour) is not :open { fail Refusal.proposal_closed }
@@ -44,25 +46,34 @@ fn Game.find_open(self, user: Str, id: Str) -> Size {
 // Schedules both burns, which everyone then sees and nobody can cancel.
 pub fn Game.accept(edit self, user: Str, id: Str) {
   at = @find_open(user, id)
-  terms = @proposals[at].terms
+  terms = copy @proposals[at].terms
   (from, to) = (@find(terms.from), @find_own(user, terms.to))
-  if not can_pay(@satellites[to], terms.ask) { fail Refusal.not_enough_fuel }
-  if not can_pay(@satellites[from], terms.offer) { fail Refusal.proposer_lacks_fuel }
+  answered = after_accepting(@proposals, at, @hour)
 
+  // The receiver may use what their own superseded offers held. The proposer's fuel isn't looked
+  // at, since the offer has held it, and a refusal would give their private plans away.
+  available = @satellites[to].tank.unplanned() - offered(answered, terms.to, @hour)
+  if terms.ask is some(burn) and burn.fuel > available { fail Refusal.not_enough_fuel }
+
+  prove @proposals[at].holds(terms.from, @hour) == (terms.offer?.fuel else 0)
+  prove (terms.offer?.fuel else 0) + answered.sum(it => it.holds(terms.from, @hour))
+    <= @satellites[from].tank.unplanned()
+  prove from != to
+  prove every i in 0..@satellites.size {
+    @satellites[i].tank.plans.sum(plan => plan.burn.fuel)
+        + answered.sum(it => it.holds(@satellites[i].name, @hour))
+        + (if i == from { terms.offer?.fuel else 0 } else { 0 })
+        + (if i == to { terms.ask?.fuel else 0 } else { 0 })
+      <= @satellites[i].tank.capacity
+  }
+
+  @proposals = answered
   if terms.offer is some(burn) {
     @satellites[from].schedule(Plan { id, burn, sharing: :agreed }, @hour)
   }
 
   if terms.ask is some(burn) {
     @satellites[to].schedule(Plan { id, burn, sharing: :agreed }, @hour)
-  }
-
-  // Otherwise two offers that crossed in the post could both be accepted, and undo each other.
-  @proposals[at].answer = :accepted
-  for edit other in @proposals {
-    if other.status(@hour) is :open and other.terms.is_about_same_pass(terms) {
-      other.answer = :superseded
-    }
   }
 }
 

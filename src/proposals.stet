@@ -21,6 +21,39 @@ pub fn Terms.is_about_same_pass(self, other: Terms) -> Bool {
 }
 
 pub fn Proposal.status(self, now: Hour) -> Status {
-  if @answer is some(answer) { return answer }
+  if @answer is some(answer) and answer is not :open { return answer }
   if @terms.burns().any(burn => burn.hour <= now) { :expired } else { :open }
+}
+
+// An offer holds its fuel for as long as it's open. An ask holds none, or a rival could tie it up.
+pub fn Proposal.holds(self, satellite: Str, now: Hour) -> Int {
+  claim 0 <= result <= 100
+
+  if @terms.from != satellite or @status(now) is not :open { return 0 }
+  @terms.offer?.fuel else 0
+}
+
+pub fn offered(proposals: [Proposal], satellite: Str, now: Hour) -> Int {
+  proposals.sum(it => it.holds(satellite, now))
+}
+
+// Accepting one supersedes the other open ones about its pass. Otherwise two offers that crossed in
+// the post could both be accepted, and undo each other.
+pub fn after_accepting(proposals: [Proposal], at: Size, now: Hour) -> List<Proposal> {
+  require at < proposals.size
+
+  claim result.size == proposals.size
+  claim every i in 0..proposals.size { result[i].terms == proposals[i].terms }
+  claim every name: Text {
+    result.sum(it => it.holds(name, now)) + proposals[at].holds(name, now)
+      <= proposals.sum(it => it.holds(name, now))
+  }
+
+  var answered = proposals.map(it => {
+    is_superseded = it.status(now) is :open and it.terms.is_about_same_pass(proposals[at].terms)
+    if is_superseded { Proposal { ..it, answer: :superseded } } else { it }
+  })
+
+  answered[at].answer = :accepted
+  answered
 }

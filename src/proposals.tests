@@ -1,15 +1,14 @@
 import ./game { Game }
-import ./refusal { Refusal }
 import ./samples { duel, empty_game, plan, satellite, skip_to, split_dodge }
 
 fn statuses(game: Game) -> List<Status> { game.proposals.map(it => it.status(game.hour)) }
 
-fn uncommitted(game: Game) -> List<Int> { game.satellites.map(it => it.tank.uncommitted()) }
+fn uncommitted(game: Game) -> List<Int> { game.satellites.map(it => game.uncommitted(it)) }
 
-test "a proposal changes nothing until it's accepted, and then binds both sides" {
+test "a proposal moves nothing until it's accepted, and then binds both sides" {
   var game = duel()
   game.propose("ann", "p", split_dodge())
-  expect game.warnings() == duel().warnings() and uncommitted(game) == [10, 10]
+  expect game.warnings() == duel().warnings() and uncommitted(game) == [8, 10]
   expect game.forecast_if_agreed(split_dodge()).gap_m == 1700
 
   game.accept("bo", "p")
@@ -18,14 +17,59 @@ test "a proposal changes nothing until it's accepted, and then binds both sides"
   expect game.accept("bo", "p") fails :proposal_closed
 }
 
-test "if either side has since committed its fuel, neither burn is scheduled" {
+test "if the receiver has since committed their fuel, neither burn is scheduled" {
   var game = duel()
   game.propose("ann", "p", split_dodge())
-  (player, name, reason) =
-    each(("ann", "a", Refusal.proposer_lacks_fuel), ("bo", "b", Refusal.not_enough_fuel))
-  game.schedule(player, name, plan(9, :ahead, 9))
-  expect game.accept("bo", "p") fails refusal and refusal == reason
-  expect uncommitted(game).sum() == 11 and statuses(game) == [:open]
+  game.schedule("bo", "b", plan(9, :ahead, 9))
+  before = copy game
+  expect game.accept("bo", "p") fails :not_enough_fuel
+  expect game == before
+}
+
+test "an open offer holds its fuel, so a private burn can't make accepting fail" {
+  var game = duel()
+  game.schedule("ann", "a", plan(1, :ahead, 3, :shared))
+  game.propose("ann", "p", Terms { ..split_dodge(), offer: plan(8, :ahead, 3).burn })
+  expect game.schedule("ann", "a", plan(9, :ahead, 5)) fails :not_enough_fuel
+
+  game.schedule("ann", "a", plan(9, :ahead, 4))
+  expect game.propose("ann", "q", Terms { ..split_dodge(), pass_hour: 144 }) fails :not_enough_fuel
+  game.accept("bo", "p")
+  expect uncommitted(game) == [0, 7]
+}
+
+type Ending = declined | withdrawn | expired
+
+test "an offer's fuel is free again once it's closed" {
+  var game = duel()
+  game.propose("ann", "p", split_dodge())
+  match each(Ending.all) {
+    :declined => game.decline("bo", "p")
+    :withdrawn => game.withdraw("ann", "p")
+    :expired => skip_to(edit game, 8)
+  }
+
+  expect game.schedule("ann", "a", plan(9, :ahead, 10)) succeeds
+}
+
+test "accepting may use the fuel of an offer that it supersedes, and of no other" {
+  var game = duel()
+  pass_hour: Hour = each(48, 144)
+  game.propose("bo", "q", Terms {
+    from: "b",
+    to: "a",
+    pass_hour,
+    offer: plan(8, :ahead, 8).burn,
+    ask: none,
+  })
+
+  game.propose("ann", "p", split_dodge())
+  if pass_hour == 48 {
+    game.accept("bo", "p")
+    expect uncommitted(game) == [8, 7]
+  } else {
+    expect game.accept("bo", "p") fails :not_enough_fuel
+  }
 }
 
 test "only the receiver answers, and only the sender withdraws" {
@@ -81,7 +125,7 @@ test "a proposal needs a real pass, and a burn that could change it" {
     offer: plan(8, :ahead, 11).burn,
   }) fails :not_enough_fuel
 
-  for i in 0..30 { game.propose("ann", "{i}", terms) }
+  for i in 0..30 { game.propose("ann", "{i}", Terms { ..terms, offer: none }) }
   expect game.propose("ann", "p", terms) fails :too_many_proposals
 }
 

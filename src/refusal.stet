@@ -30,7 +30,6 @@ pub table Refusal        | status: u16 | message: error.Sentence {
   debris_cannot_answer   | 400         | "Debris has no operator to propose to."
   no_such_proposal       | 404         | "You have no such proposal."
   proposal_closed        | 409         | "The proposal is no longer open."
-  proposer_lacks_fuel    | 409         | "The proposer has since committed the fuel that their burn needs."
   too_many_proposals     | 409         | "A satellite can make at most 30 proposals."
 }
 

@@ -77,6 +77,10 @@ pub spec fn Satellite.has_fix(self, hour: Hour, noise: Noise) -> Bool {
 pub fn Satellite.schedule(edit self, plan: Plan, now: Hour) {
   require @fix.hour <= now
 
+  claim succeeds == (plan.burn.hour > now and plan.burn.fuel <= (old @tank).unplanned())
+  claim @tank.plans == if succeeds { old @tank.plans + [plan] } else { old @tank.plans }
+  claim @name == old @name and @tank.capacity == old @tank.capacity
+
   // A pass that has happened keeps its true distance.
   claim every at: Hour {
     if at <= now { @true_offset(at) == (old self).true_offset(at) }

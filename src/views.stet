@@ -3,7 +3,7 @@
 import json { Json }
 import ./burns { Burn, Direction, Plan, Sharing }
 import ./game { Game }
-import ./proposals { Proposal, Status, Terms }
+import ./proposals { Proposal, Status, Terms, offered }
 import ./results { Encounter }
 import ./satellite { Satellite }
 import ./tracks { Track }
@@ -19,7 +19,7 @@ pub data BurnView is Json {
   has_fired: Bool,
 }
 
-pub data FuelView { remaining: Int, uncommitted: Int }
+pub data FuelView { remaining: Int, offered: Int, uncommitted: Int }
 
 pub data SatelliteView {
   name: Text,
@@ -64,7 +64,12 @@ fn satellite_view(game: Game, satellite: Satellite, user: Str) -> SatelliteView 
 
   sees_all = may_see_secrets(game, satellite, user)
   tank = satellite.tank
-  fuel = FuelView { remaining: tank.remaining(game.hour), uncommitted: tank.uncommitted() }
+  fuel = FuelView {
+    remaining: tank.remaining(game.hour),
+    offered: offered(game.proposals, satellite.name, game.hour),
+    uncommitted: game.uncommitted(satellite),
+  }
+
   plans = tank.plans.filter(plan => sees_all or plan.sharing is not :private)
   SatelliteView {
     name: satellite.name,

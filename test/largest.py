@@ -57,9 +57,9 @@ def play(game, partners):
             last = call("burn", ann, "POST", f"{game}/satellites/{name}/burns", {**burn, "shared": True})
     proposals = []
     for name, (partner, hour) in partners.items():
-        body = {"from": name, "to": partner, "pass_hour": hour, "offer": burn, "ask": burn,
-                "note": "\U0001f6f0" * 200}
-        proposals += [call("propose", ann, "POST", f"{game}/proposals", body)["id"] for _ in range(30)]
+        body = {"from": name, "to": partner, "pass_hour": hour, "ask": burn, "note": "\U0001f6f0" * 200}
+        bodies = [body] * 29 + [{**body, "offer": burn}]  # An offer holds the last unit of fuel.
+        proposals += [call("propose", ann, "POST", f"{game}/proposals", it)["id"] for it in bodies]
     assert len(call("proposals", ann, "GET", f"{game}/proposals")["proposals"]) == 900
     for answer, proposal in zip(["decline", "withdraw", "accept"], proposals[-3:]):
         call(answer, ann, "POST", f"{game}/proposals/{proposal}/{answer}")
