@@ -1,3 +1,4 @@
+import ./changes { is_steered_by_operators, keeps_agreements }
 import ./samples { duel, empty_game, plan, satellite, skip_to, split_dodge }
 import ./tracks { Crossing, Track }
 
@@ -135,4 +136,64 @@ test "the open offers of a game that was saved before they held fuel all lapse" 
   upgraded = Game.upgrade(saved)
   expect upgraded.proposals.map(it => it.status(0)) == [:expired, :open, :declined]
   expect Game { ..upgraded, proposals: [] } == game
+}
+
+// The rest try the rules in changes.stet on games that no move makes, which only this file can
+// build.
+fn offered_and_agreed() -> (Game, Game) {
+  var offered = duel()
+  offered.propose("ann", "p", split_dodge())
+  var agreed = copy offered
+  agreed.accept("bo", "p")
+  (offered, agreed)
+}
+
+test "the rules let an acceptance through only whole, and never let it be undone" {
+  (offered, agreed) = offered_and_agreed()
+  (has_offer, has_ask, is_accepted) = (each(true, false), each(true, false), each(true, false))
+  mixed = Game {
+    ..offered,
+    satellites: [
+      (if has_offer { agreed } else { offered }).satellites[0],
+      (if has_ask { agreed } else { offered }).satellites[1],
+    ],
+    proposals: (if is_accepted { agreed } else { offered }).proposals,
+  }
+
+  expect keeps_agreements(offered, mixed, "bo") == (mixed == offered or mixed == agreed)
+  expect keeps_agreements(offered, mixed, "ann") == (mixed == offered)
+  expect keeps_agreements(agreed, mixed, each("ann", "bo", "ida")) == (mixed == agreed)
+}
+
+test "the rules keep an agreed burn from being changed, or made into one that can be canceled" {
+  (_, agreed) = offered_and_agreed()
+  var other = duel()
+  swapped = each(plan(8, :ahead, 2, :shared), plan(8, :behind, 2, :agreed))
+  other.schedule("ann", "a", Plan { ..swapped, id: "p" })
+  forged = Game { ..agreed, satellites: [other.satellites[0], agreed.satellites[1]] }
+  expect not keeps_agreements(agreed, forged, "ann")
+}
+
+test "the rules keep a proposal from being reworded, reopened, dropped or sent as accepted" {
+  (offered, agreed) = offered_and_agreed()
+  proposal = offered.proposals[0]
+  greedier = Proposal {
+    ..proposal,
+    terms: Terms { ..proposal.terms, ask: plan(18, :behind, 9).burn },
+  }
+
+  expect not keeps_agreements(offered, Game { ..offered, proposals: [greedier] }, "ann")
+  expect not keeps_agreements(offered, duel(), "ann")
+  expect not is_steered_by_operators(duel(), Game { ..duel(), proposals: agreed.proposals }, "ann")
+
+  var withdrawn = copy offered
+  withdrawn.withdraw("ann", "p")
+  expect not keeps_agreements(withdrawn, each(offered, agreed), "bo")
+}
+
+test "the rules keep a satellite from being placed with a burn" {
+  var steered = duel()
+  steered.schedule("ann", "a", plan(1, :ahead, 1))
+  expect is_steered_by_operators(empty_game("ida"), duel(), "ida")
+  expect not is_steered_by_operators(empty_game("ida"), steered, "ida")
 }

@@ -1,4 +1,5 @@
 // These tests break each rule in `State.rules` on purpose, which the routes never do.
+import ./burns { Plan }
 import ./samples { duel, empty_game, plan, skip_to, split_dodge }
 
 // Whether the rules let `user_id` make this edit to a State that has one game, "g".
@@ -63,4 +64,12 @@ test "an offer is made only by its operator, and taken up only by its receiver" 
 
   offered.withdraw("ann", "p")
   expect not allows("bo", offered, agreed)
+}
+
+test "an offer isn't scheduled without its ask, even by its receiver" {
+  var offered = duel()
+  offered.propose("ann", "p", split_dodge())
+  var half = copy offered
+  half.schedule("ann", "a", Plan { ..plan(8, :ahead, 2, :agreed), id: "p" })
+  expect not allows(each("ann", "bo"), offered, half)
 }

@@ -1,0 +1,101 @@
+// How one write may change a game. `State.rules` holds every route and job to these. They share no
+// helper with the moves that they judge, apart from `Proposal.status` and `is_operated_by`.
+import ./burns { Plan }
+import ./game { Game }
+import ./proposals { Proposal }
+import ./satellite { Satellite }
+
+pub fn keeps_past(earlier: Game, later: Game) -> Bool {
+  if earlier.stage is :setting_up { return true }
+
+  later.stage is not :setting_up
+    and later.hour >= earlier.hour
+    and later.satellites.map(it => it.tank.fired(earlier.hour))
+      == earlier.satellites.map(it => it.tank.fired(earlier.hour))
+}
+
+// A satellite's plans are changed only by its operator, or by the acceptance of a proposal, and
+// only its operator proposes for it.
+pub fn is_steered_by_operators(earlier: Game, later: Game, user: Str) -> Bool {
+  if earlier.stage is :setting_up {
+    return later.proposals.is_empty()
+      and later.satellites.all(it => it.tank.plans.is_empty() or earlier.satellites.has(it))
+  }
+
+  if not has_same_sizes(earlier, later) { return false }
+
+  are_steered = every k, was in earlier.satellites {
+    now = later.satellites[k]
+    was.is_operated_by(user)
+      or now.tank.plans == was.tank.plans
+      or any i, proposal in earlier.proposals {
+        is_accepted_now(proposal, later.proposals[i]) and has_gained_its_side(was, now, proposal)
+      }
+  }
+
+  are_steered and every i in earlier.proposals.size..later.proposals.size {
+    later.proposals[i].answer is none and operates(earlier, user, later.proposals[i].terms.from)
+  }
+}
+
+// A proposal's terms never change, and once it's closed, nor does its answer. Only its receiver
+// accepts it, which schedules both of its burns. No agreed burn comes, goes or changes otherwise.
+pub fn keeps_agreements(earlier: Game, later: Game, user: Str) -> Bool {
+  if earlier.stage is :setting_up { return true }
+  if not has_same_sizes(earlier, later) { return false }
+
+  are_honored = every i, was in earlier.proposals {
+    now = later.proposals[i]
+    now.id == was.id
+      and now.terms == was.terms
+      and (now.answer == was.answer or was.status(earlier.hour) is :open)
+      and (not is_accepted_now(was, now) or is_carried_out(earlier, later, was, user))
+  }
+
+  is_any_accepted = any i, was in earlier.proposals { is_accepted_now(was, later.proposals[i]) }
+  are_honored
+    and (is_any_accepted
+      or every k, was in earlier.satellites { agreed(later.satellites[k]) == agreed(was) })
+}
+
+fn is_carried_out(earlier: Game, later: Game, proposal: Proposal, user: Str) -> Bool {
+  operates(earlier, user, proposal.terms.to)
+    and later.satellites.size == earlier.satellites.size
+    and every k, was in earlier.satellites {
+      has_gained_its_side(was, later.satellites[k], proposal)
+    }
+}
+
+// After the start, no satellite comes or goes, and no proposal goes.
+fn has_same_sizes(earlier: Game, later: Game) -> Bool {
+  later.satellites.size == earlier.satellites.size
+    and later.proposals.size >= earlier.proposals.size
+}
+
+fn is_accepted_now(was: Proposal, now: Proposal) -> Bool {
+  now.answer == :accepted and was.answer != :accepted
+}
+
+fn operates(game: Game, user: Str, satellite: Str) -> Bool {
+  game.satellites.any(it => it.name == satellite and it.is_operated_by(user))
+}
+
+fn agreed(satellite: Satellite) -> List<Plan> {
+  satellite.tank.plans.filter(plan => plan.sharing is :agreed)
+}
+
+// Whether the satellite has its own burn of the proposal, if it has one, and is otherwise
+// unchanged.
+fn has_gained_its_side(was: Satellite, now: Satellite, proposal: Proposal) -> Bool {
+  Proposal { id, terms, .. } = proposal
+  side = if was.name == terms.from {
+    terms.offer
+  } else if was.name == terms.to {
+    terms.ask
+  } else {
+    none
+  }
+
+  burn = side else return now.tank.plans == was.tank.plans
+  now.tank.plans == was.tank.plans + [Plan { id, burn, sharing: :agreed }]
+}
