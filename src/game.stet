@@ -4,6 +4,7 @@ part negotiating, upgrading
 import random { Rng }
 import server/store
 import ./burns { Burn, Plan }
+import ./changes
 import ./proposals { Proposal, Terms, after_accepting, offered }
 import ./refusal { Refusal }
 import ./satellite { Satellite }

@@ -34,7 +34,9 @@ pub fn Game.may_see(self, user: Str, proposal: Proposal) -> Bool {
 
 fn Game.find_open(self, user: Str, id: Str) -> Size {
   claim if succeeds {
-    result < @proposals.size and @proposals[result].status(@hour) is :open
+    result < @proposals.size
+      and @proposals[result].id == id
+      and @proposals[result].status(@hour) is :open
   }
 
   at = @proposals.find_where(it => it.id == id and @may_see(user, it))
@@ -45,6 +47,9 @@ fn Game.find_open(self, user: Str, id: Str) -> Size {
 
 // Schedules both burns, which everyone then sees and nobody can cancel.
 pub fn Game.accept(edit self, user: Str, id: Str) {
+  claim if succeeds { changes.keeps_agreements(old self, self, user) }
+  claim if fails { identical(self, old self) }
+
   at = @find_open(user, id)
   terms = copy @proposals[at].terms
   (from, to) = (@find(terms.from), @find_own(user, terms.to))

@@ -43,7 +43,15 @@ pub fn after_accepting(proposals: [Proposal], at: Size, now: Hour) -> List<Propo
   require at < proposals.size
 
   claim result.size == proposals.size
-  claim every i in 0..proposals.size { result[i].terms == proposals[i].terms }
+  claim result[at].answer == :accepted
+  claim every i, was in proposals {
+    result[i].id == was.id
+      and result[i].terms == was.terms
+      and (i == at
+        or result[i].answer == was.answer
+        or (was.status(now) is :open and result[i].answer == :superseded))
+  }
+
   claim every name: Text {
     result.sum(it => it.holds(name, now)) + proposals[at].holds(name, now)
       <= proposals.sum(it => it.holds(name, now))

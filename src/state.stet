@@ -1,4 +1,5 @@
-// The stored data, and the rules that every change to it has to pass.
+// The stored data, and the rules that every change to it has to pass. Each `keeps_rule` is also
+// proved for every route and job.
 import server/saved_state { Tx }
 import server/store
 import ./changes
@@ -38,28 +39,33 @@ pub State is saved_state.Stored {
       (none, none) => true
     })
 
-    tx.guard_rule("a game is created and deleted only by its one instructor", by_instructor)
+    kept_by_instructor =
+      tx.keeps_rule("a game is created and deleted only by its one instructor", by_instructor)
+    proved require kept_by_instructor
 
     past_is_kept = games.all_changes(before.games, (_, was, now) => {
       (some(earlier), some(later)) = (was, now) else return true
       changes.keeps_past(earlier, later)
     })
 
-    tx.guard_rule("what has happened stays as it was", past_is_kept)
+    kept_past = tx.keeps_rule("what has happened stays as it was", past_is_kept)
+    proved require kept_past
 
     steered_by_operators = games.all_changes(before.games, (_, was, now) => {
       (some(earlier), some(later)) = (was, now) else return true
       changes.is_steered_by_operators(earlier, later, tx.user_id)
     })
 
-    tx.guard_rule("nobody steers another's satellite", steered_by_operators)
+    kept_steering = tx.keeps_rule("nobody steers another's satellite", steered_by_operators)
+    proved require kept_steering
 
     agreements_are_kept = games.all_changes(before.games, (_, was, now) => {
       (some(earlier), some(later)) = (was, now) else return true
       changes.keeps_agreements(earlier, later, tx.user_id)
     })
 
-    tx.guard_rule("an agreement binds both sides, for good", agreements_are_kept)
+    kept_agreements = tx.keeps_rule("an agreement binds both sides, for good", agreements_are_kept)
+    proved require kept_agreements
 
     within_quota = games.all_new_values(
       before.games,
