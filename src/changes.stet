@@ -1,17 +1,23 @@
-// How one write may change a game. `State.rules` holds every route and job to these. They share no
-// helper with the moves that they judge, apart from `Proposal.status` and `is_operated_by`.
+// How one write may change a game. `State.rules` holds every route and job to these. They keep
+// their own helpers, so that a slip in a move doesn't change its rule too.
 import ./burns { Plan }
 import ./game { Game }
 import ./proposals { Proposal }
 import ./satellite { Satellite }
 
+// Once the week has started, time only goes forward, and all that decided a pass so far is fixed:
+// the tracks, the satellites and the burns that have fired.
 pub fn keeps_past(earlier: Game, later: Game) -> Bool {
   if earlier.stage is :setting_up { return true }
 
   later.stage is not :setting_up
     and later.hour >= earlier.hour
-    and later.satellites.map(it => it.tank.fired(earlier.hour))
-      == earlier.satellites.map(it => it.tank.fired(earlier.hour))
+    and later.tracks == earlier.tracks
+    and later.satellites.size == earlier.satellites.size
+    and every k, was in earlier.satellites {
+      now = later.satellites[k]
+      now.was_placed_like(was) and now.tank.fired(earlier.hour) == was.tank.fired(earlier.hour)
+    }
 }
 
 // A satellite's plans are changed only by its operator, or by the acceptance of a proposal, and

@@ -1,10 +1,11 @@
 // Proofs that warnings are fair and honest. None of this runs.
 import ./burns { Burn, Plan }
+import ./changes { keeps_past }
 import ./game { Game }
 import ./proposals { Proposal }
 import ./refusal { Refusal }
-import ./results { encounter }
-import ./satellite { Satellite, prediction_is_within_margin }
+import ./results { answer_key, encounter }
+import ./satellite { Satellite, fired_burns_fix_past, flew_alike, prediction_is_within_margin }
 import ./tracking { Tracked }
 import ./tracks { Pass }
 import ./units { Hour }
@@ -140,4 +141,21 @@ pub proof fn tracking_improves(
   claim if forecast(a, b, at) returns earlier {
     if forecast(later_a, later_b, at) returns later { later.uncertainty_m < earlier.uncertainty_m }
   }
+}
+
+// After any write that the rules allow, each pass that had happened is reported just as it was.
+pub fn seen_passes_stay(earlier: Game, later: Game) -> Bool {
+  proved require earlier.stage is not :setting_up and keeps_past(earlier, later)
+
+  claim succeeds and result
+
+  prove earlier.satellites.map(it => it.slot) == later.satellites.map(it => it.slot)
+  prove every k in 0..earlier.satellites.size {
+    flew_alike(earlier.satellites[k], later.satellites[k], earlier.hour)
+  } by {
+    fired_burns_fix_past(earlier.satellites[k], later.satellites[k], earlier.hour)
+  }
+
+  (was, now) = (answer_key(earlier, earlier.instructor), answer_key(later, later.instructor))
+  now.size == was.size and every i, seen in was { seen.hour > earlier.hour or now[i] == seen }
 }

@@ -1,4 +1,4 @@
-import ./changes { is_steered_by_operators, keeps_agreements }
+import ./changes { is_steered_by_operators, keeps_agreements, keeps_past }
 import ./samples { duel, empty_game, plan, satellite, skip_to, split_dodge }
 import ./tracks { Crossing, Track }
 
@@ -196,4 +196,21 @@ test "the rules keep a satellite from being placed with a burn" {
   steered.schedule("ann", "a", plan(1, :ahead, 1))
   expect is_steered_by_operators(empty_game("ida"), duel(), "ida")
   expect not is_steered_by_operators(empty_game("ida"), steered, "ida")
+}
+
+test "the rules keep the tracks and satellites of a week that has started" {
+  game = duel()
+  swapped = each(
+    satellite("a", "ann", "polar", 0),
+    satellite("a", "ann", "polar", 0, offset_m: 1),
+    satellite("a", "ann", "polar", 0, drift: 1),
+    satellite("a", "ann", "polar", 1),
+    satellite("a", "bo", "polar", 0),
+    satellite("c", "ann", "polar", 0),
+  )
+
+  later = Game { ..game, satellites: [swapped, game.satellites[1]] }
+  expect keeps_past(game, later) == (later == game)
+  expect not keeps_past(game, Game { ..game, satellites: [game.satellites[0]] })
+  expect not keeps_past(game, Game { ..game, tracks: game.tracks.reversed() })
 }

@@ -113,6 +113,15 @@ pub fn Satellite.is_operated_by(self, user: Str) -> Bool {
   @operator is some(operator) and operator.id == user
 }
 
+// Whether all that the instructor chose for the two is the same, including their true motion.
+pub fn Satellite.was_placed_like(self, other: Satellite) -> Bool {
+  @name == other.name
+    and @operator == other.operator
+    and @slot == other.slot
+    and @truth == other.truth
+    and @tank.capacity == other.tank.capacity
+}
+
 // How many meters ahead of its mark it really is at hour `at`, if its plans don't change.
 // package.stet keeps this from every module but results.stet.
 pub fn Satellite.true_offset(self, at: Hour) -> Int { @truth.offset_at(at) + @tank.slide(at) }
@@ -161,4 +170,34 @@ proof fn slide_splits_at_fix(plans: [Plan], fixed: Hour, at: Hour) {
         .sum(burn => burn.slide(at))
 
   if plans.size > 0 { slide_splits_at_fix(plans[..plans.size - 1], fixed, at) }
+}
+
+pub spec fn flew_alike(one: Satellite, other: Satellite, until: Hour) -> Bool {
+  every at: Hour {
+    if at <= until {
+      one.tank.slide(at) == other.tank.slide(at) and one.true_offset(at) == other.true_offset(at)
+    }
+  }
+}
+
+// Where a satellite was at any hour so far is decided by its placing and the burns that have fired.
+pub proof fn fired_burns_fix_past(was: Satellite, now: Satellite, hour: Hour) {
+  require now.was_placed_like(was) and now.tank.fired(hour) == was.tank.fired(hour)
+
+  claim flew_alike(was, now, hour)
+
+  only_fired_burns_slide(was.tank.plans, hour)
+  only_fired_burns_slide(now.tank.plans, hour)
+}
+
+proof fn only_fired_burns_slide(plans: [Plan], hour: Hour) {
+  claim every at: Hour {
+    if at <= hour {
+      plans.sum(plan => plan.burn.slide(at))
+        == plans
+          .map(plan => plan.burn)
+          .filter(burn => burn.hour <= hour)
+          .sum(burn => burn.slide(at))
+    }
+  }
 }
