@@ -97,6 +97,7 @@ pub fn secrets_change_no_new_threat(
 
   claim result
 
+  proof secrets_change_no_warning(one, other)
   outcome(() => report(one, user, after_hour, satellite).new_threats)
     == outcome(() => report(other, user, after_hour, satellite).new_threats)
 }

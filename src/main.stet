@@ -14,6 +14,7 @@ import ./clock
 import ./fairness
 import ./instructing
 import ./playing
+import ./privacy
 import ./state { database }
 import ./watching
 

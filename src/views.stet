@@ -133,6 +133,10 @@ fn standing(game: Game, satellite: Satellite, user: Str, past: [Encounter]) -> S
   Standing { satellite: satellite.name, operator: operator.name, collisions, fuel_remaining, score }
 }
 
+pub fn standings(game: Game, user: Str, past: [Encounter]) -> List<Standing> {
+  game.satellites.map(satellite => standing(game, satellite, user, past)).filter_map(it => it)
+}
+
 // `after_hour` and `about`, which is a satellite's name, narrow the passes and not the standings.
 pub fn report(game: Game, user: Str, after_hour: Hour, about: Str?) -> Report {
   claim if succeeds {
@@ -147,7 +151,7 @@ pub fn report(game: Game, user: Str, after_hour: Hour, about: Str?) -> Report {
       it => it.hour > after_hour and (about is not some(name) or it.involves(name))
     ),
     new_threats: threats,
-    standings: game.satellites.filter_map(satellite => standing(game, satellite, user, past)),
+    standings: standings(game, user, past),
   }
 }
 
@@ -181,6 +185,20 @@ fn outlook(game: Game, terms: Terms) -> Outlook {
   }
 }
 
+spec fn is_party(game: Game, terms: Terms, user: Str) -> Bool {
+  any it in game.satellites {
+    it.operator?.id == user and (it.name == terms.from or it.name == terms.to)
+  }
+}
+
 pub fn proposal_views(game: Game, user: Str) -> List<ProposalView> {
+  spec theirs =
+    game.proposals.filter(it => user == game.instructor or is_party(game, it.terms, user))
+  claim if succeeds {
+    result.size == theirs.size and every i, it in theirs {
+      if proposal_view(game, it) returns view { result[i] == view }
+    }
+  }
+
   game.proposals.filter(it => game.may_see(user, it)).map(it => proposal_view(game, it))
 }
