@@ -47,7 +47,7 @@ pub proof fn secrets_change_no_warning(one: Game, other: Game) {
   claim one.warnings() == other.warnings()
 }
 
-proof fn is_found_alike(one: Game, other: Game, name: Str) {
+pub proof fn is_found_alike(one: Game, other: Game, name: Str) {
   require are_tracked_alike(one, other)
 
   spec at = one.satellites.find_where(it => it.name == name)

@@ -1,6 +1,9 @@
 // Proofs that what a player is sent doesn't depend on a rival's secrets. None of this runs.
-import ./fairness { are_tracked_alike, outcome, secrets_change_no_warning }
+import ./fairness { are_tracked_alike, is_found_alike, outcome, secrets_change_no_warning }
+import ./burns { Plan }
 import ./game { Game }
+import ./proposals { Terms }
+import ./refusal { Refusal }
 import ./results { Encounter, encounter, so_far }
 import ./satellite { Satellite, flew_alike }
 import ./tracks { Pass }
@@ -76,4 +79,165 @@ pub proof fn pass_shows_only_its_hour(
   require b.name == twin_b.name and flew_alike(b, twin_b, pass.hour)
 
   claim encounter(a, b, pass) == encounter(twin_a, twin_b, pass)
+}
+
+fn refusal_of(edit game: Game, make_move: fn(edit Game) fails Refusal) -> Refusal? {
+  make_move(edit game) catch refusal { return refusal }
+  none
+}
+
+// Makes the move in a copy of each game.
+fn ends_alike(
+  take one: Game,
+  take other: Game,
+  player: Str,
+  make_move: fn(edit Game) fails Refusal,
+) -> ProofOnly<Bool> {
+  (first, second) = (refusal_of(edit one, make_move), refusal_of(edit other, make_move))
+  proof_only(first == second and differ_only_in_secrets(one, other, player))
+}
+
+// A player's move gets the same refusal, or none, whatever a rival's secrets are, and doesn't bring
+// one into view. There's one of these for each move, so add one for a new move.
+pub fn schedule_tells_nothing(
+  one: Game,
+  other: Game,
+  player: Str,
+  name: Str,
+  plan: Plan,
+) -> ProofOnly<Bool> {
+  proved require differ_only_in_secrets(one, other, player)
+
+  claim succeeds and result
+
+  proof is_found_alike(one, other, name)
+  ends_alike(one, other, player, (edit game) => game.schedule(player, name, plan))
+}
+
+pub fn cancel_tells_nothing(
+  one: Game,
+  other: Game,
+  player: Str,
+  name: Str,
+  id: Str,
+) -> ProofOnly<Bool> {
+  proved require differ_only_in_secrets(one, other, player)
+
+  claim succeeds and result
+
+  proof is_found_alike(one, other, name)
+  ends_alike(one, other, player, (edit game) => game.cancel(player, name, id))
+}
+
+pub fn share_tells_nothing(
+  one: Game,
+  other: Game,
+  player: Str,
+  name: Str,
+  id: Str,
+) -> ProofOnly<Bool> {
+  proved require differ_only_in_secrets(one, other, player)
+
+  claim succeeds and result
+
+  proof is_found_alike(one, other, name)
+  ends_alike(one, other, player, (edit game) => game.share(player, name, id))
+}
+
+pub fn propose_tells_nothing(
+  one: Game,
+  other: Game,
+  player: Str,
+  id: Str,
+  terms: Terms,
+) -> ProofOnly<Bool> {
+  proved require differ_only_in_secrets(one, other, player)
+
+  claim succeeds and result
+
+  proof is_found_alike(one, other, terms.from)
+  proof is_found_alike(one, other, terms.to)
+  prove one.satellites.map(it => it.slot) == other.satellites.map(it => it.slot)
+  ends_alike(one, other, player, (edit game) => game.propose(player, id, terms))
+}
+
+pub fn accept_tells_nothing(one: Game, other: Game, player: Str, id: Str) -> ProofOnly<Bool> {
+  proved require differ_only_in_secrets(one, other, player)
+
+  claim succeeds and result
+
+  proof proposal_is_found_alike(one, other, player, id)
+  prove every i, it in one.satellites {
+    if it.is_operated_by(player) { it.tank.unplanned() == other.satellites[i].tank.unplanned() }
+  }
+
+  ends_alike(one, other, player, (edit game) => game.accept(player, id))
+}
+
+pub fn decline_tells_nothing(one: Game, other: Game, player: Str, id: Str) -> ProofOnly<Bool> {
+  proved require differ_only_in_secrets(one, other, player)
+
+  claim succeeds and result
+
+  proof proposal_is_found_alike(one, other, player, id)
+  ends_alike(one, other, player, (edit game) => game.decline(player, id))
+}
+
+pub fn withdraw_tells_nothing(one: Game, other: Game, player: Str, id: Str) -> ProofOnly<Bool> {
+  proved require differ_only_in_secrets(one, other, player)
+
+  claim succeeds and result
+
+  proof proposal_is_found_alike(one, other, player, id)
+  ends_alike(one, other, player, (edit game) => game.withdraw(player, id))
+}
+
+proof fn proposal_is_found_alike(one: Game, other: Game, player: Str, id: Str) {
+  require differ_only_in_secrets(one, other, player)
+
+  claim one.proposals.find_where(it => it.id == id and one.may_see(player, it))
+    == other.proposals.find_where(it => it.id == id and other.may_see(player, it))
+  claim every name: Text {
+    one.satellites.find_where(it => it.name == name)
+      == other.satellites.find_where(it => it.name == name)
+  }
+}
+
+// Making or canceling a private plan changes nothing but secrets, so no rival can tell.
+pub fn private_burn_is_secret(
+  game: Game,
+  player: Str,
+  rival: Str,
+  name: Str,
+  plan: Plan,
+) -> ProofOnly<Bool> {
+  proved require game.hour < 168
+    and rival != player
+    and rival != game.instructor
+    and plan.sharing is :private
+
+  claim succeeds and result
+
+  var after = copy game
+  _ = refusal_of(edit after, (edit it) => it.schedule(player, name, plan))
+  proof_only(differ_only_in_secrets(game, after, rival))
+}
+
+pub fn private_cancel_is_secret(
+  game: Game,
+  player: Str,
+  rival: Str,
+  name: Str,
+  id: Str,
+) -> ProofOnly<Bool> {
+  proved require game.hour < 168 and rival != player and rival != game.instructor
+  proved require every it in game.satellites {
+    every plan in it.tank.plans { plan.id != id or plan.sharing is :private }
+  }
+
+  claim succeeds and result
+
+  var after = copy game
+  _ = refusal_of(edit after, (edit it) => it.cancel(player, name, id))
+  proof_only(differ_only_in_secrets(game, after, rival))
 }
