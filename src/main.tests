@@ -280,6 +280,38 @@ test "a player returns to the true miss distances and their fuel" {
   })
 }
 
+// "a" is 3,000 m ahead at hour 48, until Ann's burn slides it back by just that much.
+test "a satellite flies as it was placed, and a dodge that goes wrong is warned of and scored" {
+  with_server(() => {
+    (ida, ann) = (sign_up("ida"), sign_up("ann"))
+    game = create_game(ida)
+    for body in [
+      `{"name":"a","operator":"ann","track":"polar","mark":0,"offset_m":2520,"drift_m_per_hour":10,"fuel":17}`,
+      `{"name":"b","track":"low","mark":0}`,
+    ] {
+      expect ida.post("{game}/satellites", body).status() == 201
+    }
+
+    _ = ida.post("{game}/start", "")
+    expect ann.get("{game}/warnings").int_at("warnings.size") == 0
+    previewed = ann.get("{game}/satellites/a/preview?hour=28&direction=behind&fuel=15")
+    dodge = `{"hour":28,"direction":"behind","fuel":15,"shared":true}`
+    expect ann.post("{game}/satellites/a/burns", dodge).status() == 201
+
+    warned = ann.get("{game}/report")
+    expect warned.text_at("new_threats.0.status") == "new_threat"
+    expect warned.json_at("new_threats") == previewed.json_at("warnings")
+
+    skip(ida, game, 48)
+    report = ann.get("{game}/report")
+    expect report.json_at("passes")
+      == `[{"hour":48,"crossing":"north","satellites":["a","b"],"slid_m":[-3000,0],"miss_m":0,`
+        + `"outcome":"collision","miss_without_burns_m":3000,"created_by_dodge":true}]`
+    expect report.json_at("standings")
+      == `[{"satellite":"a","operator":"ann","collisions":1,"fuel_remaining":2,"score":-18}]`
+  })
+}
+
 // Ann proposes that they dodge apart before the pass at hour 48. Returns the proposal's path.
 fn propose(ann: TestClient, game: Str) -> Text {
   reply = ann.post(
