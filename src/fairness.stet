@@ -80,7 +80,6 @@ pub fn secrets_change_no_proposal(one: Game, other: Game, proposal: Proposal) ->
 
   claim result
 
-  proof secrets_change_no_warning(one, other)
   proof is_found_alike(one, other, proposal.terms.from)
   proof is_found_alike(one, other, proposal.terms.to)
   outcome(() => proposal_view(one, proposal)) == outcome(() => proposal_view(other, proposal))
