@@ -84,24 +84,49 @@ The numbers are those of the rules in NOTES.md.
 
 **Proved**
 - (1) Two games with the same tracks, hour, satellite names and marks, tracking data and shared plans get
-  the same warnings, whatever their true positions and private plans are.
-- (2) A warning in one satellite's list is in the other satellite's too, with the same numbers.
-- (3) A satellite's tank refuses a burn exactly when it needs more fuel than is uncommitted, or its hour
-  has come. A satellite's burns never add up to more than it started with.
+  the same warnings, previews, `if_accepted` and `new_threats`, whatever their true positions and private
+  plans are. A satellite's first fix, and each sweep of it, is out by all of the noise that it was given.
+  Drawing that noise is only tested.
+- (2) A warning in one satellite's list is in the other satellite's too, with the same numbers. A
+  proposal's prediction is the same for everyone who sees it.
+- (3) While the week runs, your burn is refused exactly when its hour has come, or it needs more fuel than
+  your plans and open offers leave. Those never add up to more than the satellite started with. Which
+  offers count as open is only tested.
 - (4) If every burn of two satellites is shared or has been measured, and no plan changes, then their true
   miss is within the warning's uncertainty, and a pass that will be close is rated a threat. A later
   sweep gives a smaller uncertainty. Finding the passes to rate is only tested.
-- (6) Scheduling, canceling or sharing a burn doesn't change where a satellite was at any hour so far.
-- (7) Until the week is over, a rival's view of a satellite has no private burn, fuel gauge or score. A
-  report has no pass that's still to come, and only the instructor is given the whole week's truth.
+- (5) No route or job changes a satellite's plans, except for its operator, or when a proposal that it's
+  part of is accepted. Only its operator proposes for it, and only the receiver accepts, while the
+  proposal is open. That schedules both burns, and a refused acceptance changes nothing. An agreed burn is
+  never changed or removed, and a proposal is never reworded or reopened.
+- (6) Once the week has started, no route or job turns the clock back, or changes the tracks, a satellite's
+  true motion or the burns that have fired. So the true result of a pass that has happened never changes.
+- (7) Until the week is over, a player's view of the game doesn't depend on true positions or on a rival's
+  private plans, and so not on their fuel. Nor does whether a move is refused, or why. A report depends on
+  them only through the passes so far, and has none that's still to come. Making or canceling a private
+  plan changes nothing but those secrets. A player's list has just the proposals that they're part of, and
+  only the instructor is given the whole week's truth.
+- Only its instructor creates or deletes a game.
 
-**Checked on every write.** A satellite's plans change only at its operator's request, or when their
-open offer is taken up by its receiver (5). Time doesn't go back, and fired burns stay as they were (6).
+**Where the proofs stop**
+- Those for 1, 2, 3, 4 and 7 are about the functions that the routes call. They don't show that a route
+  passes the right caller, or sends just what it's given, and they say nothing of timing.
+- Those for 1 and 7 compare games with the same tracking data, so they allow a sweep to reveal a private
+  burn that has fired (see NOTES.md). For 7, the games also have the same proposals.
+- Those for 5 and 6 cover every route and job, and trust the server library to sign people in and to store
+  rows. They're about a game that's kept, and its instructor may delete the whole of it.
+- None says that a call won't panic.
+
+**Checked on every write.** An instructor has at most 100 games. The rules for 5 and 6 are checked there
+too, as well as proved.
 
 **Only tested**
 - That the routes pass the right caller to those functions and send what they return, and that
-  outsiders see nothing of a game.
-- Previews, proposals (including that both burns are scheduled or neither is), scores,
-  `collision_percent` and which encounters a dodge created.
-- That tracking is noisy, and the motion itself. Generated weeks are compared with a model that flies an hour at a time.
-- The clock, races for the same fuel, crashes and disk faults, and the largest allowed game.
+  outsiders see nothing of a game. Two scenes compare what a rival is sent with and without a private plan.
+- That noise is spread evenly, in position and drift, and is drawn afresh for each first fix and sweep.
+- The motion itself, and that a valid proposal or answer goes through. Generated weeks are compared with a
+  model that flies an hour at a time.
+- The numbers in previews and `if_accepted`, scores, `collision_percent` and which encounters a dodge
+  created.
+- The clock, races for the same fuel, crashes and disk faults, the largest allowed game, and upgrading a
+  game that an earlier release saved.

@@ -167,10 +167,6 @@ pub fn accept_tells_nothing(one: Game, other: Game, player: Str, id: Str) -> Pro
   claim succeeds and result
 
   proof proposal_is_found_alike(one, other, player, id)
-  prove every i, it in one.satellites {
-    if it.is_operated_by(player) { it.tank.unplanned() == other.satellites[i].tank.unplanned() }
-  }
-
   ends_alike(one, other, player, (edit game) => game.accept(player, id))
 }
 
