@@ -3,7 +3,9 @@ import json
 import tasks
 import server/access_test { Customer }
 import server/request_search
-import server/scenarios { Reply, TestClient, anonymous, as_user, day, kill, start, wait }
+import server/scenarios {
+  Reply, TestClient, anonymous, as_user, day, kill, set_disk_fault, start, wait,
+}
 import server/two_worlds
 import ./samples
 
@@ -427,6 +429,52 @@ test "when an acceptance races the proposer's burn for its fuel, the acceptance 
     expect replies.map(it => it.status()) == [204, 409]
     seen = ida.get(game)
     expect [0, 1].map(at => seen.int_at("satellites.{at}.fuel.uncommitted")) == [8, 7]
+  })
+}
+
+type Outage = server_down | disk_full
+
+// Lets that much time pass while the clock's job can't save anything.
+fn hold_up_clock(outage: Outage, time: Duration) {
+  match outage {
+    :server_down => {
+      kill()
+      wait(time)
+      start([])
+    }
+    :disk_full => {
+      set_disk_fault(:full)
+      wait(time)
+      set_disk_fault(:ok)
+    }
+  }
+}
+
+type LateMove = burn | cancel | accept | propose | skip
+
+test "a move that comes straight after an outage can't reach back into it" {
+  with_server(() => {
+    Duel { game, ida, ann, bo } = start_duel()
+    planned = burn(ann, game, "a", 30, 1).text_at("id")
+    proposal = propose(ann, game)
+    hold_up_clock(each(Outage.all), 50h + 30m)
+
+    late_ask =
+      `{"from":"b","to":"a","pass_hour":144,"ask":{"hour":50,"direction":"ahead","fuel":1}}`
+    (reply, code) = match each(LateMove.all) {
+      :burn => (burn(bo, game, "b", 50, 1), "hour_has_come")
+      :cancel => (ann.delete("{game}/satellites/a/burns/{planned}"), "already_fired")
+      :accept => (bo.post("{proposal}/accept", ""), "proposal_closed")
+      :propose => (bo.post("{game}/proposals", late_ask), "hour_has_come")
+      :skip => (ida.post("{game}/skip", `{"to_hour":40}`), "hour_has_come")
+    }
+
+    expect reply.status() == 409 and reply.text_at("error") == code
+    expect burn(bo, game, "b", 51, 1).status() == 201
+
+    wait(2m)
+    report = ann.get("{game}/report")
+    expect report.int_at("hour") == 50 and report.int_at("passes.0.miss_m") == 180
   })
 }
 
