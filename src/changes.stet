@@ -5,8 +5,23 @@ import ./game { Game }
 import ./proposals { Proposal }
 import ./satellite { Satellite }
 
+// A write leaves a running game at the hour that the clock says, however late its job is. Only the
+// instructor takes it further, and nobody puts an hour off.
+pub fn keeps_time(earlier: Game, later: Game, user: Str, now: Moment) -> Bool {
+  :running(was_due) = earlier.stage else return true
+  hour_length = Duration.from_seconds(earlier.seconds_per_hour)
+  hours_on = later.hour - earlier.hour
+  on_time = was_due + hour_length * hours_on
+  is_instructor = user == earlier.instructor
+
+  later.seconds_per_hour == earlier.seconds_per_hour
+    and (is_instructor or hours_on == 0 or was_due + hour_length * (hours_on - 1) <= now)
+    and (later.stage is not :running(due)
+      or (now < due and (due == on_time or (is_instructor and due < on_time))))
+}
+
 // Once the week has started, time only goes forward, and all that decided a pass so far is fixed:
-// the tracks, the satellites and the burns that have fired.
+// the tracks, the satellites and the burns that have fired, even in the hours that this write begins.
 pub fn keeps_past(earlier: Game, later: Game) -> Bool {
   if earlier.stage is :setting_up { return true }
 
@@ -16,7 +31,7 @@ pub fn keeps_past(earlier: Game, later: Game) -> Bool {
     and later.satellites.size == earlier.satellites.size
     and every k, was in earlier.satellites {
       now = later.satellites[k]
-      now.was_placed_like(was) and now.tank.fired(earlier.hour) == was.tank.fired(earlier.hour)
+      now.was_placed_like(was) and now.tank.fired(later.hour) == was.tank.fired(later.hour)
     }
 }
 

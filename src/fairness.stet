@@ -151,11 +151,11 @@ pub fn seen_passes_stay(earlier: Game, later: Game) -> Bool {
 
   prove earlier.satellites.map(it => it.slot) == later.satellites.map(it => it.slot)
   prove every k in 0..earlier.satellites.size {
-    flew_alike(earlier.satellites[k], later.satellites[k], earlier.hour)
+    flew_alike(earlier.satellites[k], later.satellites[k], later.hour)
   } by {
-    fired_burns_fix_past(earlier.satellites[k], later.satellites[k], earlier.hour)
+    fired_burns_fix_past(earlier.satellites[k], later.satellites[k], later.hour)
   }
 
   (was, now) = (answer_key(earlier, earlier.instructor), answer_key(later, later.instructor))
-  now.size == was.size and every i, seen in was { seen.hour > earlier.hour or now[i] == seen }
+  now.size == was.size and every i, seen in was { seen.hour > later.hour or now[i] == seen }
 }

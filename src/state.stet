@@ -43,6 +43,14 @@ pub State is saved_state.Stored {
       tx.keeps_rule("a game is created and deleted only by its one instructor", by_instructor)
     proved require kept_by_instructor
 
+    time_is_kept = games.all_changes(before.games, (_, was, now) => {
+      (some(earlier), some(later)) = (was, now) else return true
+      changes.keeps_time(earlier, later, tx.user_id, tx.now)
+    })
+
+    kept_time = tx.keeps_rule("a game keeps to its clock", time_is_kept)
+    proved require kept_time
+
     past_is_kept = games.all_changes(before.games, (_, was, now) => {
       (some(earlier), some(later)) = (was, now) else return true
       changes.keeps_past(earlier, later)

@@ -1,23 +1,26 @@
 // These tests break each rule in `State.rules` on purpose, which the routes never do.
+import random
 import ./burns { Plan }
 import ./samples { duel, empty_game, plan, skip_to, split_dodge }
+import ./units { Hour }
 
 // Whether the rules let `user_id` make this edit to a State that has one game, "g".
-fn is_allowed_on(game: Game, user_id: Str, make_edit: fn(edit State)) -> Bool {
+fn is_allowed_on(game: Game, user_id: Str, now: Moment, make_edit: fn(edit State)) -> Bool {
   var before = State {}
   before.games.put("g", game)
-  var after = copy before, tx = saved_state.fake_tx(user_id, Moment.epoch())
+  var after = copy before, tx = saved_state.fake_tx(user_id, now)
   make_edit(edit after)
   saved_state.run_rules(before, after, edit tx)
   tx.broken_rule is none
 }
 
 fn is_allowed(user_id: Str, make_edit: fn(edit State)) -> Bool {
-  is_allowed_on(empty_game("ida"), user_id, make_edit)
+  is_allowed_on(empty_game("ida"), user_id, Moment.epoch(), make_edit)
 }
 
-fn allows(user_id: Str, earlier: Game, later: Game) -> Bool {
-  is_allowed_on(earlier, user_id, state => state.games.put("g", later))
+// `at` is the time since the week started.
+fn allows(user_id: Str, earlier: Game, later: Game, at: Duration = 0s) -> Bool {
+  is_allowed_on(earlier, user_id, Moment.epoch() + at, state => state.games.put("g", later))
 }
 
 test "a game is created and deleted only by its one instructor" {
@@ -40,8 +43,38 @@ test "what has happened stays as it was" {
   burned.schedule("ann", "a", plan(1, :ahead, 1))
   skip_to(edit burned, 1)
   skip_to(edit coasted, 1)
-  expect allows("", duel(), coasted) and not allows("ida", coasted, duel())
+  expect allows("ida", duel(), coasted) and not allows("ida", coasted, duel())
   expect not allows("ann", burned, coasted) and not allows("ann", coasted, burned)
+}
+
+// The game as it is once that hour has begun on time.
+fn on_time(take game: Game, hour: Hour) -> Game {
+  var rng = random.new(1)
+  game.skip("ida", hour, Moment.epoch() + 1h * hour, edit rng)
+  game
+}
+
+test "a write takes a game to the hour that its clock says, and only the instructor's goes further" {
+  (user, hour) = (each("", "ann", "ida"), each(1, 2, 3, 168))
+  expect allows(user, duel(), on_time(duel(), hour), at: each(2h, 3h - 1us))
+    == (hour == 2 or (hour > 2 and user == "ida"))
+}
+
+test "nobody puts an hour off, and only the instructor brings one forward" {
+  var skipped = duel(), rng = random.new(1)
+  began = each(119m, 121m)
+  skipped.skip("ida", 2, Moment.epoch() + began, edit rng)
+  user = each("", "ann", "ida")
+  expect allows(user, duel(), skipped, at: 121m) == (user == "ida" and began < 2h)
+}
+
+test "no burn is added or canceled for an hour that has come, even if it wasn't saved yet" {
+  var planned = duel()
+  hour: Hour = each(2, 3)
+  planned.schedule("ann", "a", plan(hour, :ahead, 1))
+  (earlier, edited) = each((duel(), planned), (planned, duel()))
+  expect not allows("ann", earlier, edited, at: 2h)
+  expect allows("ann", earlier, on_time(edited, 2), at: 2h) == (hour == 3)
 }
 
 test "nobody steers another's satellite" {
