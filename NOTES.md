@@ -26,7 +26,7 @@ SPEC.md is a brief, so these were decided here. Each is the owner's to change.
 5. Nobody else steers my satellite or spends my fuel. A proposal does so only once we've both agreed,
    and then both of its burns are scheduled, or neither is.
 6. What has happened stays as it was. Nobody adds or cancels a burn in the past, so a true miss
-   distance never changes once I've seen it.
+   distance never changes once I've seen it. The clock says what's past, even if the server was down.
 7. Until the week is over, no rival is shown my private plans or my fuel, and no player is shown a
    pass's true distance before it happens. People outside a game see nothing of it.
 
@@ -50,8 +50,9 @@ SPEC.md is a brief, so these were decided here. Each is the owner's to change.
 - A proposal expires at the hour of its first burn. Accepting one supersedes the other open ones about
   the same pass.
 - The instructor sees every plan and fuel gauge, and so does everyone once the week is over.
-- A game's clock runs on while the server is down, and the game catches up when it's back. After a
-  skip, the new hour lasts its full length.
+- A game's clock runs on while the server is down or its disk is full. Afterwards a read may show the old
+  hour for up to a minute, but a move is always judged by the clock. After a skip, the new hour lasts its
+  full length.
 - An instructor has at most 100 games. A game has 2 to 16 tracks, at most 30 satellites and 2,000 passes,
   and an hour of 1 to 86,400 seconds. A track has a lap of 1 to 168 hours and at most 32 crossings.
 - A satellite starts within 50 km of its mark, drifts at most 100 m an hour, has at most 100 units of

@@ -101,6 +101,7 @@ The numbers are those of the rules in NOTES.md.
   never changed or removed, and a proposal is never reworded or reopened.
 - (6) Once the week has started, no route or job turns the clock back, or changes the tracks, a satellite's
   true motion or the burns that have fired. So the true result of a pass that has happened never changes.
+  An hour counts as past once it's due, even after an outage, and only the instructor brings one forward.
 - (7) Until the week is over, a player's view of the game doesn't depend on true positions or on a rival's
   private plans, and so not on their fuel. Nor does whether a move is refused, or why. A report depends on
   them only through the passes so far, and has none that's still to come. Making or canceling a private
@@ -128,5 +129,5 @@ too, as well as proved.
   model that flies an hour at a time.
 - The numbers in previews and `if_accepted`, scores, `collision_percent` and which encounters a dodge
   created.
-- The clock, races for the same fuel, crashes and disk faults, the largest allowed game, and upgrading a
-  game that an earlier release saved.
+- That the clock moves on by itself, races for the same fuel, crashes and disk faults, the largest
+  allowed game, and upgrading a game that an earlier release saved.

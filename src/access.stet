@@ -2,6 +2,8 @@
 import error
 import server/http { Request, Response, SignedIn }
 import server/saved_state { Tx }
+import ./changes
+import ./clock
 import ./game { Game }
 import ./refusal { Refusal }
 import ./state { database, State }
@@ -35,7 +37,16 @@ pub fn change_game(
 ) -> Response {
   database.write(request, caller, (state, tx) => {
     var game = find_game(state, tx.user_id, id)
+
+    // The clock's job can be late, as after a restart, and a move mustn't reach back into that
+    // time.
+    var rng = clock.fresh_noise()
+    spec saved = game
+    game.catch_up(tx.now, edit rng)
+    spec caught_up = game
+
     response = make_move(edit game, tx) catch refusal { fail refusal.to_error() }
+    proof changes.catching_up_keeps_agreements(saved, caught_up, game, tx.user_id)
     state.games.put(id, game)
     response
   })

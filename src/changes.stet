@@ -21,7 +21,8 @@ pub fn keeps_time(earlier: Game, later: Game, user: Str, now: Moment) -> Bool {
 }
 
 // Once the week has started, time only goes forward, and all that decided a pass so far is fixed:
-// the tracks, the satellites and the burns that have fired, even in the hours that this write begins.
+// the tracks, the satellites and the burns that have fired, even in the hours that this write
+// begins.
 pub fn keeps_past(earlier: Game, later: Game) -> Bool {
   if earlier.stage is :setting_up { return true }
 
@@ -77,6 +78,13 @@ pub fn keeps_agreements(earlier: Game, later: Game, user: Str) -> Bool {
   are_honored
     and (is_any_accepted
       or every k, was in earlier.satellites { agreed(later.satellites[k]) == agreed(was) })
+}
+
+// A write catches the game up before it makes a move, and the rule compares across both.
+pub proof fn catching_up_keeps_agreements(saved: Game, caught_up: Game, later: Game, user: Str) {
+  require caught_up.has_only_flown_on_from(saved)
+
+  claim if keeps_agreements(caught_up, later, user) { keeps_agreements(saved, later, user) }
 }
 
 fn is_carried_out(earlier: Game, later: Game, proposal: Proposal, user: Str) -> Bool {

@@ -12,9 +12,9 @@ pub fn add_job(edit router: http.Router<Text>) {
 // Nobody can predict the seed and it isn't kept, so nobody can subtract the noise.
 pub fn fresh_noise() -> Rng { random.new(Random.below(Int.max_value())) }
 
-fn tick(edit state: State, edit _tx: Tx, id: Str) {
+fn tick(edit state: State, edit tx: Tx, id: Str) {
   var game = state.games.get(id) else panic("a game that's due is there")
   var rng = fresh_noise()
-  game.tick(edit rng)
+  game.catch_up(tx.now, edit rng)
   state.games.put(id, game)
 }

@@ -122,10 +122,37 @@ pub fn Game.start(edit self, user: Str, now: Moment) {
   @stage = :running(now + Duration.from_seconds(@seconds_per_hour))
 }
 
-// Begins the hour that's due. It counts as having begun on time, so a game that the server was down
-// for catches up.
-pub fn Game.tick(edit self, edit rng: Rng) {
-  @begin_next_hour(@next_hour_at() else panic("only a running game ticks"), edit rng)
+// Begins every hour that's due. Each counts as having begun on time, however late this is called.
+pub fn Game.catch_up(edit self, now: Moment, edit rng: Rng) {
+  claim @has_only_flown_on_from(old self) and @is_on_time_from(old self, now)
+  claim @stage is not :running(due) or now < due
+
+  while @stage is :running(due) and due <= now {
+    invariant @has_only_flown_on_from(old self) and @is_on_time_from(old self, now)
+
+    @begin_next_hour(due, edit rng)
+  }
+}
+
+// Whether only the clock and the tracking data have changed.
+pub spec fn Game.has_only_flown_on_from(self, was: Game) -> Bool {
+  @hour >= was.hour
+    and (@stage is :setting_up) == (was.stage is :setting_up)
+    and @instructor == was.instructor
+    and @tracks == was.tracks
+    and @seconds_per_hour == was.seconds_per_hour
+    and @proposals == was.proposals
+    and @satellites.size == was.satellites.size
+    and every k, it in was.satellites { @satellites[k].is_only_swept_from(it) }
+}
+
+// Whether each hour since `was` began when it was due, and by `now`.
+spec fn Game.is_on_time_from(self, was: Game, now: Moment) -> Bool {
+  :running(was_due) = was.stage else return identical(self, was)
+  hour_length = Duration.from_seconds(was.seconds_per_hour)
+  hours_on = @hour - was.hour
+  (hours_on == 0 or was_due + hour_length * (hours_on - 1) <= now)
+    and (@stage is not :running(due) or due == was_due + hour_length * hours_on)
 }
 
 // Lets a class move on without waiting. The hour that it reaches lasts its full length.
@@ -133,7 +160,13 @@ pub fn Game.skip(edit self, user: Str, to_hour: Hour, now: Moment, edit rng: Rng
   @check_instructor(user)
   @check_running()
   if to_hour <= @hour { fail Refusal.hour_has_come }
-  while @hour < to_hour { @begin_next_hour(now, edit rng) }
+  while @hour < to_hour {
+    invariant @hour == old @hour
+      or @stage is not :running(due)
+      or due == now + Duration.from_seconds(@seconds_per_hour)
+
+    @begin_next_hour(now, edit rng)
+  }
 }
 
 fn Game.begin_next_hour(edit self, began: Moment, edit rng: Rng) {

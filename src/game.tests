@@ -60,14 +60,14 @@ test "time only goes forward, and stops after 168 hours" {
   var rng = random.new(1)
   start = Moment.epoch()
   game.start("ida", start)
-  game.tick(edit rng)
+  game.catch_up(start + 1h, edit rng)
   expect game.hour == 1 and game.next_hour_at() == start + 2h
   expect game.skip("ida", 1, start, edit rng) fails :hour_has_come
   expect game.skip("ann", 2, start, edit rng) fails :not_the_instructor
 
   game.skip("ida", 167, start + 90m, edit rng)
   expect game.hour == 167 and game.next_hour_at() == start + 150m
-  game.tick(edit rng)
+  game.catch_up(start + 150m, edit rng)
   expect game.stage is :over and game.next_hour_at() is none
   expect game.skip("ida", 168, start, edit rng) fails :week_is_over
 }
@@ -118,8 +118,17 @@ test "a preview shows what sharing that burn would" {
 test "an hour lasts as long as the instructor chose" {
   var game = Game("Quick", "ida", empty_game("ida").tracks, 5), rng = random.new(1)
   game.start("ida", Moment.epoch())
-  game.tick(edit rng)
+  game.catch_up(Moment.epoch() + 5s, edit rng)
   expect game.next_hour_at() == Moment.epoch() + 10s
+}
+
+test "catching up begins just the hours that are due, with their sweeps" {
+  var game = duel(), rng = random.new(1)
+  (elapsed, hour, swept) =
+    each((-1h, 0, 0), (1h - 1us, 0, 0), (12h - 1us, 11, 6), (12h, 12, 12), (9000h, 168, 168))
+
+  game.catch_up(Moment.epoch() + elapsed, edit rng)
+  expect game.hour == hour and game.satellites.all(it => it.fix.hour == swept)
 }
 
 test "the open offers of a game that was saved before they held fuel all lapse" {

@@ -66,6 +66,14 @@ pub fn Satellite.sweep(edit self, now: Hour, noise: Noise) {
   @fix = measure(@truth, @tank, now, noise)
 }
 
+pub spec fn Satellite.is_only_swept_from(self, was: Satellite) -> Bool {
+  @name == was.name
+    and @operator == was.operator
+    and @slot == was.slot
+    and @truth == was.truth
+    and @tank == was.tank
+}
+
 // Whether the fix is for that hour, and is out by all of that noise, in position and in speed.
 pub spec fn Satellite.has_fix(self, hour: Hour, noise: Noise) -> Bool {
   @fix.hour == hour
