@@ -90,15 +90,16 @@ The numbers are those of the rules in NOTES.md.
 - (2) A warning in one satellite's list is in the other satellite's too, with the same numbers. A
   proposal's prediction is the same for everyone who sees it.
 - (3) While the week runs, your burn is refused exactly when its hour has come, or it needs more fuel than
-  your plans and open offers leave. Those never add up to more than the satellite started with. Which
-  offers count as open is only tested.
+  your plans and open offers leave. Those never add up to more than the satellite started with. How
+  much an open offer holds is only tested.
 - (4) If every burn of two satellites is shared or has been measured, and no plan changes, then their true
   miss is within the warning's uncertainty, and a pass that will be close is rated a threat. A later
   sweep gives a smaller uncertainty. Finding the passes to rate is only tested.
 - (5) No route or job changes a satellite's plans, except for its operator, or when a proposal that it's
   part of is accepted. Only its operator proposes for it, and only the receiver accepts, while the
-  proposal is open. That schedules both burns, and a refused acceptance changes nothing. An agreed burn is
-  never changed or removed, and a proposal is never reworded or reopened.
+  proposal is unanswered and its burns are still to come. That schedules both burns, and a refused
+  acceptance changes nothing. An agreed burn is never changed or removed, and a proposal is never reworded
+  or reopened.
 - (6) Once the week has started, no route or job turns the clock back, or changes the tracks, a satellite's
   true motion or the burns that have fired. So the true result of a pass that has happened never changes.
   An hour counts as past once it's due, even after an outage, and only the instructor brings one forward.

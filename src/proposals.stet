@@ -21,6 +21,12 @@ pub fn Terms.is_about_same_pass(self, other: Terms) -> Bool {
 }
 
 pub fn Proposal.status(self, now: Hour) -> Status {
+  // The rules on fuel and on agreements both rest on which proposals are open.
+  claim (result is :open)
+    == ((@answer else :open) is :open
+      and (@terms.offer is not some(offer) or offer.hour > now)
+      and (@terms.ask is not some(ask) or ask.hour > now))
+
   if @answer is some(answer) and answer is not :open { return answer }
   if @terms.burns().any(burn => burn.hour <= now) { :expired } else { :open }
 }
