@@ -41,7 +41,8 @@ lists the names that it answers to. In another shell:
   500 m is close, and under 200 m is a collision.
 - **Burns.** Each unit of fuel slides a satellite 10 m an hour, from the burn's hour to the end of the
   week. So an early burn is cheap, and any burn changes later passes. A burn is shared or private.
-  It commits its fuel at once, and can be canceled until it fires.
+  It commits its fuel at once, and can be canceled until it fires. After that, a rival can work out even a
+  private one from warnings and reports.
 - **Tracking.** Radar measures every satellite each 6 hours, with noise. A prediction is good to
   50 m, plus 16 m for each hour from that sweep to the pass: 818 m two days out, and 146 m or less at
   the end.
@@ -71,7 +72,7 @@ Below, `G` is `/games/ID` and `S` is `G/satellites/NAME`.
 | In the game | `GET G` | The hour, tracks, satellites, shared burns, and your own burns and fuel |
 | | `GET G/warnings` | Optionally `?satellite=` |
 | | `GET S/preview?hour=&direction=&fuel=` | Any satellite's warnings, if it shared that burn |
-| | `GET G/report` | True misses, the encounters and threats that dodges created, fuel and scores. Optionally `?satellite=` and `?after_hour=` |
+| | `GET G/report` | True misses, the encounters that dodges created, the threats that shared ones did, fuel and scores. Optionally `?satellite=` and `?after_hour=` |
 | | `GET G/proposals` | Yours, with what each open one would do to its pass |
 | Operator | `POST S/burns` | `hour`, `direction` (`ahead` or `behind`), `fuel` and `shared` |
 | | `POST S/burns/ID/share`, `DELETE S/burns/ID` | |
@@ -125,7 +126,10 @@ too, as well as proved.
 **Only tested**
 - That the routes pass the right caller to those functions and send what they return, and that
   outsiders see nothing of a game. Two scenes compare what a rival is sent with and without a private plan.
-- That noise is spread evenly, in position and drift, and is drawn afresh for each first fix and sweep.
+- That only the instructor sets a game up and starts it, that only a proposal's receiver declines it, and
+  that only its sender withdraws it.
+- That sweeps come every 6 hours, and that noise is spread evenly, in position and drift, and is drawn
+  afresh for each first fix and sweep.
 - The motion itself, and that a valid proposal or answer goes through. Generated weeks are compared with a
   model that flies an hour at a time.
 - The numbers in previews and `if_accepted`, scores, `collision_percent` and which encounters a dodge
