@@ -1,30 +1,7 @@
 # Notes
 
 ## Open questions
-SPEC.md is a brief, so these were decided here. Each is the owner's to change.
-- **Should a private burn stay secret once it has fired?** It doesn't, which is an exception to rule 7.
-  The next sweep measures it, so warnings tell a rival its fuel to within about two units. A report's
-  `slid_m` and `miss_without_burns_m` show its exact effect on each past pass, even before a sweep. Those
-  two could be kept from rivals until the week is over, but tracking would still give the burn away.
-- **Should I be told that my private dodge has made a new threat?** I'm not, since warnings use only shared
-  plans. Once a sweep has measured the burn, the pass is a plain `threat`, and isn't in my report's
-  `new_threats` unless I share it. After the pass it's `created_by_dodge`. The alternative is a list that
-  only I see.
-- **Who is an instructor?** Anyone with an account may create a game, and instructs that game. They
-  know its true positions, so they can't operate a satellite in it, though a second account of theirs can.
-  They name operators without asking, and nobody can leave, so a stranger can put 100 games in my list.
-  The alternative is approved instructors, or invitations.
-- **Should an account's writes be limited?** They aren't. Each move saves its whole game, which at the
-  largest is 1.3 MB, so one account can keep the disk busy, and can store about 130 MB. Anyone can make more
-  accounts. That suits a class, but a public server would need approved instructors or a rate limit.
-- **Does a collision end a satellite?** No. It costs points and both fly on, so that a newcomer isn't
-  out for the rest of the week.
-- **Is an accepted proposal binding?** Yes. Its burns can't be canceled, where any other burn can be
-  until it fires. But either side can pay for a private burn the other way, which undoes theirs. The
-  alternative is to refuse private burns until that pass.
-- **Does an open offer commit fuel?** Yes, until it's answered, withdrawn or expires, and each offer
-  holds its own, even if two are about the same pass. Otherwise accepting could fail for lack of the
-  proposer's fuel, which would give their private plans away and break rule 7.
+None.
 
 ## Rules that must always hold
 1. A warning uses only tracking data and plans that have been shared. It never uses a true position,
@@ -39,21 +16,46 @@ SPEC.md is a brief, so these were decided here. Each is the owner's to change.
 6. What has happened stays as it was. Nobody adds or cancels a burn in the past, so a true miss
    distance never changes once I've seen it. The clock says what's past, even if the server was down.
 7. Until the week is over, no rival is shown my private plans or my fuel, and no player is shown a
-   pass's true distance before it happens. People outside a game see nothing of it.
+   pass's true distance before it happens. People outside a game see nothing of it. The one exception is
+   that tracking and a past pass's result can reveal a private burn once it has fired.
+8. A forecast is what warnings said at that sweep. It's the same for everyone, and never changes,
+   whatever is shared, canceled or restarted later.
+9. Until the week is over, a story tells me no more of a rival's private plans than tracking and reports
+   do, and never a true distance before its pass.
 
 ## Other rules
+- Anyone with an account may create a game, and instructs that game. They know its true positions, so
+  they can't operate a satellite in it, though a second account of theirs can. They name operators
+  without asking, and nobody can leave.
 - One player may operate several satellites.
+- A collision costs points, and both satellites fly on.
 - Satellites can be placed and removed only before the start, and each needs its own starting mark.
   Burns and proposals wait for the start. The first pass can be at hour 1.
 - A burn has to be for a later hour than the current one. One that has fired can still be shared, and
   sharing can't be undone.
-- Even your own private burns are left out of your warnings and previews.
+- Even your own private burns are left out of your warnings and previews, so you aren't told that a
+  private dodge has made a new threat. Once a sweep has measured the burn, the pass is a plain `threat`,
+  and isn't in your report's `new_threats` unless you share the burn.
 - `collision_percent` is an estimate from the latest sweep alone, and assumes that no plan changes. In
   the last hours before a pass it can be out by about 10 points.
 - An encounter is `created_by_dodge` if its outcome (clear, close or collision) is worse than it would
   have been had neither satellite ever burned.
+- A pass's `verdict` compares outcomes, not meters, and is the first that fits of `coasted`, `clashed`,
+  `made_worse`, `both_paid`, `helped` and `no_difference`. Burns that add up to no slide count as coasting.
+- A story has a forecast for each sweep so far that came 1 to 72 hours before its pass, as things stood
+  before any move in that hour. The start is the sweep of hour 0, and sweeps in a skip or an outage count.
+- Before the start, a story has no forecasts, and its `now` follows the warnings, with `sweep_hour` 0.
+- A story of an hour outside the week is `no_such_pass`.
+- A story's burns of the same hour follow the order of its `satellites`, and then the game's. Only those who
+  may see a satellite's private plans are told when its burns were planned, even the shared ones.
+- In a game that was saved before there were stories, earlier sweeps have no forecasts, and a burn's
+  `planned_hour` or `shared_hour` is left out if it wasn't recorded.
 - A proposal is about a real pass with an operated satellite, and its burns come before that pass. Only
   its two sides and the instructor see it.
+- An accepted proposal is binding, so its burns can't be canceled. Either side may still pay for a private
+  burn the other way, which undoes theirs.
+- An offer holds its fuel until it's answered, withdrawn or expires. Each holds its own, even if two are
+  about the same pass.
 - An ask holds none of the receiver's fuel. They need it when they accept, and may then use what their
   own offers about that pass held.
 - In a game that was saved before offers held fuel, every proposal that was open with an offer has
@@ -68,4 +70,4 @@ SPEC.md is a brief, so these were decided here. Each is the owner's to change.
   and an hour of 1 to 86,400 seconds. A track has a lap of 1 to 168 hours and at most 32 crossings.
 - A satellite starts within 50 km of its mark, drifts at most 100 m an hour, has at most 100 units of
   fuel, and makes at most 30 proposals. A note has at most 200 characters, and a title 80.
-- Accounts can't be deleted.
+- Accounts can't be deleted. The game puts no limit on sign-ups, or on an account's writes.

@@ -4,6 +4,9 @@ A slow game for satellite operators, as an HTTP service that stores its data. An
 satellites on tracks that cross. For a week, players get uncertain warnings of close passes, and decide
 whether to spend scarce fuel now, wait for better tracking, or talk the other side into moving.
 
+The service is for a class. It needs limits on sign-ups and writes before it's made public, since anyone
+can make accounts, and each move saves its whole game.
+
 ## Run it
 
     stet build
