@@ -308,7 +308,8 @@ test "a satellite flies as it was placed, and a dodge that goes wrong is warned 
     report = ann.get("{game}/report")
     expect report.json_at("passes")
       == `[{"hour":48,"crossing":"north","satellites":["a","b"],"slid_m":[-3000,0],"miss_m":0,`
-        + `"outcome":"collision","miss_without_burns_m":3000,"created_by_dodge":true}]`
+        + `"outcome":"collision","miss_without_burns_m":3000,"created_by_dodge":true,`
+        + `"alone_miss_m":[0,3000],"verdict":"made_worse"}]`
     expect report.json_at("standings")
       == `[{"satellite":"a","operator":"ann","collisions":1,"fuel_remaining":2,"score":-18}]`
   })

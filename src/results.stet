@@ -16,6 +16,9 @@ pub table Outcome | severity: Int {
   collision       | 2
 }
 
+// What the two satellites' burns did to a pass.
+pub type Verdict = coasted | clashed | made_worse | both_paid | helped | no_difference
+
 pub data Encounter is Json {
   hour: Hour,
   crossing: Name,
@@ -24,18 +27,30 @@ pub data Encounter is Json {
   miss_m: Int,
   outcome: Outcome,
   miss_without_burns_m: Int,
-  created_by_dodge: Bool,  // The outcome would have been better if neither had ever burned.
+  created_by_dodge: Bool,   // The outcome would have been better if neither had ever burned.
+  alone_miss_m: List<Int>,  // had only the first made its burns, and had only the second
+  verdict: Verdict,
 }
 
 fn outcome_of(miss_m: Int) -> Outcome {
   if miss_m < collision_m { :collision } else if miss_m < close_m { :close } else { :clear }
 }
 
+fn verdict(is_coasting: Bool, real: Outcome, without_burns: Outcome, alone: [Outcome]) -> Verdict {
+  if is_coasting { return :coasted }
+  if alone.all(it => it.severity < real.severity) { return :clashed }
+  if real.severity > without_burns.severity { return :made_worse }
+  if real == without_burns { return :no_difference }
+  if alone.all(it => it.severity <= real.severity) { :both_paid } else { :helped }
+}
+
 pub fn encounter(a: Satellite, b: Satellite, pass: Pass) -> Encounter {
   (a_slid, b_slid) = (a.tank.slide(pass.hour), b.tank.slide(pass.hour))
   gap_m = a.true_offset(pass.hour) - b.true_offset(pass.hour)
   miss_without_burns_m = (gap_m - a_slid + b_slid).abs()
-  outcome = outcome_of(gap_m.abs())
+  (a_alone_m, b_alone_m) = ((gap_m + b_slid).abs(), (gap_m - a_slid).abs())
+  (outcome, without_burns) = (outcome_of(gap_m.abs()), outcome_of(miss_without_burns_m))
+  alone = [outcome_of(a_alone_m), outcome_of(b_alone_m)]
   Encounter {
     hour: pass.hour,
     crossing: pass.crossing,
@@ -44,7 +59,9 @@ pub fn encounter(a: Satellite, b: Satellite, pass: Pass) -> Encounter {
     miss_m: gap_m.abs(),
     outcome,
     miss_without_burns_m,
-    created_by_dodge: outcome.severity > outcome_of(miss_without_burns_m).severity,
+    created_by_dodge: outcome.severity > without_burns.severity,
+    alone_miss_m: [a_alone_m, b_alone_m],
+    verdict: verdict(a_slid == 0 and b_slid == 0, outcome, without_burns, alone),
   }
 }
 
