@@ -90,6 +90,15 @@ pub fn Game.find(self, name: Str) -> Size {
 
 pub fn Game.passes(self) -> List<Pass> { passes(@tracks, @satellites.map(it => it.slot)) }
 
+// The pass of the satellites at those two positions, in either order.
+pub fn Game.find_pass(self, hour: Int, one: Size, other: Size) -> Pass {
+  if one == other { fail Refusal.no_such_pass }
+
+  pair = (min(one, other), max(one, other))
+  @passes().first_where(it => it.hour == hour and (it.a, it.b) == pair)
+    else fail Refusal.no_such_pass
+}
+
 pub fn Game.place(edit self, user: Str, take new: Satellite) {
   @check_instructor(user)
   @check_setting_up()

@@ -260,8 +260,26 @@ test "Bo can't tell that Ann has a private plan" {
   two_worlds.run(with_server, worlds => {
     Duel { game, ann, bo, .. } = start_duel()
     _ = worlds.secretly(owner: ann, outsiders: [bo, anonymous()], () => burn(ann, game, "a", 8, 6))
-    worlds.also_get(["{game}/satellites/a/preview?hour=9&direction=ahead&fuel=6"])
   })
+}
+
+// The test above tries these. With the words that two more replies add, they're too large to run.
+const writes_naming_a_burn = [
+  "DELETE /games/:id/satellites/:name/burns/:burn",
+  "POST /games/:id/satellites/:name/burns/:burn/share",
+]
+
+test "Bo can't tell from a preview or a story that Ann has a private plan" {
+  set_time_limit(5m)
+  two_worlds.run(with_server, worlds => {
+    Duel { game, ida, ann, bo } = start_duel()
+    _ = worlds.secretly(owner: ann, outsiders: [bo, anonymous()], () => burn(ann, game, "a", 8, 6))
+    skip(ida, game, 7)
+    worlds.also_get([
+      "{game}/satellites/a/preview?hour=9&direction=ahead&fuel=6",
+      "{game}/passes/48/a/b",
+    ])
+  }, except: writes_naming_a_burn)
 }
 
 test "a player returns to the true miss distances and their fuel" {
@@ -328,7 +346,7 @@ fn propose(ann: TestClient, game: Str) -> Text {
   "{game}/proposals/{reply.text_at("id")}"
 }
 
-// The earlier two-worlds test tries these. With them, this scene is too large to run.
+// The first two-worlds test tries these. With them, this scene is too large to run.
 const writes_apart_from_proposals = [
   "POST /join",
   "POST /login",
@@ -356,6 +374,7 @@ test "Bo can't tell from Ann's proposal that she has a private plan" {
     })
 
     _ = bo.get("{game}/proposals")
+    _ = bo.get("{game}/passes/48/a/b")
     _ = bo.post(
       "{game}/proposals",
       `{"from":"b","to":"a","pass_hour":144,"ask":{"hour":9,"direction":"ahead","fuel":5}}`,
@@ -479,6 +498,166 @@ test "a move that comes straight after an outage can't reach back into it" {
   })
 }
 
+// The week of examples/week.sh, just started. Ann, Bob and Cyd operate aster, birch and cedar.
+data Week { game: Text, ida: TestClient, ann: TestClient, bob: TestClient, cyd: TestClient }
+
+fn start_example_week() -> Week {
+  (ida, ann, bob, cyd) = (sign_up("ida"), sign_up("ann"), sign_up("bob"), sign_up("cyd"))
+  created = ida.post("/games", "\{\"title\": \"Example\", \"tracks\": {samples.example_tracks}}")
+  game = "/games/{created.text_at("id")}"
+  for body in samples.example_satellites {
+    expect ida.post("{game}/satellites", body).status() == 201
+  }
+
+  expect ida.post("{game}/start", "").status() == 200
+  Week { game, ida, ann, bob, cyd }
+}
+
+fn Week.skip(self, to_hour: Int) { skip(@ida, @game, to_hour) }
+
+fn Week.story(self, reader: TestClient, pass: Str = "30/aster/birch") -> Reply {
+  reader.get("{@game}/passes/{pass}")
+}
+
+fn burn_body(hour: Int, direction: Str, fuel: Int) -> json.Writer {
+  json.object().put("hour", hour).put("direction", direction).put("fuel", fuel)
+}
+
+// Ann proposes that aster burn behind and birch ahead, and Bob accepts at hour 1.
+fn Week.agree_to_dodge(self, hour: Int, fuel: Int) {
+  terms = json.object()
+    .put("from", "aster")
+    .put("to", "birch")
+    .put("pass_hour", 30)
+    .object("offer", burn_body(hour, "behind", fuel))
+    .object("ask", burn_body(hour, "ahead", fuel))
+  id = @ann.post("{@game}/proposals", terms.finish()).text_at("id")
+  @skip(1)
+  expect @bob.post("{@game}/proposals/{id}/accept", "").status() == 204
+}
+
+// Returns the burn's path.
+fn Week.schedule(
+  self,
+  player: TestClient,
+  satellite: Str,
+  take burn: json.Writer,
+  shared: Bool,
+) -> Text {
+  path = "{@game}/satellites/{satellite}/burns"
+  "{path}/{player.post(path, burn.put("shared", shared).finish()).text_at("id")}"
+}
+
+fn has_field(reply: Reply, name: Str) -> Bool { reply.body.contains("\"{name}\":") }
+
+// The miss, the misses had each burned alone, and the verdict.
+fn summary_at(reply: Reply, path: Str) -> Text {
+  "{reply.int_at("{path}.miss_m")} {reply.json_at("{path}.alone_miss_m")} {reply.text_at("{path}.verdict")}"
+}
+
+// The position of a pass in a list of warnings or results.
+fn find_pass(reply: Reply, list: Str, hour: Int) -> Int {
+  for at in 0..reply.int_at("{list}.size") {
+    if reply.int_at("{list}.{at}.hour") == hour { return at }
+  }
+
+  panic("the pass is listed")
+}
+
+const forecast_fields = ["status", "predicted_miss_m", "uncertainty_m", "collision_percent"]
+
+test "a story has the pass's warning as things stand, while it's 1 to 72 hours away" {
+  with_server(() => {
+    week = start_example_week()
+    week.skip(3)
+    expect not has_field(week.story(week.cyd, "76/cedar/rocket"), "now")
+
+    week.skip(4)
+    (story, warned) =
+      (week.story(week.cyd, "76/rocket/cedar"), week.cyd.get("{week.game}/warnings"))
+    expect story.int_at("hour") == 76 and story.text_at("crossing") == "fiji"
+    expect story.json_at("satellites") == `["cedar","rocket"]` and not has_field(story, "result")
+    expect story.int_at("now.sweep_hour") == 0 and story.int_at("now.uncertainty_m") == 1266
+    at = find_pass(warned, "warnings", 76)
+    for field in forecast_fields {
+      expect story.json_at("now.{field}") == warned.json_at("warnings.{at}.{field}")
+    }
+
+    week.skip(75)
+    last = week.story(week.cyd, "76/cedar/rocket")
+    expect last.int_at("now.sweep_hour") == 72 and not has_field(last, "result")
+    week.skip(76)
+    past = week.story(week.cyd, "76/cedar/rocket")
+    expect has_field(past, "result") and not has_field(past, "now")
+  })
+}
+
+test "a story has the reader's own proposals about the pass, and then its result" {
+  with_server(() => {
+    week = start_example_week()
+    week.agree_to_dodge(10, 3)
+    for (to, pass_hour) in [("birch", 114), ("cedar", 58)] {
+      terms = json.object().put("from", "aster").put("to", to).put("pass_hour", pass_hour)
+      body = terms.object("ask", burn_body(40, "ahead", 1)).finish()
+      expect week.ann.post("{week.game}/proposals", body).status() == 201
+    }
+
+    week.skip(30)
+    story = week.story(week.ann)
+    expect summary_at(story, "result") == "1300 [700,700] both_paid"
+    expect story.json_at("result") == week.ann.get("{week.game}/report").json_at("passes.0")
+    expect story.json_at("result") == week.ida.get("{week.game}/truth").json_at("passes.0")
+    expect story.json_at("proposals")
+      == "[{week.ann.get("{week.game}/proposals").json_at("proposals.0")}]"
+    expect story.text_at("proposals.0.status") == "accepted"
+    expect week.story(week.cyd).json_at("proposals") == "[]"
+  })
+}
+
+test "a dodge that helps one pass can make no difference to the next" {
+  with_server(() => {
+    week = start_example_week()
+    week.agree_to_dodge(2, 1)
+    week.skip(114)
+    report = week.cyd.get("{week.game}/report")
+    expect [30, 114].map(hour => summary_at(report, "passes.{find_pass(report, "passes", hour)}"))
+      == ["660 [380,380] helped", "1500 [380,380] no_difference"]
+  })
+}
+
+test "one side's burn can make a pass worse" {
+  with_server(() => {
+    week = start_example_week()
+    _ = week.schedule(week.ann, "aster", burn_body(44, "behind", 1), shared: false)
+    week.skip(114)
+    expect summary_at(week.story(week.bob, "114/aster/birch"), "result") == "40 [40,740] made_worse"
+  })
+}
+
+test "a story needs a real pass, and someone in the game" {
+  with_server(() => {
+    (week, outsider) = (start_example_week(), sign_up("dan"))
+    for (pass, status, code) in [
+      ("31/aster/birch", 400, "no_such_pass"),
+      ("30/aster/aster", 400, "no_such_pass"),
+      ("30/aster/cedar", 400, "no_such_pass"),
+      ("198/aster/birch", 400, "no_such_pass"),
+      ("30/aster/zed", 404, "no_such_satellite"),
+      ("31/Zed/aster", 404, "no_such_satellite"),
+      ("30/aster", 404, "not_found"),
+      ("soon/aster/birch", 404, "not_found"),
+      ("30/aster/birch/cedar", 404, "not_found"),
+    ] {
+      (refused, hidden) = (week.story(week.ann, pass), week.story(outsider, pass))
+      expect refused.status() == status and refused.text_at("error") == code
+      expect hidden.status() == 404 and hidden.text_at("error") == "not_found"
+    }
+
+    expect week.story(outsider).status() == 404
+      and week.story(outsider).text_at("error") == "not_found"
+  })
+}
+
 // A customer is one class. The next tests find each route by themselves.
 fn set_up_class(name: Str) -> Customer {
   Duel { game, ida, ann, bo } = start_duel(name)
@@ -486,6 +665,7 @@ fn set_up_class(name: Str) -> Customer {
   _ = ann.get("{game}/warnings?satellite=a")
   _ = ann.get("{game}/satellites/a/preview?hour=9&direction=ahead&fuel=1")
   _ = ann.get("{game}/report?satellite=a&after_hour=0")
+  _ = ann.get("{game}/passes/48/a/b")
   ids = [20, 30, 40].map(hour => burn(ann, game, "a", hour, 2).text_at("id"))
   _ = ann.post("{game}/satellites/a/burns/{ids[0]}/share", "")
   _ = ann.delete("{game}/satellites/a/burns/{ids[1]}")

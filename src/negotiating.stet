@@ -6,10 +6,7 @@ const max_proposals_per_satellite = 30
 pub fn Game.propose(edit self, user: Str, id: Str, take terms: Terms) {
   (from, to) = (@find_own(user, terms.from), @find(terms.to))
   if @satellites[to].operator is none { fail Refusal.debris_cannot_answer }
-
-  pair = (min(from, to), max(from, to))
-  meet = @passes().any(pass => pass.hour == terms.pass_hour and (pass.a, pass.b) == pair)
-  if from == to or not meet { fail Refusal.no_such_pass }
+  _ = @find_pass(terms.pass_hour, from, to)
 
   burns = terms.burns()
   if burns.is_empty() { fail Refusal.nothing_proposed }

@@ -77,3 +77,32 @@ pub fn split_dodge() -> Terms {
     ask: plan(18, :behind, 3).burn,
   }
 }
+
+// The tracks of examples/week.sh.
+pub const example_tracks = """
+  [\{"name": "polar", "lap_hours": 84, "crossings": [
+     \{"name": "riga", "mark": 8}, \{"name": "oslo", "mark": 30}, \{"name": "lima", "mark": 40},
+     \{"name": "quito", "mark": 58}, \{"name": "nome", "mark": 70}]},
+   \{"name": "tilted", "lap_hours": 84, "crossings": [
+     \{"name": "cairo", "mark": 16}, \{"name": "oslo", "mark": 30}, \{"name": "perth", "mark": 44},
+     \{"name": "delhi", "mark": 52}, \{"name": "cork", "mark": 78}]},
+   \{"name": "equator", "lap_hours": 84, "crossings": [
+     \{"name": "accra", "mark": 24}, \{"name": "perth", "mark": 44}, \{"name": "quito", "mark": 58},
+     \{"name": "bali", "mark": 64}, \{"name": "fiji", "mark": 76}]},
+   \{"name": "junk-1", "lap_hours": 168, "crossings": [
+     \{"name": "fiji", "mark": 76}, \{"name": "cairo", "mark": 100}, \{"name": "nome", "mark": 154}]},
+   \{"name": "junk-2", "lap_hours": 168, "crossings": [
+     \{"name": "accra", "mark": 108}, \{"name": "lima", "mark": 124}, \{"name": "delhi", "mark": 136}]},
+   \{"name": "junk-3", "lap_hours": 168, "crossings": [
+     \{"name": "riga", "mark": 92}, \{"name": "bali", "mark": 148}, \{"name": "cork", "mark": 162}]}]
+  """
+
+// And its satellites.
+pub const example_satellites: List<Text> = [
+  `{"name":"aster","operator":"ann","track":"polar","mark":0,"fuel":7}`,
+  `{"name":"birch","operator":"bob","track":"tilted","mark":0,"offset_m":400,"drift_m_per_hour":-10,"fuel":7}`,
+  `{"name":"cedar","operator":"cyd","track":"equator","mark":0,"offset_m":-500,"drift_m_per_hour":-3,"fuel":7}`,
+  `{"name":"rocket","track":"junk-1","mark":0,"offset_m":-1600,"drift_m_per_hour":11,"fuel":0}`,
+  `{"name":"panel","track":"junk-2","mark":0,"offset_m":3600,"drift_m_per_hour":-44,"fuel":0}`,
+  `{"name":"bolt","track":"junk-3","mark":0,"offset_m":-5500,"drift_m_per_hour":42,"fuel":0}`,
+]

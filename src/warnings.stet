@@ -31,6 +31,10 @@ pub fn forecast(a: Tracked, b: Tracked, at: Hour) -> Forecast {
 
 fn Forecast.could_be_close(self) -> Bool { @gap_m.abs() - @uncertainty_m < close_m }
 
+pub fn Forecast.ahead(self, a: Tracked, b: Tracked) -> Name? {
+  if @gap_m > 0 { a.name } else if @gap_m < 0 { b.name } else { none }
+}
+
 // The chance of a collision if no plan changes. Two evenly spread errors add up to a triangle, so
 // each possible error is weighted by its distance from the edge. It's rounded up, so 0 means none.
 pub fn Forecast.collision_percent(self) -> Int {
@@ -60,13 +64,15 @@ pub fn warning(a: Tracked, b: Tracked, pass: Pass) -> Warning? {
     predicted_miss_m: planned.gap_m.abs(),
     uncertainty_m: planned.uncertainty_m,
     collision_percent: planned.collision_percent(),
-    ahead: if planned.gap_m > 0 { a.name } else if planned.gap_m < 0 { b.name } else { none },
+    ahead: planned.ahead(a, b),
   }
 }
 
+pub fn is_in_horizon(pass: Pass, now: Hour) -> Bool { now < pass.hour <= now + horizon_hours }
+
 pub fn upcoming(tracks: [Track], satellites: [Tracked], now: Hour) -> List<Warning> {
   passes(tracks, satellites.map(it => it.slot))
-    .filter(pass => now < pass.hour <= now + horizon_hours)
+    .filter(pass => is_in_horizon(pass, now))
     .filter_map(pass => warning(satellites[pass.a], satellites[pass.b], pass))
 }
 

@@ -1,10 +1,12 @@
 // The routes with which everyone in a game follows it.
+import error
 import json { Json }
 import server/http { Request, SignedIn }
 import server/verbs { Verbs }
 import ./access
 import ./burns { Burn, Direction, Units }
 import ./state { database }
+import ./stories { Story }
 import ./units { Hour }
 import ./views { GameView, Report }
 import ./warnings { Warning }
@@ -15,6 +17,7 @@ pub fn add_routes(edit router: http.Router<Text>) {
   router.read("GET /games/:id/warnings", list_warnings)
   router.read("GET /games/:id/satellites/:name/preview", preview)
   router.read("GET /games/:id/report", report)
+  router.read("GET /games/:id/passes/*", show_story)
 }
 
 data Wanted is http.Query { from: Text = "" }
@@ -66,4 +69,12 @@ fn report(caller: SignedIn<Text>, request: Request, id: Str, since: Since) -> Re
     id,
     game => views.report(game, caller.id, since.after_hour, since.satellite),
   )
+}
+
+// The path ends with HOUR/A/B. They're one input because the two-worlds tests try every combination
+// of a path's inputs, and can't finish if it has more than two.
+fn show_story(caller: SignedIn<Text>, request: Request, id: Str, pass: http.Rest) -> Story {
+  [digits, a, b] = pass.text.split('/').list() else fail error.not_found()
+  hour = error.found(digits.to_int())
+  access.read_game(request, caller, id, game => stories.story(game, caller.id, hour, a, b))
 }
