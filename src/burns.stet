@@ -37,7 +37,18 @@ pub fn total_slide(burns: [Burn], at: Hour) -> Int { burns.sum(burn => burn.slid
 // An `agreed` burn came from a proposal. It's shared, and binding.
 pub type Sharing = private | shared | agreed
 
-pub data Plan { id: Text, burn: Burn, sharing: Sharing }
+// A tank records the two hours. A plan that an earlier release saved may lack them.
+pub data Plan {
+  id: Text,
+  burn: Burn,
+  sharing: Sharing,
+  planned_hour: Hour? = none,
+  shared_hour: Hour? = none,  // when it was first shared or agreed
+}
+
+pub fn Plan.made_at(self, now: Hour) -> Plan {
+  Plan { ..self, planned_hour: now, shared_hour: if @sharing is :private { none } else { now } }
+}
 
 // A satellite's fuel. A plan commits its fuel at once, and stays in the list after it has fired.
 pub type Tank { pub readonly capacity: Capacity, pub readonly plans: List<Plan> = [] }
@@ -81,12 +92,12 @@ pub fn Tank.refusal(self, burn: Burn, now: Hour) -> Refusal? {
 pub fn Tank.schedule(edit self, plan: Plan, now: Hour) {
   claim fails
     == (plan.burn.hour <= now or (old @plans).sum(it => it.burn.fuel) + plan.burn.fuel > @capacity)
-  claim @plans == if succeeds { old @plans + [plan] } else { old @plans }
+  claim @plans == if succeeds { old @plans + [plan.made_at(now)] } else { old @plans }
   claim @capacity == old @capacity
   claim @fired(now) == (old self).fired(now)
 
   if @refusal(plan.burn, now) is some(reason) { fail reason }
-  @plans.push(plan)
+  @plans.push(plan.made_at(now))
 }
 
 fn Tank.find(self, id: Str) -> Size {
@@ -104,10 +115,13 @@ pub fn Tank.cancel(edit self, id: Str, now: Hour) {
 }
 
 // Owning up to a burn that has already fired is allowed, and corrects the warnings.
-pub fn Tank.share(edit self, id: Str) {
+pub fn Tank.share(edit self, id: Str, now: Hour) {
   claim @capacity == old @capacity
   claim @burns() == (old self).burns()
 
   at = @find(id)
-  if @plans[at].sharing is :private { @plans[at].sharing = :shared }
+  if @plans[at].sharing is :private {
+    @plans[at].sharing = :shared
+    @plans[at].shared_hour = now
+  }
 }

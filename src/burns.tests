@@ -39,6 +39,17 @@ test "only shared burns are listed as shared" {
   for id in ["first", "second"] { tank.schedule(plan(id, id.size, 1), 0) }
   expect tank.shared() == []
 
-  tank.share("second")
+  tank.share("second", 0)
   expect tank.shared().map(burn => burn.hour) == [6]
+}
+
+test "a plan records when it was made, and when it was first shared" {
+  var tank = Tank(10)
+  sharing = each(Sharing.all)
+  tank.schedule(Plan { ..plan("first", 5, 1), sharing }, 2)
+  expect (tank.plans[0].shared_hour is none) == (sharing is :private)
+
+  for now in [7, 9] { tank.share("first", now) }
+  expect tank.plans[0].planned_hour == 2
+  expect tank.plans[0].shared_hour == if sharing is :private { 7 } else { 2 }
 }

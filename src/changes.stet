@@ -4,6 +4,7 @@ import ./burns { Plan }
 import ./game { Game }
 import ./proposals { Proposal }
 import ./satellite { Satellite }
+import ./units { Hour }
 
 // A write leaves a running game at the hour that the clock says, however late its job is. Only the
 // instructor takes it further, and nobody puts an hour off.
@@ -51,7 +52,8 @@ pub fn is_steered_by_operators(earlier: Game, later: Game, user: Str) -> Bool {
     was.is_operated_by(user)
       or now.tank.plans == was.tank.plans
       or any i, proposal in earlier.proposals {
-        is_accepted_now(proposal, later.proposals[i]) and has_gained_its_side(was, now, proposal)
+        is_accepted_now(proposal, later.proposals[i])
+          and has_gained_its_side(was, now, proposal, later.hour)
       }
   }
 
@@ -91,7 +93,7 @@ fn is_carried_out(earlier: Game, later: Game, proposal: Proposal, user: Str) -> 
   operates(earlier, user, proposal.terms.to)
     and later.satellites.size == earlier.satellites.size
     and every k, was in earlier.satellites {
-      has_gained_its_side(was, later.satellites[k], proposal)
+      has_gained_its_side(was, later.satellites[k], proposal, later.hour)
     }
 }
 
@@ -115,7 +117,7 @@ fn agreed(satellite: Satellite) -> List<Plan> {
 
 // Whether the satellite has its own burn of the proposal, if it has one, and is otherwise
 // unchanged.
-fn has_gained_its_side(was: Satellite, now: Satellite, proposal: Proposal) -> Bool {
+fn has_gained_its_side(was: Satellite, now: Satellite, proposal: Proposal, hour: Hour) -> Bool {
   Proposal { id, terms, .. } = proposal
   side = if was.name == terms.from {
     terms.offer
@@ -126,5 +128,6 @@ fn has_gained_its_side(was: Satellite, now: Satellite, proposal: Proposal) -> Bo
   }
 
   burn = side else return now.tank.plans == was.tank.plans
-  now.tank.plans == was.tank.plans + [Plan { id, burn, sharing: :agreed }]
+  gained = Plan { id, burn, sharing: :agreed, planned_hour: hour, shared_hour: hour }
+  now.tank.plans == was.tank.plans + [gained]
 }

@@ -238,7 +238,7 @@ pub fn Game.cancel(edit self, user: Str, name: Str, burn_id: Str) {
 
 pub fn Game.share(edit self, user: Str, name: Str, burn_id: Str) {
   at = @find_own(user, name)
-  @satellites[at].share(burn_id)
+  @satellites[at].share(burn_id, @hour)
 }
 
 pub fn Game.tracked(self) -> List<Tracked> { @satellites.map(satellite => satellite.tracked()) }

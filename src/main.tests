@@ -564,6 +564,11 @@ fn find_pass(reply: Reply, list: Str, hour: Int) -> Int {
   panic("the pass is listed")
 }
 
+// One field of each item in a list, as JSON.
+fn column(reply: Reply, list: Str, field: Str) -> Text {
+  List.filled_by(reply.int_at("{list}.size"), at => reply.json_at("{list}.{at}.{field}")).join(" ")
+}
+
 const forecast_fields = ["status", "predicted_miss_m", "uncertainty_m", "collision_percent"]
 
 test "a story has the pass's warning as things stand, while it's 1 to 72 hours away" {
@@ -610,7 +615,66 @@ test "a story has the reader's own proposals about the pass, and then its result
     expect story.json_at("proposals")
       == "[{week.ann.get("{week.game}/proposals").json_at("proposals.0")}]"
     expect story.text_at("proposals.0.status") == "accepted"
+    expect column(story, "burns", "shared_hour") == "1 1"
+      and story.int_at("burns.0.planned_hour") == 1
+    expect not story.json_at("burns.1").contains("planned_hour")
     expect week.story(week.cyd).json_at("proposals") == "[]"
+  })
+}
+
+test "a story has a rival's private burn only once the week is over" {
+  with_server(() => {
+    week = start_example_week()
+    _ = week.schedule(week.bob, "birch", burn_body(10, "ahead", 4), shared: false)
+    _ = week.schedule(week.ann, "aster", burn_body(10, "ahead", 4), shared: false)
+    week.skip(30)
+    story = week.story(week.ann)
+    expect summary_at(story, "result") == "100 [700,900] clashed"
+    expect story.text_at("result.outcome") == "collision"
+    id = week.ann.get(week.game).json_at("satellites.0.burns.0.id")
+    expect story.json_at("burns")
+      == `[{"id":`
+        + id
+        + `,"hour":10,"direction":"ahead","fuel":4,"sharing":"private","has_fired":true,`
+        + `"satellite":"aster","slide_m":800,"planned_hour":0}]`
+    expect column(week.story(week.ida), "burns", "satellite") == `"aster" "birch"`
+
+    week.skip(167)
+    expect week.story(week.cyd).json_at("burns") == "[]"
+    week.skip(168)
+    expect column(week.story(week.cyd), "burns", "planned_hour") == "0 0"
+  })
+}
+
+test "a story has the burns before its pass, by hour, then satellite, then the game's order" {
+  with_server(() => {
+    week = start_example_week()
+    for (hour, fuel) in [(30, 1), (20, 2), (29, 1), (20, 1)] {
+      _ = week.schedule(week.bob, "birch", burn_body(hour, "ahead", fuel), shared: true)
+    }
+
+    for hour in [20, 25] {
+      _ = week.schedule(week.ann, "aster", burn_body(hour, "behind", 3), shared: true)
+    }
+
+    _ = week.schedule(week.cyd, "cedar", burn_body(1, "ahead", 1), shared: true)
+    expect column(week.story(week.cyd, "30/birch/aster"), "burns", "slide_m")
+      == "-300 200 100 -150 10"
+  })
+}
+
+test "a burn that's shared late shows when, and only its own side sees when it was planned" {
+  with_server(() => {
+    week = start_example_week()
+    path = week.schedule(week.ann, "aster", burn_body(2, "behind", 2), shared: false)
+    for hour in [13, 18] {
+      week.skip(hour)
+      expect week.ann.post("{path}/share", "").status() == 204
+    }
+
+    (rivals, own) = (week.story(week.bob), week.story(week.ann))
+    expect column(rivals, "burns", "shared_hour") == "13" and not has_field(rivals, "planned_hour")
+    expect own.int_at("burns.0.shared_hour") == 13 and own.int_at("burns.0.planned_hour") == 0
   })
 }
 

@@ -86,7 +86,8 @@ pub fn Satellite.schedule(edit self, plan: Plan, now: Hour) {
   require @fix.hour <= now
 
   claim succeeds == (plan.burn.hour > now and plan.burn.fuel <= (old @tank).unplanned())
-  claim @tank.plans == if succeeds { old @tank.plans + [plan] } else { old @tank.plans }
+  claim @tank.plans
+    == if succeeds { old @tank.plans + [plan.made_at(now)] } else { old @tank.plans }
   claim @name == old @name and @tank.capacity == old @tank.capacity
 
   // A pass that has happened keeps its true distance.
@@ -107,10 +108,10 @@ pub fn Satellite.cancel(edit self, burn_id: Str, now: Hour) {
   @tank.cancel(burn_id, now)
 }
 
-pub fn Satellite.share(edit self, burn_id: Str) {
+pub fn Satellite.share(edit self, burn_id: Str, now: Hour) {
   claim every at: Hour { @true_offset(at) == (old self).true_offset(at) }
 
-  @tank.share(burn_id)
+  @tank.share(burn_id, now)
 }
 
 pub fn Satellite.tracked(self) -> Tracked {

@@ -1,13 +1,15 @@
-// The story of one pass, for a player who was away and for the debrief. It gets a player's own
-// proposals and the result from the same functions as their list and their report.
+// The story of one pass, for a player who was away and for the debrief. It gets a player's burns,
+// proposals and result from the same functions as their game, their list and their report.
+import format { Flat }
 import json { Json }
 import ./burns { total_slide }
 import ./game { Game }
 import ./results { Encounter }
+import ./satellite { Satellite }
 import ./tracking { Tracked }
 import ./tracks { Pass }
 import ./units { Hour, Name }
-import ./views { ProposalView }
+import ./views { BurnView, ProposalView }
 import ./warnings { forecast, is_in_horizon, warning }
 
 pub data ForecastView {
@@ -20,11 +22,20 @@ pub data ForecastView {
   shared_slide_m: List<Int>,
 }
 
+pub data StoryBurn {
+  usual: Flat<BurnView>,
+  satellite: Name,
+  slide_m: Int,  // how far ahead it moves the satellite by the pass
+  shared_hour: Hour?,
+  planned_hour: Hour?,  // It would show how long a burn was kept private, so rivals don't get it.
+}
+
 pub data Story is Json {
   hour: Hour,
   crossing: Name,
   satellites: List<Name>,
   now: ForecastView?,
+  burns: List<StoryBurn>,
   proposals: List<ProposalView>,
   result: Encounter?,
 }
@@ -47,15 +58,31 @@ fn latest(game: Game, pass: Pass) -> ForecastView? {
   forecast_view(game.satellites[pass.a].tracked(), game.satellites[pass.b].tracked(), pass)
 }
 
+fn burns_before(game: Game, satellite: Satellite, user: Str, at: Hour) -> List<StoryBurn> {
+  sees_all = views.may_see_secrets(game, satellite, user)
+  views.visible_plans(game, satellite, user)
+    .filter(plan => plan.burn.hour < at)
+    .map(plan => StoryBurn {
+      usual: Flat(views.burn_view(plan, game.hour)),
+      satellite: satellite.name,
+      slide_m: plan.burn.slide(at),
+      shared_hour: plan.shared_hour,
+      planned_hour: if sees_all { plan.planned_hour } else { none },
+    })
+}
+
 // The two satellites may be named in either order.
 pub fn story(game: Game, user: Str, hour: Int, one: Str, other: Str) -> Story {
   pass = game.find_pass(hour, game.find(one), game.find(other))
-  names: List<Name> = [game.satellites[pass.a].name, game.satellites[pass.b].name]
+  (a, b) = (game.satellites[pass.a], game.satellites[pass.b])
+  names: List<Name> = [a.name, b.name]
+  burns = burns_before(game, a, user, pass.hour) + burns_before(game, b, user, pass.hour)
   Story {
     hour: pass.hour,
     crossing: pass.crossing,
     satellites: names,
     now: latest(game, pass),
+    burns: burns.sorted_by(it => it.usual.value.hour),
     proposals: views.proposal_views(game, user).filter(it => {
       it.pass_hour == hour and names.has(it.from) and names.has(it.to)
     }),

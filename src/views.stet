@@ -53,8 +53,13 @@ spec fn is_rival(game: Game, satellite: Satellite, user: Str) -> Bool {
   game.hour < 168 and user != game.instructor and satellite.operator?.id != user
 }
 
-fn may_see_secrets(game: Game, satellite: Satellite, user: Str) -> Bool {
+pub fn may_see_secrets(game: Game, satellite: Satellite, user: Str) -> Bool {
   satellite.is_operated_by(user) or user == game.instructor or game.stage is :over
+}
+
+pub fn visible_plans(game: Game, satellite: Satellite, user: Str) -> List<Plan> {
+  sees_all = may_see_secrets(game, satellite, user)
+  satellite.tank.plans.filter(plan => sees_all or plan.sharing is not :private)
 }
 
 fn satellite_view(game: Game, satellite: Satellite, user: Str) -> SatelliteView {
@@ -70,7 +75,6 @@ fn satellite_view(game: Game, satellite: Satellite, user: Str) -> SatelliteView 
     uncommitted: game.uncommitted(satellite),
   }
 
-  plans = tank.plans.filter(plan => sees_all or plan.sharing is not :private)
   SatelliteView {
     name: satellite.name,
     operator: satellite.operator?.name,
@@ -78,7 +82,7 @@ fn satellite_view(game: Game, satellite: Satellite, user: Str) -> SatelliteView 
     mark: satellite.slot.mark,
     starting_fuel: tank.capacity,
     fuel: if sees_all { fuel } else { none },
-    burns: plans.map(plan => burn_view(plan, game.hour)),
+    burns: visible_plans(game, satellite, user).map(plan => burn_view(plan, game.hour)),
   }
 }
 
