@@ -37,6 +37,16 @@ pub fn keeps_past(earlier: Game, later: Game) -> Bool {
     }
 }
 
+// Forecasts are worked out from the recorded sweeps. So none of those changes or goes, and none is
+// added for an hour that had already begun.
+pub fn keeps_sweeps(earlier: Game, later: Game) -> Bool {
+  later.sweeps.size >= earlier.sweeps.size
+    and later.sweeps[..earlier.sweeps.size] == earlier.sweeps
+    and every i in earlier.sweeps.size..later.sweeps.size {
+      earlier.stage is :setting_up or later.sweeps[i].hour > earlier.hour
+    }
+}
+
 // A satellite's plans are changed only by its operator, or by the acceptance of a proposal, and
 // only its operator proposes for it.
 pub fn is_steered_by_operators(earlier: Game, later: Game, user: Str) -> Bool {

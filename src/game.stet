@@ -8,7 +8,7 @@ import ./changes
 import ./proposals { Proposal, Terms, after_accepting, offered }
 import ./refusal { Refusal }
 import ./satellite { Satellite }
-import ./tracking { Tracked, draw_noise, sweep_hours }
+import ./tracking { Sweep, Tracked, draw_noise, sweep_hours }
 import ./tracks { Pass, Tracks, check_layout, passes }
 import ./units { Hour, week_hours }
 import ./warnings { Forecast, Warning, about, forecast, upcoming }
@@ -33,6 +33,7 @@ pub type Game {
   pub readonly stage: Stage = :setting_up,
   pub readonly hour: Hour = 0,
   pub readonly proposals: List<Proposal> = [],
+  pub readonly sweeps: List<Sweep> = [],  // oldest first, without any that an earlier release made
 }
   claim (@stage is :over) == (@hour == week_hours)
   claim if @stage is :setting_up { @proposals.is_empty() }
@@ -129,6 +130,7 @@ pub fn Game.start(edit self, user: Str, now: Moment) {
   @check_instructor(user)
   @check_setting_up()
   @stage = :running(now + Duration.from_seconds(@seconds_per_hour))
+  @sweeps.push(Sweep { hour: @hour, satellites: @tracked() })
 }
 
 // Begins every hour that's due. Each counts as having begun on time, however late this is called.
@@ -182,14 +184,15 @@ fn Game.begin_next_hour(edit self, began: Moment, edit rng: Rng) {
   require @hour < week_hours
 
   @hour += 1
-  if @hour % sweep_hours == 0 {
-    for edit satellite in @satellites { satellite.sweep(@hour, draw_noise(edit rng)) }
-  }
-
   @stage = if @hour == week_hours {
     :over
   } else {
     :running(began + Duration.from_seconds(@seconds_per_hour))
+  }
+
+  if @hour % sweep_hours == 0 {
+    for edit satellite in @satellites { satellite.sweep(@hour, draw_noise(edit rng)) }
+    @sweeps.push(Sweep { hour: @hour, satellites: @tracked() })
   }
 }
 

@@ -1,4 +1,4 @@
-import ./changes { is_steered_by_operators, keeps_agreements, keeps_past }
+import ./changes { is_steered_by_operators, keeps_agreements, keeps_past, keeps_sweeps }
 import ./samples { duel, empty_game, plan, satellite, skip_to, split_dodge }
 import ./tracks { Crossing, Track }
 
@@ -144,7 +144,7 @@ test "the open offers of a game that was saved before they held fuel all lapse" 
   saved = GameV1 { title, instructor, tracks, satellites, seconds_per_hour, stage, proposals }
   upgraded = Game.upgrade(saved)
   expect upgraded.proposals.map(it => it.status(0)) == [:expired, :open, :declined]
-  expect Game { ..upgraded, proposals: [] } == game
+  expect Game { ..upgraded, proposals: [] } == Game { ..game, sweeps: [] }
 }
 
 // The rest try the rules in changes.stet on games that no move makes, which only this file can
@@ -222,4 +222,21 @@ test "the rules keep the tracks and satellites of a week that has started" {
   expect keeps_past(game, later) == (later == game)
   expect not keeps_past(game, Game { ..game, satellites: [game.satellites[0]] })
   expect not keeps_past(game, Game { ..game, tracks: game.tracks.reversed() })
+}
+
+test "the rules keep a recorded sweep from being changed, dropped or filled in later" {
+  var game = duel()
+  skip_to(edit game, 6)
+  [first, second] = game.sweeps else panic("there have been two sweeps")
+  expect keeps_sweeps(duel(), game) and keeps_sweeps(empty_game("ida"), duel())
+
+  forged = Sweep { ..second, satellites: first.satellites }
+  for sweeps in [
+    [first][..],
+    [first, forged][..],
+    [second, first][..],
+    [first, second, second][..],
+  ] {
+    expect not keeps_sweeps(game, Game { ..game, sweeps })
+  }
 }

@@ -582,6 +582,7 @@ test "a story has the pass's warning as things stand, while it's 1 to 72 hours a
       (week.story(week.cyd, "76/rocket/cedar"), week.cyd.get("{week.game}/warnings"))
     expect story.int_at("hour") == 76 and story.text_at("crossing") == "fiji"
     expect story.json_at("satellites") == `["cedar","rocket"]` and not has_field(story, "result")
+    expect story.json_at("forecasts") == "[]"
     expect story.int_at("now.sweep_hour") == 0 and story.int_at("now.uncertainty_m") == 1266
     at = find_pass(warned, "warnings", 76)
     for field in forecast_fields {
@@ -594,6 +595,101 @@ test "a story has the pass's warning as things stand, while it's 1 to 72 hours a
     week.skip(76)
     past = week.story(week.cyd, "76/cedar/rocket")
     expect has_field(past, "result") and not has_field(past, "now")
+  })
+}
+
+test "a story has a forecast for each sweep, even in a skip or an outage, and keeps it" {
+  with_server(() => {
+    week = start_example_week()
+    if each(none, some(Outage.server_down), some(Outage.disk_full)) is some(outage) {
+      hold_up_clock(outage, 30h + 30m)
+      wait(2m)
+    } else {
+      week.skip(30)
+    }
+
+    story = week.story(week.cyd)
+    expect column(story, "forecasts", "sweep_hour") == "0 6 12 18 24"
+    expect column(story, "forecasts", "uncertainty_m") == "530 434 338 242 146"
+    for at in 0..5 {
+      expect story.text_at("forecasts.{at}.status") == "threat"
+      expect story.json_at("forecasts.{at}.shared_slide_m") == "[0,0]"
+    }
+
+    expect not has_field(story, "now") and story.text_at("result.outcome") == "collision"
+    expect summary_at(story, "result") == "100 [100,100] coasted"
+    expect week.story(week.cyd, "30/birch/aster").body == story.body
+
+    kill()
+    start([])
+    expect week.story(week.cyd).body == story.body
+  })
+}
+
+test "forecasts begin 72 hours before the pass, and go on when it has no warning" {
+  with_server(() => {
+    week = start_example_week()
+    week.skip(41)
+    early = week.story(week.cyd, "114/aster/birch")
+    expect early.json_at("forecasts") == "[]" and not has_field(early, "now")
+
+    week.skip(42)
+    expect column(week.story(week.cyd, "114/aster/birch"), "forecasts", "uncertainty_m") == "1202"
+
+    week.skip(162)
+    late = week.story(week.cyd, "162/birch/bolt")
+    expect column(late, "forecasts", "sweep_hour")
+      == "90 96 102 108 114 120 126 132 138 144 150 156"
+    expect late.text_at("forecasts.11.status") == "no_warning"
+    expect (late.int_at("forecasts.11.predicted_miss_m") - late.int_at("result.miss_m")).abs()
+      <= 146
+  })
+}
+
+test "forecasts show a dodge that was announced and then dropped" {
+  with_server(() => {
+    week = start_example_week()
+    path = week.schedule(week.ann, "aster", burn_body(10, "behind", 3), shared: true)
+    announced = week.story(week.bob)
+    expect announced.json_at("now.shared_slide_m") == "[-600,0]"
+    expect column(announced, "forecasts", "shared_slide_m") == "[0,0]"
+
+    week.skip(7)
+    before = week.story(week.bob).json_at("forecasts.1")
+    expect week.ann.delete(path).status() == 204
+    week.skip(12)
+    dropped = week.story(week.bob)
+    expect column(dropped, "forecasts", "shared_slide_m") == "[0,0] [-600,0] [0,0]"
+    expect dropped.json_at("forecasts.1") == before and dropped.json_at("burns") == "[]"
+  })
+}
+
+test "a move that comes straight after an outage is in none of that outage's forecasts" {
+  with_server(() => {
+    week = start_example_week()
+    hold_up_clock(each(Outage.all), 12h + 30m)
+    _ = week.schedule(week.ann, "aster", burn_body(20, "behind", 3), shared: true)
+    story = week.story(week.bob)
+    expect column(story, "forecasts", "shared_slide_m") == "[0,0] [0,0] [0,0]"
+    expect story.json_at("now.shared_slide_m") == "[-300,0]"
+      and story.int_at("burns.0.shared_hour") == 12
+  })
+}
+
+test "when a burn races a skip, the forecast has it only if it was shared before the sweep" {
+  with_server(() => {
+    week = start_example_week()
+    _ = simulate(only: [], () => tasks.map_index(2, i => {
+      if i == 0 {
+        week.skip(6)
+      } else {
+        expect burn(week.ann, week.game, "aster", 20, 1, shared: true).status() == 201
+      }
+    }))
+
+    story = week.story(week.bob)
+    expect story.int_at("forecasts.1.shared_slide_m.0")
+      == if story.int_at("burns.0.shared_hour") < 6 { 100 } else { 0 }
   })
 }
 
@@ -673,6 +769,7 @@ test "a burn that's shared late shows when, and only its own side sees when it w
     }
 
     (rivals, own) = (week.story(week.bob), week.story(week.ann))
+    expect column(rivals, "forecasts", "shared_slide_m") == "[0,0] [0,0] [0,0] [-560,0]"
     expect column(rivals, "burns", "shared_hour") == "13" and not has_field(rivals, "planned_hour")
     expect own.int_at("burns.0.shared_hour") == 13 and own.int_at("burns.0.planned_hour") == 0
   })

@@ -59,6 +59,14 @@ pub State is saved_state.Stored {
     kept_past = tx.keeps_rule("what has happened stays as it was", past_is_kept)
     proved require kept_past
 
+    sweeps_are_kept = games.all_changes(before.games, (_, was, now) => {
+      (some(earlier), some(later)) = (was, now) else return true
+      changes.keeps_sweeps(earlier, later)
+    })
+
+    kept_sweeps = tx.keeps_rule("a forecast never changes", sweeps_are_kept)
+    proved require kept_sweeps
+
     steered_by_operators = games.all_changes(before.games, (_, was, now) => {
       (some(earlier), some(later)) = (was, now) else return true
       changes.is_steered_by_operators(earlier, later, tx.user_id)

@@ -47,6 +47,13 @@ test "what has happened stays as it was" {
   expect not allows("ann", burned, coasted) and not allows("ann", coasted, burned)
 }
 
+test "a sweep isn't made again" {
+  var swept = duel(), again = duel(), rng = random.new(99)
+  skip_to(edit swept, 6)
+  again.skip("ida", 6, Moment.epoch(), edit rng)
+  expect allows("ida", duel(), again) and not allows("ida", swept, again)
+}
+
 // The game as it is once that hour has begun on time.
 fn on_time(take game: Game, hour: Hour) -> Game {
   var rng = random.new(1)

@@ -34,6 +34,7 @@ pub data Story is Json {
   hour: Hour,
   crossing: Name,
   satellites: List<Name>,
+  forecasts: List<ForecastView>,
   now: ForecastView?,
   burns: List<StoryBurn>,
   proposals: List<ProposalView>,
@@ -51,6 +52,12 @@ fn forecast_view(a: Tracked, b: Tracked, pass: Pass) -> ForecastView {
     ahead: planned.ahead(a, b),
     shared_slide_m: [total_slide(a.shared, pass.hour), total_slide(b.shared, pass.hour)],
   }
+}
+
+fn forecasts(game: Game, pass: Pass) -> List<ForecastView> {
+  game.sweeps
+    .filter(sweep => is_in_horizon(pass, sweep.hour))
+    .map(sweep => forecast_view(sweep.satellites[pass.a], sweep.satellites[pass.b], pass))
 }
 
 fn latest(game: Game, pass: Pass) -> ForecastView? {
@@ -81,6 +88,7 @@ pub fn story(game: Game, user: Str, hour: Int, one: Str, other: Str) -> Story {
     hour: pass.hour,
     crossing: pass.crossing,
     satellites: names,
+    forecasts: forecasts(game, pass),
     now: latest(game, pass),
     burns: burns.sorted_by(it => it.usual.value.hour),
     proposals: views.proposal_views(game, user).filter(it => {

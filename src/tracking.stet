@@ -30,6 +30,9 @@ pub data Fix { hour: Hour, offset_m: Int, drift_m_per_hour: Int }
 // All that the service may know of a satellite when it predicts a pass.
 pub data Tracked { name: Name, slot: Slot, fix: Fix, shared: List<Burn> }
 
+// All that warnings had to go on straight after a sweep, with the satellites in the game's order.
+pub data Sweep { hour: Hour, satellites: List<Tracked> }
+
 // How many meters ahead of its mark the satellite should be at hour `at`.
 pub fn Tracked.predict(self, at: Hour) -> Int {
   unmeasured = @shared.filter(burn => burn.hour > @fix.hour)
