@@ -68,6 +68,22 @@ def play(game, partners):
     call("preview", ann, "GET", f"{game}/satellites/{name}/preview?hour=1&direction=behind&fuel=100")
 
 
+def debrief(game, partners):
+    """Reads a story that has every forecast and burn, and moves once every sweep has been saved."""
+    name = long_name("s", 1)
+    partner, hour = partners[name]
+    path = f"{game}/passes/{hour}/{name}/{partner}"
+    call("skip", ida, "POST", f"{game}/skip", {"to_hour": 166})
+    story = call("story", ann, "GET", path)
+    assert [len(story[it]) for it in ["forecasts", "burns", "proposals"]] == [12, 198, 30]
+
+    burns = f"{game}/satellites/{name}/burns"
+    late = call("late burn", ann, "POST", burns, {"hour": 167, "direction": "ahead", "fuel": 1, "shared": False})
+    call("late share", ann, "POST", f"{burns}/{late['id']}/share")
+    call("late cancel", ann, "DELETE", f"{burns}/{late['id']}")
+    assert call("story", ann, "GET", path) == story
+
+
 server, connection = start()
 try:
     ida, ann = [call("join", None, "POST", "/join", {"name": name, "password": "a long password"})["token"]
@@ -85,12 +101,16 @@ try:
 
     call("report", ann, "GET", f"{game}/report")
     truth = call("truth", ida, "GET", f"{game}/truth")["passes"]
+    debrief(game, partners)
     call("skip", ida, "POST", f"{game}/skip", {"to_hour": 168})
     assert call("report", ann, "GET", f"{game}/report")["passes"] == truth and len(truth) == 1984
     assert call("show", ann, "GET", game)["stage"] == "over"
     assert len(call("list", ann, "GET", "/games")["games"]) == 1
     call("delete", ida, "DELETE", game)
     print(", ".join(f"{label} {seconds * 1000:.0f} ms" for label, seconds in slowest.items()))
+    # These are the requests whose work grows as the week goes on.
+    for label in ["skip", "story", "report", "late burn", "late share", "late cancel"]:
+        assert slowest[label] < 1, label
 finally:
     server.kill()
     server.wait()
