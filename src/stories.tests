@@ -1,4 +1,6 @@
-import ./samples { empty_game, satellite }
+import bytes
+import codec
+import ./samples { empty_game, satellite, skip_to }
 
 test "before the start, a story follows the warnings and has no forecasts" {
   var game = empty_game("ida")
@@ -10,4 +12,30 @@ test "before the start, a story follows the warnings and has no forecasts" {
 
   game.start("ida", Moment.epoch())
   expect story(game, "ann", 48, "a", "b").forecasts.map(it => some(it)) == [early.now]
+}
+
+// A duel at hour 13, as the last release before stories saved it. Ann has the private burn "at-2",
+// Bo has the shared "at-20", and they've agreed on the split dodge.
+const saved_duel = """
+  iQAAdxIYKGwtwkXya3WKDJrs0ALBMqMbAKST1qED2F1fnVbSQXDAgCqGBAhhCrgVp53zvGDQgwcY5XYMmsAqrwIIQWJBYUAY
+  MIMHGOV2DJrA5FYDEkhXZWVrIG9uZRkQDqIGKRUpLZww3zDkN6FWgt8w2F1DYW5uQ2FuboKTE5gfAACDkxOYHwyaIDhvDEFh
+  ggEX2iNFcG9sYXIAgnlrkaWiAwpAYUHYXcDHb4MHGOV2DJrA5FYCAkRhdC0ywN3ngwcY5XYMmsAqrwIIQXAKgt8w2F1CYm9C
+  Ym+CkxOYHwAAg5MTmB8MmgEyDEFiggEX2iNDbG93AIJ5a5GlogMKQGFB2F3ALOCDBxjldgyawCqvARRFYXQtMjDA3eeDBxjl
+  dgyawORWAxJBcApDaWRhDaID3zCHe8S+RXBvbGFyoQLaI98wGDBFbm9ydGgYYENsb3ehAtoj3zAARW5vcnRoGDA=
+  """
+
+test "a game that was saved before stories has only the sweeps and hours since then" {
+  row = codec.from_base64(saved_duel.replace("\n", "")) else panic("it's base64")
+  var game = bytes.read_row<Game>(row) else panic("a saved game still opens")
+  opened = story(game, "ida", 48, "a", "b")
+  expect opened.forecasts == [] and opened.now?.sweep_hour == 12 and opened.burns.size == 4
+  expect opened.burns.all(it => it.shared_hour is none and it.planned_hour is none)
+
+  game.share("ann", "a", "at-2")
+  game.share("bo", "b", "at-20")
+  skip_to(edit game, 29)
+  later = story(game, "ida", 48, "a", "b")
+  expect later.forecasts.map(it => it.sweep_hour) == [18, 24]
+  expect later.burns.map(it => it.shared_hour) == [some(13), none, none, none]
+  expect later.burns.all(it => it.planned_hour is none)
 }
