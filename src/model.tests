@@ -1,13 +1,16 @@
 // Plays generated weeks against a plain model, which moves each satellite an hour at a time and
 // calls nothing of the game's to do it.
 import json
+import random
 import ./burns { Burn, Direction, Plan }
 import ./game { Game }
 import ./proposals { Terms }
 import ./results
 import ./samples { satellite, skip_to }
+import ./stories
 import ./tracks { Tracks }
 import ./units { Hour }
+import ./warnings { Warning }
 
 type Who = Int where 0 <= it < 3
 type Delay = Int where 0 <= it <= 12
@@ -27,6 +30,7 @@ type Step =
   | burn(Who, Move, Bool)
   | cancel(Who)
   | share(Who)
+  | own_up(Who)
   | wait(Small)
   | agree(Deal)
   | propose(Deal)
@@ -43,15 +47,27 @@ const three_tracks = """
    \{"name": "t2", "lap_hours": 9, "crossings": [\{"name": "hub", "mark": 0}]}]
   """
 
-data Waiting { id: Text, hour: Int, push: Int, is_shared: Bool, is_binding: Bool = false }
+data Waiting {
+  id: Text,
+  hour: Int,
+  push: Int,
+  is_shared: Bool,
+  is_binding: Bool = false,
+  planned_at: Int,
+  shared_at: Int?,
+}
 
 data Craft {
   offset: Int,
   speed: Int,
   fuel: Int = 10,
   waiting: List<Waiting> = [],
+  fired: List<Waiting> = [],
   last_secret_burn: Int = -1,
 }
+
+// What everyone was told straight after a sweep, and each craft's shared burns then.
+data Told { hour: Int, warnings: List<Warning>, shared: List<List<Waiting>> }
 
 data Open { id: Text, from: Int, to: Int, offer: Waiting?, ask: Waiting? }
 
@@ -61,6 +77,7 @@ data Model {
   misses: List<(Int, Int)> = [],
   open: List<Open> = [],
   senders: List<Int> = [],
+  told: List<Told> = [],
 }
 
 fn cost(burn: Waiting?) -> Int { (burn?.push else 0).abs() }
@@ -79,6 +96,7 @@ fn Model.fly_one_hour(edit self) {
     for burn in craft.waiting.filter(it => it.hour == @hour) {
       craft.speed += 10 * burn.push
       craft.fuel -= burn.push.abs()
+      craft.fired.push(burn)
       if not burn.is_shared { craft.last_secret_burn = @hour }
     }
 
@@ -92,13 +110,29 @@ fn Model.fly_one_hour(edit self) {
   }
 }
 
+fn Model.note_sweep(edit self, take warnings: List<Warning>) {
+  shared = @crafts.map(it => (it.fired + it.waiting).filter(burn => burn.is_shared))
+  @told.push(Told { hour: @hour, warnings, shared })
+}
+
+// How far these burns move a craft by that hour.
+fn slide(burns: [Waiting], until: Int) -> Int {
+  var meters = 0
+  for hour in 0..until {
+    meters += 10 * burns.filter(it => it.hour <= hour).sum(it => it.push)
+  }
+
+  meters
+}
+
 fn Move.burn(self, now: Int) -> Burn {
   Burn { hour: min(now + @delay, 168), direction: @direction, fuel: @fuel }
 }
 
 fn Move.waiting(self, id: Str, now: Int, is_shared: Bool) -> Waiting {
   push = if @direction is :ahead { @fuel } else { -@fuel }
-  Waiting { id, hour: min(now + @delay, 168), push, is_shared }
+  shared_at: Int? = if is_shared { now } else { none }
+  Waiting { id, hour: min(now + @delay, 168), push, is_shared, planned_at: now, shared_at }
 }
 
 fn works<E>(action: fn() fails E) -> Bool {
@@ -146,8 +180,14 @@ fn accept(edit game: Game, edit model: Model, at: Int) {
   Open { id, from, to, offer, ask } = copy model.open[at]
   var agreed = copy model
   agreed.open.retain(it => it.from + it.to != from + to)
-  if offer is some(burn) { agreed.crafts[from].waiting.push(burn) }
-  if ask is some(burn) { agreed.crafts[to].waiting.push(burn) }
+  for (who, side) in [(from, offer), (to, ask)] {
+    burn = side else continue
+    agreed.crafts[who].waiting.push(Waiting {
+      ..burn,
+      planned_at: model.hour,
+      shared_at: model.hour,
+    })
+  }
 
   is_allowed = agreed.free_fuel(to) >= 0
   expect works(() => game.accept("p{to}", id)) == is_allowed
@@ -172,6 +212,13 @@ fn take_step(edit game: Game, edit model: Model, step: Step, id: Str) {
     :share(who) => for edit burn in model.crafts[who].waiting {
       game.share("p{who}", "s{who}", burn.id)
       burn.is_shared = true
+      burn.shared_at = burn.shared_at else now
+    }
+    :own_up(who) => for edit burn in model.crafts[who].fired {
+      if now == 168 { return }
+      game.share("p{who}", "s{who}", burn.id)
+      burn.is_shared = true
+      burn.shared_at = burn.shared_at else now
     }
     :agree(deal) => if propose(edit game, edit model, deal, id) {
       accept(edit game, edit model, model.open.size - 1)
@@ -182,8 +229,15 @@ fn take_step(edit game: Game, edit model: Model, step: Step, id: Str) {
     :withdraw => if model.open.pop() is some(it) { game.withdraw("p{it.from}", it.id) }
     :wait(hours) => if now < 168 {
       until = min(now + hours * hours, 168)
+
+      // A twin draws the same noise an hour at a time, so that its warnings can be read on the way.
+      var twin = copy game, rng = random.new(until)
       skip_to(edit game, until)
-      while model.hour < until { model.fly_one_hour() }
+      while model.hour < until {
+        model.fly_one_hour()
+        twin.skip("ida", model.hour, Moment.epoch(), edit rng)
+        if model.hour % 6 == 0 { model.note_sweep(twin.warnings()) }
+      }
     }
   }
 }
@@ -217,6 +271,91 @@ fn expect_honest_warnings(game: Game, model: Model) {
   }
 }
 
+fn expect_forecast(seen: stories.ForecastView, told: Told, hour: Int, a: Int, b: Int) {
+  expect seen.sweep_hour == told.hour - told.hour % 6
+  expect seen.uncertainty_m == 50 + 16 * (hour - seen.sweep_hour)
+  expect seen.shared_slide_m == [slide(told.shared[a], hour), slide(told.shared[b], hour)]
+
+  warned = told.warnings.first_where(
+    it => it.hour == hour and it.satellites == ["s{a}", "s{b}"]
+  ) else {
+    expect seen.status == "no_warning" and seen.predicted_miss_m >= 500 + seen.uncertainty_m
+    return
+  }
+
+  expect seen.status == warned.status.name and seen.ahead == warned.ahead
+  expect seen.predicted_miss_m == warned.predicted_miss_m
+  expect seen.collision_percent == warned.collision_percent
+}
+
+// 0 is a collision, 1 is close and 2 is clear.
+fn safety(miss_m: Int) -> Int { [200, 500].count(limit => miss_m >= limit) }
+
+fn expect_result(seen: results.Encounter, coasting_gap: Int, a_slid: Int, b_slid: Int) {
+  alone = [(coasting_gap + a_slid).abs(), (coasting_gap - b_slid).abs()]
+  (real, without) = (safety((coasting_gap + a_slid - b_slid).abs()), safety(coasting_gap.abs()))
+  worse_alone = min(safety(alone[0]), safety(alone[1]))
+  fits = [
+    a_slid == 0 and b_slid == 0,
+    worse_alone > real,
+    real < without,
+    real > without and worse_alone >= real,
+    real > without,
+    true,
+  ]
+  names = ["coasted", "clashed", "made_worse", "both_paid", "helped", "no_difference"]
+  expect seen.alone_miss_m == alone[..] and fits.find(true) == names.find(seen.verdict.name)
+}
+
+// Reads every pass's story as the first player, who is in two of the three pairs.
+fn expect_stories(game: Game, model: Model, starts: [(Start, Wander)]) {
+  var current = copy model
+  current.note_sweep(game.warnings())
+  burns = model.crafts.map(it => it.fired + it.waiting)
+  for (a, b) in [(0, 1), (0, 2), (1, 2)] {
+    for hour in 1..=168 {
+      if hour % laps[a] != 0 or hour % laps[b] != 0 { continue }
+
+      story = stories.story(game, "p0", hour, "s{b}", "s{a}")
+      told = model.told.filter(it => 1 <= hour - it.hour <= 72)
+      expect story.forecasts.size == told.size
+      for i, seen in story.forecasts { expect_forecast(seen, told[i], hour, a, b) }
+
+      expect (story.now is not none) == (1 <= hour - model.hour <= 72)
+      if story.now is some(seen) {
+        expect_forecast(seen, current.told[model.told.size], hour, a, b)
+      }
+
+      var expected = List<(Text, Int, Int?, Int?)>()
+      for at in 0..hour {
+        for who in [a, b] {
+          sees_all = who == 0 or model.hour == 168
+          for it in burns[who].filter(burn => burn.hour == at and (burn.is_shared or sees_all)) {
+            expected.push(
+              (it.id, slide([it], hour), it.shared_at, if sees_all { it.planned_at } else { none })
+            )
+          }
+        }
+      }
+
+      expect expected == story.burns.map(
+        it => (
+          it.usual.value.id,
+          it.slide_m,
+          it.shared_hour.map(at => Int(at)),
+          it.planned_hour.map(at => Int(at)),
+        )
+      )
+
+      expect (story.result is not none) == (hour <= model.hour)
+      coasting_gap = starts[a].0 - starts[b].0 + (starts[a].1 - starts[b].1) * hour
+      if story.result is some(seen) {
+        expect_result(seen, coasting_gap, slide(burns[a], hour), slide(burns[b], hour))
+      }
+    }
+  }
+}
+
 test "a week goes as the model says" (starts: [(Start, Wander); 3], steps: List<Step>) {
   var game = Game("Model", "ida", json.decode<Tracks>(three_tracks), 3600)
   var model = Model { crafts: starts.map(((offset, speed)) => Craft { offset, speed }) }
@@ -225,6 +364,7 @@ test "a week goes as the model says" (starts: [(Start, Wander); 3], steps: List<
   }
 
   game.start("ida", Moment.epoch())
+  model.note_sweep(game.warnings())
   for number, step in steps + List.filled(5, Step.wait(6)) {
     take_step(edit game, edit model, step, "{number}")
     expect results.so_far(game).map(it => (Int(it.hour), it.miss_m)) == model.misses
@@ -233,5 +373,6 @@ test "a week goes as the model says" (starts: [(Start, Wander); 3], steps: List<
     expect game.proposals.filter(it => it.status(game.hour) is :open).map(it => it.id)
       == model.open.map(it => it.id)
     expect_honest_warnings(game, model)
+    if number + 1 >= steps.size { expect_stories(game, model, starts) }
   }
 }
