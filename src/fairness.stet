@@ -1,11 +1,12 @@
 // Proofs that warnings are fair and honest. None of this runs.
-import ./burns { Burn, Plan }
-import ./changes { keeps_past }
+import ./burns { Burn }
+import ./changes { keeps_past, keeps_sweeps }
 import ./game { Game }
 import ./proposals { Proposal }
 import ./refusal { Refusal }
 import ./results { answer_key, encounter }
 import ./satellite { Satellite, fired_burns_fix_past, flew_alike, prediction_is_within_margin }
+import ./stories { forecasts, latest, story }
 import ./tracking { Tracked }
 import ./tracks { Pass }
 import ./units { Hour }
@@ -19,16 +20,13 @@ pub fn outcome<T>(reply: fn() -> T fails Refusal) -> Outcome<T> {
   :replied(reply() catch refusal { return :refused(refusal) })
 }
 
-spec fn is_announced(plan: Plan) -> Bool { plan.sharing is :shared or plan.sharing is :agreed }
-
-// The two may differ in where they really are, in their private plans, their fuel and their
-// operators.
+// The two may differ in where they really are, in their private plans, in when they made their
+// shared ones, and in their fuel and their operators.
 spec fn look_alike(one: Satellite, other: Satellite) -> Bool {
   one.name == other.name
     and one.slot == other.slot
     and one.fix == other.fix
-    and one.tank.plans.filter(plan => is_announced(plan))
-      == other.tank.plans.filter(plan => is_announced(plan))
+    and one.announced() == other.announced()
 }
 
 pub spec fn are_tracked_alike(one: Game, other: Game) -> Bool {
@@ -158,4 +156,37 @@ pub fn seen_passes_stay(earlier: Game, later: Game) -> Bool {
 
   (was, now) = (answer_key(earlier, earlier.instructor), answer_key(later, later.instructor))
   now.size == was.size and every i, seen in was { seen.hour > later.hour or now[i] == seen }
+}
+
+// Straight after a sweep, its forecast is the story's `now`, which has the numbers of the warning.
+pub fn sweep_keeps_what_was_said(game: Game, pass: Pass) -> Bool {
+  proved require game.has_just_recorded_sweep() and 1 <= pass.hour - game.hour <= 72
+
+  claim result
+
+  latest(game, pass) is some(now) and forecasts(game, pass).last() is some(last) and last == now
+}
+
+pub fn all_get_the_same_forecasts(
+  game: Game,
+  me: Str,
+  you: Str,
+  hour: Int,
+  a: Str,
+  b: Str,
+) -> Bool {
+  claim if succeeds { result }
+
+  (mine, yours) = (story(game, me, hour, a, b), story(game, you, hour, b, a))
+  mine.forecasts == yours.forecasts and mine.now == yours.now
+}
+
+// After any write that the rules allow, a pass's forecasts begin with those that it had.
+pub fn seen_forecasts_stay(earlier: Game, later: Game, pass: Pass) -> Bool {
+  proved require keeps_sweeps(earlier, later)
+
+  claim result
+
+  (was, now) = (forecasts(earlier, pass), forecasts(later, pass))
+  now.size >= was.size and now[..was.size] == was
 }

@@ -127,10 +127,16 @@ pub fn Game.next_hour_at(self) -> Moment? {
 }
 
 pub fn Game.start(edit self, user: Str, now: Moment) {
+  claim if succeeds { @has_just_recorded_sweep() }
+
   @check_instructor(user)
   @check_setting_up()
   @stage = :running(now + Duration.from_seconds(@seconds_per_hour))
   @sweeps.push(Sweep { hour: @hour, satellites: @tracked() })
+}
+
+pub spec fn Game.has_just_recorded_sweep(self) -> Bool {
+  @sweeps.last() is some(sweep) and sweep.hour == @hour and sweep.satellites == @tracked()
 }
 
 // Begins every hour that's due. Each counts as having begun on time, however late this is called.
@@ -153,6 +159,7 @@ pub spec fn Game.has_only_flown_on_from(self, was: Game) -> Bool {
     and @tracks == was.tracks
     and @seconds_per_hour == was.seconds_per_hour
     and @proposals == was.proposals
+    and changes.keeps_sweeps(was, self)
     and @satellites.size == was.satellites.size
     and every k, it in was.satellites { @satellites[k].is_only_swept_from(it) }
 }
@@ -168,10 +175,13 @@ spec fn Game.is_on_time_from(self, was: Game, now: Moment) -> Bool {
 
 // Lets a class move on without waiting. The hour that it reaches lasts its full length.
 pub fn Game.skip(edit self, user: Str, to_hour: Hour, now: Moment, edit rng: Rng) {
+  claim @has_only_flown_on_from(old self)
+
   @check_instructor(user)
   @check_running()
   if to_hour <= @hour { fail Refusal.hour_has_come }
   while @hour < to_hour {
+    invariant @has_only_flown_on_from(old self)
     invariant @hour == old @hour
       or @stage is not :running(due)
       or due == now + Duration.from_seconds(@seconds_per_hour)
@@ -182,6 +192,8 @@ pub fn Game.skip(edit self, user: Str, to_hour: Hour, now: Moment, edit rng: Rng
 
 fn Game.begin_next_hour(edit self, began: Moment, edit rng: Rng) {
   require @hour < week_hours
+
+  claim if @hour % 6 == 0 { @has_just_recorded_sweep() }
 
   @hour += 1
   @stage = if @hour == week_hours {
@@ -228,6 +240,8 @@ pub fn Game.schedule(edit self, user: Str, name: Str, plan: Plan) {
     }
   }
 
+  claim if plan.sharing is not :agreed { changes.keeps_agreements(old self, self, user) }
+
   at = @find_own(user, name)
   if plan.burn.hour <= @hour { fail Refusal.hour_has_come }
   if plan.burn.fuel > @uncommitted(@satellites[at]) { fail Refusal.not_enough_fuel }
@@ -235,6 +249,8 @@ pub fn Game.schedule(edit self, user: Str, name: Str, plan: Plan) {
 }
 
 pub fn Game.cancel(edit self, user: Str, name: Str, burn_id: Str) {
+  claim changes.keeps_agreements(old self, self, user)
+
   at = @find_own(user, name)
   @satellites[at].cancel(burn_id, @hour)
 }

@@ -6,12 +6,14 @@ import ./proposals { Terms }
 import ./refusal { Refusal }
 import ./results { Encounter, encounter, so_far }
 import ./satellite { Satellite, flew_alike }
+import ./stories { burns_before, forecasts, latest, story }
 import ./tracks { Pass }
 import ./units { Hour }
-import ./views { game_view, report, standings }
+import ./views { game_view, proposal_views, report, standings, visible_plans }
 
 // Two games, before their end, that a player should be unable to tell apart. They may differ in
-// where each satellite really is, and in the private plans of the others, and so in their fuel.
+// where each satellite really is, and in the private plans of the others, and so in their fuel,
+// and in when the others planned the burns that they've shared.
 pub spec fn differ_only_in_secrets(one: Game, other: Game, player: Str) -> Bool {
   are_tracked_alike(one, other)
     and one.hour < 168
@@ -21,6 +23,7 @@ pub spec fn differ_only_in_secrets(one: Game, other: Game, player: Str) -> Bool 
     and one.stage == other.stage
     and one.seconds_per_hour == other.seconds_per_hour
     and one.proposals == other.proposals
+    and one.sweeps == other.sweeps
     and every i, it in one.satellites {
       twin = other.satellites[i]
       it.operator == twin.operator
@@ -29,11 +32,20 @@ pub spec fn differ_only_in_secrets(one: Game, other: Game, player: Str) -> Bool 
     }
 }
 
+proof fn plans_are_shown_alike(one: Game, other: Game, player: Str) {
+  require differ_only_in_secrets(one, other, player)
+
+  claim every i, it in one.satellites {
+    visible_plans(one, it, player) == visible_plans(other, other.satellites[i], player)
+  }
+}
+
 pub fn secrets_change_no_view(one: Game, other: Game, player: Str) -> Bool {
   proved require differ_only_in_secrets(one, other, player)
 
   claim result
 
+  proof plans_are_shown_alike(one, other, player)
   game_view(one, player) == game_view(other, player)
 }
 
@@ -64,6 +76,49 @@ pub fn secrets_change_no_report(
   proof standings_are_alike(one, other, player, past)
   outcome(() => report(one, player, after_hour, about))
     == outcome(() => report(other, player, after_hour, about))
+}
+
+proof fn pass_is_told_alike(one: Game, other: Game, player: Str, pass: Pass) {
+  require differ_only_in_secrets(one, other, player)
+
+  claim forecasts(one, pass) == forecasts(other, pass)
+  claim latest(one, pass) == latest(other, pass)
+  claim every i, it in one.satellites {
+    burns_before(one, it, player, pass.hour)
+      == burns_before(other, other.satellites[i], player, pass.hour)
+  }
+
+  secrets_change_no_warning(one, other)
+  plans_are_shown_alike(one, other, player)
+}
+
+// A story shows no more than the passes so far and the player's own list of proposals do.
+// `secrets_change_no_proposal` covers each item of that list.
+pub fn secrets_change_no_story(
+  one: Game,
+  other: Game,
+  player: Str,
+  hour: Int,
+  a: Str,
+  b: Str,
+) -> Bool fails nothing {
+  proved require differ_only_in_secrets(one, other, player)
+
+  claim result
+
+  proof is_found_alike(one, other, a)
+  proof is_found_alike(one, other, b)
+  prove one.satellites.map(it => it.slot) == other.satellites.map(it => it.slot)
+  if so_far(one) != so_far(other) { return true }
+  if outcome(() => proposal_views(one, player)) != outcome(() => proposal_views(other, player)) {
+    return true
+  }
+
+  if outcome(() => one.find_pass(hour, one.find(a), one.find(b))) is :replied(pass) {
+    proof pass_is_told_alike(one, other, player, pass)
+  }
+
+  outcome(() => story(one, player, hour, a, b)) == outcome(() => story(other, player, hour, a, b))
 }
 
 // And of the two satellites in a pass, it shows only where they were then, and how far they had
@@ -167,7 +222,13 @@ pub fn accept_tells_nothing(one: Game, other: Game, player: Str, id: Str) -> Pro
   claim succeeds and result
 
   proof proposal_is_found_alike(one, other, player, id)
-  ends_alike(one, other, player, (edit game) => game.accept(player, id))
+  var first = copy one, second = copy other
+  refusal = refusal_of(edit first, (edit game) => game.accept(player, id))
+  twin_refusal = refusal_of(edit second, (edit game) => game.accept(player, id))
+  prove refusal == twin_refusal
+  prove first.proposals == second.proposals
+  prove are_tracked_alike(first, second)
+  proof_only(refusal == twin_refusal and differ_only_in_secrets(first, second, player))
 }
 
 pub fn decline_tells_nothing(one: Game, other: Game, player: Str, id: Str) -> ProofOnly<Bool> {

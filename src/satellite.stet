@@ -88,6 +88,13 @@ pub fn Satellite.schedule(edit self, plan: Plan, now: Hour) {
   claim succeeds == (plan.burn.hour > now and plan.burn.fuel <= (old @tank).unplanned())
   claim @tank.plans
     == if succeeds { old @tank.plans + [plan.made_at(now)] } else { old @tank.plans }
+  claim @announced()
+    == if succeeds and plan.sharing is not :private {
+      (old self).announced() + [Plan { ..plan, planned_hour: none, shared_hour: now }]
+    } else {
+      (old self).announced()
+    }
+
   claim @name == old @name and @tank.capacity == old @tank.capacity
 
   // A pass that has happened keeps its true distance.
@@ -134,6 +141,13 @@ pub fn Satellite.was_placed_like(self, other: Satellite) -> Bool {
 // How many meters ahead of its mark it really is at hour `at`, if its plans don't change.
 // package.stet keeps this from every module but results.stet.
 pub fn Satellite.true_offset(self, at: Hour) -> Int { @truth.offset_at(at) + @tank.slide(at) }
+
+// The plans that everyone has been told of. That doesn't include when each was made.
+pub spec fn Satellite.announced(self) -> [Plan] {
+  @tank.plans
+    .filter(plan => plan.sharing is :shared or plan.sharing is :agreed)
+    .map(plan => Plan { ..plan, planned_hour: none })
+}
 
 // Whether the service knows of every burn: each was shared, or had fired before the latest fix.
 pub spec fn Satellite.hides_nothing(self) -> Bool {

@@ -27,7 +27,7 @@ pub data StoryBurn {
   satellite: Name,
   slide_m: Int,  // how far ahead it moves the satellite by the pass
   shared_hour: Hour?,
-  planned_hour: Hour?,  // It would show how long a burn was kept private, so rivals don't get it.
+  planned_hour: Hour?,
 }
 
 pub data Story is Json {
@@ -42,6 +42,17 @@ pub data Story is Json {
 }
 
 fn forecast_view(a: Tracked, b: Tracked, pass: Pass) -> ForecastView {
+  claim if warning(a, b, pass) returns given {
+    match given {
+      some(warned) => result.status == warned.status.name
+        and result.predicted_miss_m == warned.predicted_miss_m
+        and result.uncertainty_m == warned.uncertainty_m
+        and result.collision_percent == warned.collision_percent
+        and result.ahead == warned.ahead
+      none => result.status == "no_warning"
+    }
+  }
+
   planned = forecast(a, b, pass.hour)
   ForecastView {
     sweep_hour: a.fix.hour,
@@ -54,19 +65,18 @@ fn forecast_view(a: Tracked, b: Tracked, pass: Pass) -> ForecastView {
   }
 }
 
-fn forecasts(game: Game, pass: Pass) -> List<ForecastView> {
+pub fn forecasts(game: Game, pass: Pass) -> List<ForecastView> {
   game.sweeps
     .filter(sweep => is_in_horizon(pass, sweep.hour))
     .map(sweep => forecast_view(sweep.satellites[pass.a], sweep.satellites[pass.b], pass))
 }
 
-fn latest(game: Game, pass: Pass) -> ForecastView? {
+pub fn latest(game: Game, pass: Pass) -> ForecastView? {
   if not is_in_horizon(pass, game.hour) { return none }
   forecast_view(game.satellites[pass.a].tracked(), game.satellites[pass.b].tracked(), pass)
 }
 
-fn burns_before(game: Game, satellite: Satellite, user: Str, at: Hour) -> List<StoryBurn> {
-  sees_all = views.may_see_secrets(game, satellite, user)
+pub fn burns_before(game: Game, satellite: Satellite, user: Str, at: Hour) -> List<StoryBurn> {
   views.visible_plans(game, satellite, user)
     .filter(plan => plan.burn.hour < at)
     .map(plan => StoryBurn {
@@ -74,12 +84,14 @@ fn burns_before(game: Game, satellite: Satellite, user: Str, at: Hour) -> List<S
       satellite: satellite.name,
       slide_m: plan.burn.slide(at),
       shared_hour: plan.shared_hour,
-      planned_hour: if sees_all { plan.planned_hour } else { none },
+      planned_hour: plan.planned_hour,
     })
 }
 
 // The two satellites may be named in either order.
 pub fn story(game: Game, user: Str, hour: Int, one: Str, other: Str) -> Story {
+  claim if succeeds and hour > game.hour { result.result is none }
+
   pass = game.find_pass(hour, game.find(one), game.find(other))
   (a, b) = (game.satellites[pass.a], game.satellites[pass.b])
   names: List<Name> = [a.name, b.name]
@@ -92,7 +104,7 @@ pub fn story(game: Game, user: Str, hour: Int, one: Str, other: Str) -> Story {
     now: latest(game, pass),
     burns: burns.sorted_by(it => it.usual.value.hour),
     proposals: views.proposal_views(game, user).filter(it => {
-      it.pass_hour == hour and names.has(it.from) and names.has(it.to)
+      it.pass_hour == hour and names.all(name => name == it.from or name == it.to)
     }),
     result: results.so_far(game).first_where(it => it.hour == hour and it.satellites == names),
   }

@@ -53,13 +53,16 @@ spec fn is_rival(game: Game, satellite: Satellite, user: Str) -> Bool {
   game.hour < 168 and user != game.instructor and satellite.operator?.id != user
 }
 
-pub fn may_see_secrets(game: Game, satellite: Satellite, user: Str) -> Bool {
+fn may_see_secrets(game: Game, satellite: Satellite, user: Str) -> Bool {
   satellite.is_operated_by(user) or user == game.instructor or game.stage is :over
 }
 
+// A rival isn't told when a shared burn was planned, which would show how long it was kept private.
 pub fn visible_plans(game: Game, satellite: Satellite, user: Str) -> List<Plan> {
-  sees_all = may_see_secrets(game, satellite, user)
-  satellite.tank.plans.filter(plan => sees_all or plan.sharing is not :private)
+  if may_see_secrets(game, satellite, user) { return satellite.tank.plans }
+  satellite.tank.plans
+    .filter(plan => plan.sharing is not :private)
+    .map(plan => Plan { ..plan, planned_hour: none })
 }
 
 fn satellite_view(game: Game, satellite: Satellite, user: Str) -> SatelliteView {
