@@ -31,6 +31,7 @@ lists the names that it answers to. In another shell:
     as $cyd $game/satellites/cedar/burns --json '{"hour": 20, "direction": "ahead", "fuel": 1, "shared": false}'
     as $ida $game/skip --json '{"to_hour": 110}'
     as $ann $game/report
+    as $cyd $game/passes/30/aster/birch
 
 ## How it plays
 
@@ -56,6 +57,27 @@ lists the names that it answers to. In another shell:
   An offer commits its fuel while it's open, and your fuel gauge shows that as `offered`.
 - **Score.** A satellite gets a point for each unit of fuel that it has left, and loses 20 for each
   collision.
+- **Verdicts.** A past pass has `alone_miss_m`, its miss had only the first satellite made its burns, and
+  had only the second. Its `verdict` compares outcomes, not meters, and is the first of these that fits:
+  `coasted` (neither slid), `clashed` (each alone would have done better), `made_worse` (worse than without
+  burns), `both_paid` (better, and each alone would have done at least as well), `helped` (better) and
+  `no_difference`.
+
+## The story of a pass
+
+Each pass has a story, which shows where its warning is heading, and afterwards what was known at the time.
+It has `hour`, `crossing` and `satellites`, and each pair of numbers is in the order of those two.
+
+- **`forecasts`** has what warnings said straight after each sweep that came 1 to 72 hours before the pass,
+  oldest first, with the `sweep_hour`. The start is the sweep of hour 0. A pass that had no warning has the
+  status `no_warning`. `shared_slide_m` is how far ahead the burns that were shared then would move each side.
+- **`now`** is the same as things stand, while the pass is 1 to 72 hours away.
+- **`burns`** has the two sides' burns before the pass, if you can see them in the game. Each has its
+  `satellite`, its `slide_m` by the pass and, unless it's private, its `shared_hour`. If you may see that
+  side's private plans, it has its `planned_hour` too.
+- **`proposals`** has yours about this pass, and **`result`** is its entry in the report, once it has happened.
+
+A game that was saved before there were stories lacks the forecasts and hours from before the upgrade.
 
 ## Routes
 
@@ -75,7 +97,8 @@ Below, `G` is `/games/ID` and `S` is `G/satellites/NAME`.
 | In the game | `GET G` | The hour, tracks, satellites, shared burns, and your own burns and fuel |
 | | `GET G/warnings` | Optionally `?satellite=` |
 | | `GET S/preview?hour=&direction=&fuel=` | Any satellite's warnings, if it shared that burn |
-| | `GET G/report` | True misses, the encounters that dodges created, the threats that shared ones did, fuel and scores. Optionally `?satellite=` and `?after_hour=` |
+| | `GET G/report` | True misses and verdicts, the encounters that dodges created, the threats that shared ones did, fuel and scores. Optionally `?satellite=` and `?after_hour=` |
+| | `GET G/passes/HOUR/A/B` | The story of that pass, with its two satellites in either order |
 | | `GET G/proposals` | Yours, with what each open one would do to its pass |
 | Operator | `POST S/burns` | `hour`, `direction` (`ahead` or `behind`), `fuel` and `shared` |
 | | `POST S/burns/ID/share`, `DELETE S/burns/ID` | |
@@ -112,23 +135,32 @@ The numbers are those of the rules in NOTES.md.
   them only through the passes so far, and has none that's still to come. Making or canceling a private
   plan changes nothing but those secrets. A player's list has just the proposals that they're part of, and
   only the instructor is given the whole week's truth.
+- (8) The start and each sweep record what warnings then have to go on, and a forecast has the status and
+  numbers of a warning that's made from the same data. Everyone gets the same forecasts. No route or job
+  changes or drops a recorded sweep, or fills in an earlier one, so a forecast that you've seen stays as it
+  was. Which sweeps a story lists, and that each is recorded before any move in its hour, is only tested.
+- (9) Until the week is over, a player's story depends on true positions and a rival's private plans only
+  through tracking, the passes so far and their own list of proposals. It doesn't depend on when a rival
+  planned a shared burn, and it has no result before its hour.
 - Only its instructor creates or deletes a game.
 
 **Where the proofs stop**
-- Those for 1, 2, 3, 4 and 7 are about the functions that the routes call. They don't show that a route
+- Those for 1, 2, 3, 4, 7 and 9 are about the functions that the routes call. They don't show that a route
   passes the right caller, or sends just what it's given, and they say nothing of timing.
-- Those for 1 and 7 compare games with the same tracking data, so they allow a sweep to reveal a private
-  burn that has fired (see NOTES.md). For 7, the games also have the same proposals.
-- Those for 5 and 6 cover every route and job, and trust the server library to sign people in and to store
-  rows. They're about a game that's kept, and its instructor may delete the whole of it.
+- Those for 1, 7 and 9 compare games with the same tracking data, so they allow a sweep to reveal a private
+  burn that has fired, which is rule 7's exception. For 7 and 9, the games also have the same proposals and
+  recorded sweeps.
+- Those for 5 and 6, and for keeping sweeps in 8, cover every route and job, and trust the server library
+  to sign people in and to store rows. They're about a game that's kept, and its instructor may delete
+  the whole of it.
 - None says that a call won't panic.
 
-**Checked on every write.** An instructor has at most 100 games. The rules for 5 and 6 are checked there
-too, as well as proved.
+**Checked on every write.** An instructor has at most 100 games. The rules for 5 and 6, and for keeping
+sweeps, are checked there too, as well as proved.
 
 **Only tested**
 - That the routes pass the right caller to those functions and send what they return, and that
-  outsiders see nothing of a game. Two scenes compare what a rival is sent with and without a private plan.
+  outsiders see nothing of a game. Three scenes compare what a rival is sent with and without a private plan.
 - That only the instructor sets a game up and starts it, that only a proposal's receiver declines it, and
   that only its sender withdraws it.
 - That sweeps come every 6 hours, and that noise is spread evenly, in position and drift, and is drawn
@@ -137,5 +169,7 @@ too, as well as proved.
   model that flies an hour at a time.
 - The numbers in previews and `if_accepted`, scores, `collision_percent` and which encounters a dodge
   created.
+- Verdicts, `alone_miss_m`, `shared_slide_m`, the numbers of a pass with no warning, and which burns and
+  proposals a story lists, with their order and hours. All but the proposals are compared with the model.
 - That the clock moves on by itself, races for the same fuel, crashes and disk faults, the largest
   allowed game, and upgrading a game that an earlier release saved.
