@@ -145,8 +145,9 @@ The numbers are those of the rules in NOTES.md.
 - Only its instructor creates or deletes a game.
 
 **Where the proofs stop**
-- Those for 1, 2, 3, 4, 7 and 9 are about the functions that the routes call. They don't show that a route
-  passes the right caller, or sends just what it's given, and they say nothing of timing.
+- Those for 1, 2, 3, 4, 7 and 9, and for what a forecast says in 8, are about the functions that the routes
+  call. They don't show that a route passes the right caller, or sends just what it's given, and they say
+  nothing of timing.
 - Those for 1, 7 and 9 compare games with the same tracking data, so they allow a sweep to reveal a private
   burn that has fired, which is rule 7's exception. For 7 and 9, the games also have the same proposals and
   recorded sweeps.
