@@ -1,7 +1,9 @@
 # Notes
 
 ## Open questions
-None.
+- Is it enough that a rival's dodge is flagged only by what the reader can see? The ticket flags every dodge
+  that's short of uncommitted fuel, but that would show a rival my fuel and my private plans, which rules 7
+  and 9 forbid. They're kept, so a rival's dodge can be out of reach and have no flag.
 
 ## Rules that must always hold
 1. A warning uses only tracking data and plans that have been shared. It never uses a true position,
@@ -22,6 +24,10 @@ None.
    whatever is shared, canceled or restarted later.
 9. Until the week is over, a story tells me no more of a rival's private plans than tracking and reports
    do, and never a true distance before its pass.
+10. A preview of a dodge leaves its pass no chance of a collision, and one with a unit less still leaves
+    a chance.
+11. If I schedule my own satellite's dodge straight away, it's refused for lack of fuel exactly when it
+    was flagged.
 
 ## Other rules
 - Anyone with an account may create a game, and instructs that game. They know its true positions, so
@@ -48,6 +54,12 @@ None.
 - A story of an hour outside the week is `no_such_pass`.
 - A story's burns of the same hour follow the order of its `satellites`, and then the game's. Only those who
   may see a satellite's private plans are told when its burns were planned, even the shared ones.
+- A dodge's `lacks_fuel` is exact for its operator and the instructor. For anyone else it counts the
+  satellite's starting fuel, its shared and agreed burns, and the open offers in the reader's own list of
+  proposals. It never counts a private burn for them, even one that has fired.
+- A dodge follows `now`, so its direction and size leave out your own private burns until a sweep measures them.
+- A dodge is for the hour after the one that the read shows. Once the clock has reached it, scheduling it is
+  `hour_has_come`, flagged or not.
 - In a game that was saved before there were stories, earlier sweeps have no forecasts, and a burn's
   `planned_hour` or `shared_hour` is left out if it wasn't recorded.
 - A proposal is about a real pass with an operated satellite, and its burns come before that pass. Only
