@@ -34,6 +34,9 @@ pub fn Burn.slide(self, at: Hour) -> Int {
 
 pub fn total_slide(burns: [Burn], at: Hour) -> Int { burns.sum(burn => burn.slide(at)) }
 
+// The fewest units that slide a satellite that far in that many hours.
+pub fn fuel_to_slide(meters: Int, hours: Int) -> Int { meters.ceil_div(slide_per_unit * hours) }
+
 // An `agreed` burn came from a proposal. It's shared, and binding.
 pub type Sharing = private | shared | agreed
 

@@ -1,7 +1,7 @@
 // The small game that the tests play.
-import json
+import json { Json }
 import random
-import ./burns { Burn, Direction, Plan, Sharing, Units }
+import ./burns { Burn, Capacity, Direction, Plan, Sharing, Units }
 import ./game { Game }
 import ./proposals { Terms }
 import ./satellite { Drift, Offset, Operator, Satellite, Truth }
@@ -37,6 +37,7 @@ pub fn satellite(
   mark: Mark,
   offset_m: Offset = 0,
   drift: Drift = 0,
+  fuel: Capacity = 10,
 ) -> Satellite {
   truth = Truth { offset_m, drift_m_per_hour: drift }
   Satellite(
@@ -44,7 +45,7 @@ pub fn satellite(
     player.map(id => Operator { id, name: id }),
     Slot { track, mark },
     truth,
-    10,
+    fuel,
     no_noise,
   )
 }
@@ -106,3 +107,34 @@ pub const example_satellites: List<Text> = [
   `{"name":"panel","track":"junk-2","mark":0,"offset_m":3600,"drift_m_per_hour":-44,"fuel":0}`,
   `{"name":"bolt","track":"junk-3","mark":0,"offset_m":-5500,"drift_m_per_hour":42,"fuel":0}`,
 ]
+
+data Placing is Json {
+  name: Name,
+  operator: Text?,
+  track: Name,
+  mark: Mark,
+  offset_m: Offset = 0,
+  drift_m_per_hour: Drift = 0,
+  fuel: Capacity,
+}
+
+// That week before its start, with first fixes that have no noise.
+pub fn example_draft(birch_offset_m: Offset = 400) -> Game {
+  var game = Game("Example", "ida", json.decode<Tracks>(example_tracks), 3600)
+  for body in example_satellites {
+    it = json.decode<Placing>(body)
+    offset_m = if it.name == "birch" { birch_offset_m } else { it.offset_m }
+    game.place(
+      "ida",
+      satellite(it.name, it.operator, it.track, it.mark, offset_m, it.drift_m_per_hour, it.fuel),
+    )
+  }
+
+  game
+}
+
+pub fn example_week(birch_offset_m: Offset = 400) -> Game {
+  var game = example_draft(birch_offset_m)
+  game.start("ida", Moment.epoch())
+  game
+}

@@ -3,6 +3,7 @@
 import format { Flat }
 import json { Json }
 import ./burns { total_slide }
+import ./dodges { Dodge, dodges }
 import ./game { Game }
 import ./results { Encounter }
 import ./satellite { Satellite }
@@ -36,6 +37,7 @@ pub data Story is Json {
   satellites: List<Name>,
   forecasts: List<ForecastView>,
   now: ForecastView?,
+  dodges: List<Dodge>,
   burns: List<StoryBurn>,
   proposals: List<ProposalView>,
   result: Encounter?,
@@ -102,6 +104,7 @@ pub fn story(game: Game, user: Str, hour: Int, one: Str, other: Str) -> Story {
     satellites: names,
     forecasts: forecasts(game, pass),
     now: latest(game, pass),
+    dodges: dodges(game, pass),
     burns: burns.sorted_by(it => it.usual.value.hour),
     proposals: views.proposal_views(game, user).filter(it => {
       it.pass_hour == hour and names.all(name => name == it.from or name == it.to)

@@ -44,6 +44,9 @@ pub fn Forecast.collision_percent(self) -> Int {
   (100 * weight).ceil_div(edge * edge)
 }
 
+// How much wider the gap would have to be for that chance to be 0.
+pub fn Forecast.shortfall_m(self) -> Int { collision_m + @uncertainty_m - @gap_m.abs() }
+
 // Returns none if the pass is safe, and would be without the shared burns too.
 pub fn warning(a: Tracked, b: Tracked, pass: Pass) -> Warning? {
   planned = forecast(a, b, pass.hour)

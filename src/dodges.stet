@@ -1,0 +1,40 @@
+// What it would take for one side alone to make a pass safe. It's only advice, and changes nothing.
+import format { Flat }
+import ./burns { Burn, Direction, Units, fuel_to_slide }
+import ./game { Game }
+import ./satellite { Satellite }
+import ./tracks { Pass }
+import ./units { Hour, Name }
+import ./warnings { Forecast, forecast, is_in_horizon }
+
+pub data Dodge { satellite: Name, burn: Flat<Burn> }
+
+// The least burn at that hour for the first satellite, and the least for the second. Each widens
+// the gap, and in a dead heat the first goes ahead.
+fn least_burns(planned: Forecast, hour: Hour, pass_hour: Hour) -> (Burn, Burn) {
+  // The latest sweep is never more than 5 hours old, so this is at most 37.
+  fuel: Units = fuel_to_slide(planned.shortfall_m(), pass_hour - hour)
+  (ahead, behind) =
+    (Burn { hour, direction: :ahead, fuel }, Burn { hour, direction: :behind, fuel })
+  if planned.gap_m >= 0 { (ahead, behind) } else { (behind, ahead) }
+}
+
+// Debris can't dodge, so it has none.
+fn dodge_for(satellite: Satellite, burn: Burn) -> List<Dodge> {
+  if satellite.operator is none { return [] }
+  [Dodge { satellite: satellite.name, burn: Flat(burn) }]
+}
+
+pub fn dodges(game: Game, pass: Pass) -> List<Dodge> {
+  if game.stage is :setting_up or not is_in_horizon(pass, game.hour) { return [] }
+
+  next_hour = game.hour + 1
+  if next_hour == pass.hour { return [] }  // A burn has slid nothing by its own hour.
+
+  (a, b) = (game.satellites[pass.a], game.satellites[pass.b])
+  planned = forecast(a.tracked(), b.tracked(), pass.hour)
+  if planned.collision_percent() == 0 { return [] }
+
+  (a_burn, b_burn) = least_burns(planned, next_hour, pass.hour)
+  dodge_for(a, a_burn) + dodge_for(b, b_burn)
+}

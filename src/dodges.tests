@@ -1,0 +1,111 @@
+import random
+import ./burns { Plan }
+import ./samples { example_week, plan, skip_to }
+import ./stories { Story }
+
+fn story_for(game: Game, user: Str) -> Story { stories.story(game, user, 30, "aster", "birch") }
+
+fn Story.outlook(self) -> Text {
+  now = @now else panic("the pass is near")
+  "{now.predicted_miss_m} m, {now.ahead else "neither"} ahead, give or take {now.uncertainty_m}"
+}
+
+fn Story.advice(self) -> List<Text> {
+  @dodges.map(it => {
+    Burn { hour, direction, fuel } = it.burn.value
+    "{it.satellite} {hour} {direction} {fuel}"
+  })
+}
+
+test "each side has the least burn that leaves no chance of a collision" {
+  game = example_week()
+  story = story_for(game, "cyd")
+  expect story.outlook() == "100 m, birch ahead, give or take 530"
+  expect story.advice() == ["aster 1 behind 3", "birch 1 ahead 3"]
+  expect stories.story(game, "cyd", 30, "birch", "aster").dodges == story.dodges
+
+  for (fuel, miss_m, percent) in [(3, 970, 0), (2, 680, 1)] {
+    previewed = game.preview("aster", Burn { hour: 1, direction: :behind, fuel })
+    expect previewed.first_where(it => it.hour == 30) is some(it)
+      and (it.predicted_miss_m, it.collision_percent) == (miss_m, percent)
+  }
+}
+
+test "a meter can cost a unit, and in a dead heat the first goes ahead" {
+  for (offset_m, outlook, aster, birch) in [
+    (450, "150 m, birch", "behind 2", "ahead 2"),
+    (449, "149 m, birch", "behind 3", "ahead 3"),
+    (300, "0 m, neither", "ahead 3", "behind 3"),
+    (150, "150 m, aster", "ahead 2", "behind 2"),
+  ] {
+    story = story_for(example_week(birch_offset_m: offset_m), "cyd")
+    expect story.outlook().starts_with(outlook)
+    expect story.advice() == ["aster 1 {aster}", "birch 1 {birch}"]
+  }
+}
+
+// Draws the noise again until the sweep of hour 24 shows the true miss.
+fn at_last_sweep() -> Game {
+  for seed in 0..10_000 {
+    var game = example_week(), rng = random.new(seed)
+    game.skip("ida", 24, Moment.epoch(), edit rng)
+    if story_for(game, "cyd").outlook() == "100 m, birch ahead, give or take 146" { return game }
+  }
+
+  panic("about one draw in 130 does")
+}
+
+test "a dodge costs more as the pass nears, until it's too late" {
+  var game = at_last_sweep()
+  expect story_for(game, "cyd").advice() == ["aster 25 behind 5", "birch 25 ahead 5"]
+  skip_to(edit game, 26)
+  expect story_for(game, "cyd").advice() == ["aster 27 behind 9", "birch 27 ahead 9"]
+  skip_to(edit game, 28)
+  expect story_for(game, "cyd").advice() == ["aster 29 behind 25", "birch 29 ahead 25"]
+  for hour in [29, 30, 168] {
+    skip_to(edit game, hour)
+    expect story_for(game, "cyd").dodges == []
+  }
+}
+
+test "debris has no dodge, and nor has a pass that's over 72 hours away" {
+  var game = example_week()
+  skip_to(edit game, 3)
+  expect stories.story(game, "cyd", 76, "cedar", "rocket").dodges == []
+
+  skip_to(edit game, 4)
+  story = stories.story(game, "cyd", 76, "cedar", "rocket")
+  expect story.outlook() == "36 m, cedar ahead, give or take 1266"
+  expect story.advice() == ["cedar 5 ahead 3"]
+}
+
+test "in a dead heat with debris that comes first, the other goes behind" {
+  var game = samples.empty_game("ida")
+  game.place("ida", samples.satellite("junk", none, "low", 0))
+  game.place("ida", samples.satellite("a", "ann", "polar", 0))
+  game.start("ida", Moment.epoch())
+  expect stories.story(game, "ann", 48, "a", "junk").advice() == ["a 1 behind 3"]
+}
+
+test "before the start, no story has a dodge" {
+  game = samples.example_draft()
+  expect story_for(game, "ann").now is some(now) and now.collision_percent > 0
+  for pass in game.passes() {
+    (a, b) = (game.satellites[pass.a], game.satellites[pass.b])
+    expect stories.story(game, "ann", pass.hour, a.name, b.name).dodges == []
+  }
+}
+
+test "a shared burn makes both dodges cheaper, until none is needed" {
+  var game = example_week()
+  game.schedule("ann", "aster", plan(1, :behind, 1, :shared))
+  story = story_for(game, "cyd")
+  expect story.outlook() == "390 m, birch ahead, give or take 530"
+  expect story.advice() == ["aster 1 behind 2", "birch 1 ahead 2"]
+
+  game.schedule("ann", "aster", Plan { ..plan(1, :behind, 2, :shared), id: "more" })
+  expect story_for(game, "cyd").dodges == []
+}
+
+// A dead heat, two hours before the pass, on a sweep that's five hours old.
+expect least_burns(Forecast { gap_m: 0, uncertainty_m: 50 + 16 * 7 }, 30, 31).0.fuel == 37
