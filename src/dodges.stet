@@ -5,9 +5,14 @@ import ./game { Game }
 import ./satellite { Satellite }
 import ./tracks { Pass }
 import ./units { Hour, Name }
+import ./views { visible_fuel }
 import ./warnings { Forecast, forecast, is_in_horizon }
 
-pub data Dodge { satellite: Name, burn: Flat<Burn> }
+pub data Dodge {
+  satellite: Name,
+  burn: Flat<Burn>,
+  lacks_fuel: Bool?,  // true, or left out
+}
 
 // The least burn at that hour for the first satellite, and the least for the second. Each widens
 // the gap, and in a dead heat the first goes ahead.
@@ -20,12 +25,15 @@ fn least_burns(planned: Forecast, hour: Hour, pass_hour: Hour) -> (Burn, Burn) {
 }
 
 // Debris can't dodge, so it has none.
-fn dodge_for(satellite: Satellite, burn: Burn) -> List<Dodge> {
+fn dodge_for(game: Game, user: Str, satellite: Satellite, burn: Burn) -> List<Dodge> {
   if satellite.operator is none { return [] }
-  [Dodge { satellite: satellite.name, burn: Flat(burn) }]
+
+  // A flag that went by a rival's real fuel would give their private plans away.
+  lacks_fuel: Bool? = if burn.fuel > visible_fuel(game, satellite, user) { true } else { none }
+  [Dodge { satellite: satellite.name, burn: Flat(burn), lacks_fuel }]
 }
 
-pub fn dodges(game: Game, pass: Pass) -> List<Dodge> {
+pub fn dodges(game: Game, user: Str, pass: Pass) -> List<Dodge> {
   if game.stage is :setting_up or not is_in_horizon(pass, game.hour) { return [] }
 
   next_hour = game.hour + 1
@@ -36,5 +44,5 @@ pub fn dodges(game: Game, pass: Pass) -> List<Dodge> {
   if planned.collision_percent() == 0 { return [] }
 
   (a_burn, b_burn) = least_burns(planned, next_hour, pass.hour)
-  dodge_for(a, a_burn) + dodge_for(b, b_burn)
+  dodge_for(game, user, a, a_burn) + dodge_for(game, user, b, b_burn)
 }

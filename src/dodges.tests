@@ -1,5 +1,7 @@
 import random
 import ./burns { Plan }
+import ./proposals { Terms }
+import ./refusal { Refusal }
 import ./samples { example_week, plan, skip_to }
 import ./stories { Story }
 
@@ -13,7 +15,7 @@ fn Story.outlook(self) -> Text {
 fn Story.advice(self) -> List<Text> {
   @dodges.map(it => {
     Burn { hour, direction, fuel } = it.burn.value
-    "{it.satellite} {hour} {direction} {fuel}"
+    "{it.satellite} {hour} {direction} {fuel}{if it.lacks_fuel is none { "" } else { " flagged" }}"
   })
 }
 
@@ -59,9 +61,11 @@ test "a dodge costs more as the pass nears, until it's too late" {
   var game = at_last_sweep()
   expect story_for(game, "cyd").advice() == ["aster 25 behind 5", "birch 25 ahead 5"]
   skip_to(edit game, 26)
-  expect story_for(game, "cyd").advice() == ["aster 27 behind 9", "birch 27 ahead 9"]
+  expect story_for(game, "cyd").advice()
+    == ["aster 27 behind 9 flagged", "birch 27 ahead 9 flagged"]
   skip_to(edit game, 28)
-  expect story_for(game, "cyd").advice() == ["aster 29 behind 25", "birch 29 ahead 25"]
+  expect story_for(game, "cyd").advice()
+    == ["aster 29 behind 25 flagged", "birch 29 ahead 25 flagged"]
   for hour in [29, 30, 168] {
     skip_to(edit game, hour)
     expect story_for(game, "cyd").dodges == []
@@ -105,6 +109,78 @@ test "a shared burn makes both dodges cheaper, until none is needed" {
 
   game.schedule("ann", "aster", Plan { ..plan(1, :behind, 2, :shared), id: "more" })
   expect story_for(game, "cyd").dodges == []
+}
+
+const everyone: List<Text> = ["ann", "bob", "cyd", "ida"]
+
+// Those whose story flags aster's dodge. It has to be the same burn for all, and birch's unflagged.
+fn told_aster_lacks_fuel(game: Game) -> List<Text> {
+  everyone.filter(user => {
+    [aster, birch] = story_for(game, user).advice() else panic("each side has a dodge")
+    expect aster.trim_suffix(" flagged") == "aster 1 behind 3" and birch == "birch 1 ahead 3"
+    aster.ends_with(" flagged")
+  })
+}
+
+fn schedule_asters_dodge(edit game: Game) {
+  burn = story_for(game, "ann").dodges[0].burn.value
+  game.schedule("ann", "aster", Plan { id: "dodge", burn, sharing: :shared })
+}
+
+test "a dodge is flagged for everyone once shared burns have taken its fuel" {
+  var game = example_week()
+  game.schedule("ann", "aster", plan(100, :ahead, 4, :shared))
+  expect told_aster_lacks_fuel(game) == []
+
+  game.schedule("ann", "aster", Plan { ..plan(100, :ahead, 1, :shared), id: "more" })
+  expect told_aster_lacks_fuel(game) == everyone
+  expect schedule_asters_dodge(edit game) fails Refusal.not_enough_fuel
+}
+
+test "an offer flags a dodge while it's open, for those who can see it" {
+  var game = example_week()
+  offer = Burn { hour: 10, direction: :behind, fuel: 5 }
+  game.propose("ann", "p", Terms { from: "aster", to: "birch", pass_hour: 30, offer, ask: none })
+  expect told_aster_lacks_fuel(game) == ["ann", "bob", "ida"]
+  expect schedule_asters_dodge(edit game) fails Refusal.not_enough_fuel
+
+  game.withdraw("ann", "p")
+  expect told_aster_lacks_fuel(game) == []
+  schedule_asters_dodge(edit game)
+}
+
+test "an offer about another pass holds fuel too, and an ask holds none" {
+  var game = example_week()
+  burn = Burn { hour: 10, direction: :behind, fuel: 5 }
+  game.propose("bob", "p", Terms {
+    from: "birch",
+    to: "aster",
+    pass_hour: 30,
+    offer: none,
+    ask: burn,
+  })
+
+  expect told_aster_lacks_fuel(game) == []
+
+  game.propose("ann", "q", Terms {
+    from: "aster",
+    to: "cedar",
+    pass_hour: 58,
+    offer: burn,
+    ask: none,
+  })
+
+  expect told_aster_lacks_fuel(game) == ["ann", "cyd", "ida"]
+}
+
+test "a private burn flags a dodge for no rival, until it's shared" {
+  var game = example_week()
+  game.schedule("ann", "aster", plan(100, :ahead, 5))
+  expect told_aster_lacks_fuel(game) == ["ann", "ida"]
+  expect schedule_asters_dodge(edit game) fails Refusal.not_enough_fuel
+
+  game.share("ann", "aster", "at-100")
+  expect told_aster_lacks_fuel(game) == everyone
 }
 
 // A dead heat, two hours before the pass, on a sweep that's five hours old.

@@ -795,6 +795,41 @@ test "one side's burn can make a pass worse" {
   })
 }
 
+// Whatever the noise, the first fixes leave a chance of a collision, which 1 to 3 units remove.
+test "a dodge can be previewed and scheduled as it's sent, unless it's flagged" {
+  with_server(() => {
+    week = start_example_week()
+    story = week.story(week.cyd)
+    (direction, fuel) = (story.text_at("dodges.0.direction"), story.int_at("dodges.0.fuel"))
+    expect column(story, "dodges", "satellite") == `"aster" "birch"`
+    unflagged =
+      "\{\"satellite\":\"aster\",\"hour\":1,\"direction\":\"{direction}\",\"fuel\":{fuel}}"
+    expect story.json_at("dodges.0") == unflagged
+
+    previewed =
+      week.cyd.get("{week.game}/satellites/aster/preview?hour=1&direction={direction}&fuel={fuel}")
+    expect previewed.int_at("warnings.{find_pass(previewed, "warnings", 30)}.collision_percent")
+      == 0
+
+    // Ann secretly leaves herself a unit too few.
+    _ = week.schedule(week.ann, "aster", burn_body(100, "ahead", 7 - fuel), shared: false)
+    last_unit = week.schedule(week.ann, "aster", burn_body(100, "ahead", 1), shared: false)
+    for reader in [week.ann, week.ida] {
+      expect week.story(reader).json_at("dodges.0") == unflagged.replace("}", `,"lacks_fuel":true}`)
+    }
+
+    for rival in [week.bob, week.cyd] { expect week.story(rival).body == story.body }
+
+    dodge = burn_body(1, direction, fuel).put("shared", true).finish()
+    burns = "{week.game}/satellites/aster/burns"
+    expect week.ann.post(burns, dodge).text_at("error") == "not_enough_fuel"
+    expect week.ann.delete(last_unit).status() == 204
+    expect week.story(week.ann).json_at("dodges.0") == unflagged
+    expect week.ann.post(burns, dodge).status() == 201
+    expect week.story(week.cyd).json_at("dodges") == "[]"
+  })
+}
+
 test "a story needs a real pass, and someone in the game" {
   with_server(() => {
     (week, outsider) = (start_example_week(), sign_up("dan"))

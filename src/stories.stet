@@ -104,7 +104,7 @@ pub fn story(game: Game, user: Str, hour: Int, one: Str, other: Str) -> Story {
     satellites: names,
     forecasts: forecasts(game, pass),
     now: latest(game, pass),
-    dodges: dodges(game, pass),
+    dodges: dodges(game, user, pass),
     burns: burns.sorted_by(it => it.usual.value.hour),
     proposals: views.proposal_views(game, user).filter(it => {
       it.pass_hour == hour and names.all(name => name == it.from or name == it.to)

@@ -65,6 +65,15 @@ pub fn visible_plans(game: Game, satellite: Satellite, user: Str) -> List<Plan> 
     .map(plan => Plan { ..plan, planned_hour: none })
 }
 
+// The satellite's uncommitted fuel, as far as this user can tell. For a rival that leaves out its
+// private plans and its offers to others, so it may really have less.
+pub fn visible_fuel(game: Game, satellite: Satellite, user: Str) -> Int {
+  if may_see_secrets(game, satellite, user) { return game.uncommitted(satellite) }
+  satellite.tank.capacity
+    - visible_plans(game, satellite, user).sum(plan => plan.burn.fuel)
+    - offered(game.proposals.filter(it => game.may_see(user, it)), satellite.name, game.hour)
+}
+
 fn satellite_view(game: Game, satellite: Satellite, user: Str) -> SatelliteView {
   claim if is_rival(game, satellite, user) {
     result.fuel is none and every burn in result.burns { burn.sharing is not :private }
