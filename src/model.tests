@@ -356,6 +356,64 @@ fn expect_stories(game: Game, model: Model, starts: [(Start, Wander)]) {
   }
 }
 
+// What a reader can work out. The instructor is reader 3.
+fn Model.free_fuel_seen_by(self, reader: Int, who: Int) -> Int {
+  if reader == who or reader == 3 { return @free_fuel(who) }
+
+  shared = (@crafts[who].fired + @crafts[who].waiting).filter(it => it.is_shared)
+  offers = @open.filter(it => it.from == who and it.to == reader)
+  10 - shared.sum(it => it.push.abs()) - offers.sum(it => cost(it.offer))
+}
+
+// Finds a dodge as players used to, with one preview for each amount of fuel.
+fn dodge_by_trial(game: Game, warned: Warning, side: Int) -> Burn {
+  name = warned.satellites[side]
+  direction: Direction = if name == (warned.ahead else warned.satellites[0]) {
+    :ahead
+  } else {
+    :behind
+  }
+
+  for fuel in 1..=100 {
+    burn = Burn { hour: game.hour + 1, direction, fuel }
+    has_chance = game.preview(name, burn).any(it => {
+      it.hour == warned.hour and it.satellites == warned.satellites and it.collision_percent > 0
+    })
+
+    if not has_chance { return burn }
+  }
+
+  panic("a burn can be that large")
+}
+
+// Reads the dodges of one pair's next pass as everyone, and has each side try its own.
+fn expect_dodges(game: Game, model: Model, a: Int, b: Int) {
+  var hour = model.hour + 1
+  while hour % laps[a] != 0 or hour % laps[b] != 0 { hour += 1 }
+  if hour > 168 { return }
+
+  warned = game.warnings().first_where(it => it.hour == hour and it.satellites == ["s{a}", "s{b}"])
+  var needed = List<(Int, Burn)>()
+  if warned is some(it) and it.collision_percent > 0 and hour > model.hour + 1 {
+    needed = [(a, dodge_by_trial(game, it, 0)), (b, dodge_by_trial(game, it, 1))]
+  }
+
+  for reader, user in ["p0", "p1", "p2", "ida"] {
+    seen = stories.story(game, user, hour, "s{b}", "s{a}").dodges
+    expect seen.size == needed.size
+    for at, (who, burn) in needed {
+      is_short = burn.fuel > model.free_fuel_seen_by(reader, who)
+      expect seen[at].satellite == "s{who}" and seen[at].burn.value == burn
+      expect seen[at].lacks_fuel == if is_short { some(true) } else { none }
+      if reader != who { continue }
+
+      var tried = copy game
+      plan = Plan { id: "dodge", burn, sharing: :shared }
+      expect works(() => tried.schedule(user, "s{who}", plan)) == not is_short
+    }
+  }
+}
+
 test "a week goes as the model says" (starts: [(Start, Wander); 3], steps: List<Step>) {
   var game = Game("Model", "ida", json.decode<Tracks>(three_tracks), 3600)
   var model = Model { crafts: starts.map(((offset, speed)) => Craft { offset, speed }) }
@@ -373,6 +431,7 @@ test "a week goes as the model says" (starts: [(Start, Wander); 3], steps: List<
     expect game.proposals.filter(it => it.status(game.hour) is :open).map(it => it.id)
       == model.open.map(it => it.id)
     expect_honest_warnings(game, model)
+    for (a, b) in [(0, 1), (0, 2), (1, 2)] { expect_dodges(game, model, a, b) }
     if number + 1 >= steps.size { expect_stories(game, model, starts) }
   }
 }
