@@ -32,6 +32,11 @@ def long_name(prefix, number):
     return f"{prefix}{number}".ljust(32, "-")
 
 
+def operator(satellite):
+    """Ann operates every satellite but one, so that Bob can read as a rival."""
+    return "bob" if satellite == long_name("s", 20) else "ann"
+
+
 def set_up():
     """Makes 16 tracks of 32 crossings, and 30 satellites in groups that meet at every crossing."""
     crossings = [{"name": long_name("c", i), "mark": 41 + i} for i in range(32)]
@@ -42,7 +47,7 @@ def set_up():
         group = [long_name("s", len(partners) + i) for i in range(size)]
         for i, name in enumerate(group):
             partners[name] = (group[i - 1], 72 - mark)
-            body = {"name": name, "operator": "ann", "track": long_name("t", i), "mark": mark,
+            body = {"name": name, "operator": operator(name), "track": long_name("t", i), "mark": mark,
                     "offset_m": 50_000, "drift_m_per_hour": 100, "fuel": 100}
             call("place", ida, "POST", f"{game}/satellites", body)
     call("start", ida, "POST", f"{game}/start")
@@ -54,18 +59,27 @@ def play(game, partners):
     burn = {"hour": 7, "direction": "ahead", "fuel": 1}
     for name in partners:
         for _ in range(99):
-            last = call("burn", ann, "POST", f"{game}/satellites/{name}/burns", {**burn, "shared": True})
+            last = call("burn", tokens[operator(name)], "POST", f"{game}/satellites/{name}/burns", {**burn, "shared": True})
     proposals = []
     for name, (partner, hour) in partners.items():
         body = {"from": name, "to": partner, "pass_hour": hour, "ask": burn, "note": "\U0001f6f0" * 200}
         bodies = [body] * 29 + [{**body, "offer": burn}]  # An offer holds the last unit of fuel.
-        proposals += [call("propose", ann, "POST", f"{game}/proposals", it)["id"] for it in bodies]
+        proposals += [call("propose", tokens[operator(name)], "POST", f"{game}/proposals", it)["id"] for it in bodies]
     assert len(call("proposals", ann, "GET", f"{game}/proposals")["proposals"]) == 900
     for answer, proposal in zip(["decline", "withdraw", "accept"], proposals[-3:]):
         call(answer, ann, "POST", f"{game}/proposals/{proposal}/{answer}")
     call("share", ann, "POST", f"{game}/satellites/{name}/burns/{last['id']}/share")
     call("cancel", ann, "DELETE", f"{game}/satellites/{name}/burns/{last['id']}")
     call("preview", ann, "GET", f"{game}/satellites/{name}/preview?hour=1&direction=behind&fuel=100")
+
+
+def advise(game, partners):
+    """Reads the dodges of two satellites whose last unit is held by an offer that Bob can't see."""
+    name = long_name("s", 1)
+    partner, hour = partners[name]
+    own, rivals = [call("dodges", it, "GET", f"{game}/passes/{hour}/{name}/{partner}")["dodges"] for it in [ann, bob]]
+    assert [it["lacks_fuel"] for it in own] == [True, True]
+    assert ["lacks_fuel" in it for it in rivals] == [it["fuel"] > 1 for it in own]
 
 
 def debrief(game, partners):
@@ -86,10 +100,12 @@ def debrief(game, partners):
 
 server, connection = start()
 try:
-    ida, ann = [call("join", None, "POST", "/join", {"name": name, "password": "a long password"})["token"]
-                for name in ["ida", "ann"]]
+    tokens = {name: call("join", None, "POST", "/join", {"name": name, "password": "a long password"})["token"]
+              for name in ["ida", "ann", "bob"]}
+    ida, ann, bob = tokens.values()
     game, partners = set_up()
     play(game, partners)
+    advise(game, partners)
     warnings = call("warnings", ann, "GET", f"{game}/warnings")
     assert len(warnings["warnings"]) == 1984
 
@@ -109,7 +125,7 @@ try:
     call("delete", ida, "DELETE", game)
     print(", ".join(f"{label} {seconds * 1000:.0f} ms" for label, seconds in slowest.items()))
     # These are the requests whose work grows as the week goes on.
-    for label in ["skip", "story", "report", "late burn", "late share", "late cancel"]:
+    for label in ["skip", "story", "dodges", "report", "late burn", "late share", "late cancel"]:
         assert slowest[label] < 1, label
 finally:
     server.kill()
