@@ -14,9 +14,25 @@ pub data Dodge {
   lacks_fuel: Bool?,  // true, or left out
 }
 
+// Whether the burn would leave no chance of a collision, and any smaller one like it would leave
+// some. `side` is 1 for the first satellite and -1 for the second.
+spec fn is_just_enough(burn: Burn, side: Int, planned: Forecast, pass_hour: Hour) -> Bool {
+  safe_m = 200 + planned.uncertainty_m
+  (planned.gap_m + side * burn.slide(pass_hour)).abs() >= safe_m and every less: Units {
+    less >= burn.fuel
+      or (planned.gap_m + side * Burn { ..burn, fuel: less }.slide(pass_hour)).abs() < safe_m
+  }
+}
+
 // The least burn at that hour for the first satellite, and the least for the second. Each widens
 // the gap, and in a dead heat the first goes ahead.
 fn least_burns(planned: Forecast, hour: Hour, pass_hour: Hour) -> (Burn, Burn) {
+  claim result.0.hour == hour and result.1.hour == hour
+  claim if hour < pass_hour {
+    is_just_enough(result.0, 1, planned, pass_hour)
+      and is_just_enough(result.1, -1, planned, pass_hour)
+  }
+
   // The latest sweep is never more than 5 hours old, so this is at most 37.
   fuel: Units = fuel_to_slide(planned.shortfall_m(), pass_hour - hour)
   (ahead, behind) =

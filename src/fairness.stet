@@ -1,6 +1,7 @@
 // Proofs that warnings are fair and honest. None of this runs.
-import ./burns { Burn }
+import ./burns { Burn, Plan, Units }
 import ./changes { keeps_past, keeps_sweeps }
+import ./dodges { dodges }
 import ./game { Game }
 import ./proposals { Proposal }
 import ./refusal { Refusal }
@@ -189,4 +190,59 @@ pub fn seen_forecasts_stay(earlier: Game, later: Game, pass: Pass) -> Bool {
 
   (was, now) = (forecasts(earlier, pass), forecasts(later, pass))
   now.size >= was.size and now[..was.size] == was
+}
+
+// The chance that a preview of this burn gives the pass, which is 0 if it has no warning.
+fn previewed_chance(game: Game, pass: Pass, name: Str, burn: Burn) -> Int {
+  proved require pass.a < game.satellites.size and pass.b < game.satellites.size
+  proved require pass.a != pass.b
+    and every it in game.satellites { it.fix.hour < burn.hour <= pass.hour }
+
+  spec first = game.satellites[pass.a]
+  spec second = game.satellites[pass.b]
+  claim result >= 0
+  claim if forecast(first.tracked(), second.tracked(), pass.hour) returns planned {
+    side = if name == first.name { 1 } else if name == second.name { -1 } else { 0 }
+    (result == 0)
+      == ((planned.gap_m + side * burn.slide(pass.hour)).abs() >= 200 + planned.uncertainty_m)
+  }
+
+  var a = game.satellites[pass.a].tracked(), b = game.satellites[pass.b].tracked()
+  if name == a.name { a.shared.push(burn) } else if name == b.name { b.shared.push(burn) }
+  warning(a, b, pass)?.collision_percent else 0
+}
+
+// A dodge leaves no chance of a collision, and every smaller burn like it leaves some.
+pub fn dodge_is_just_enough(game: Game, user: Str, pass: Pass, at: Size, less: Units) -> Bool {
+  proved require pass.a != pass.b and every it in game.satellites { it.fix.hour <= game.hour }
+
+  claim result
+
+  dodge = dodges(game, user, pass).get(at) else return true
+  burn = dodge.burn.value
+  previewed_chance(game, pass, dodge.satellite, burn) == 0
+    and (less >= burn.fuel
+      or previewed_chance(game, pass, dodge.satellite, Burn { ..burn, fuel: less }) > 0)
+}
+
+// My own dodge is refused for lack of fuel if it's flagged, and otherwise goes through.
+pub fn flag_foretells_refusal(
+  game: Game,
+  user: Str,
+  pass: Pass,
+  at: Size,
+  take plan: Plan,
+) -> Bool {
+  claim succeeds and result
+
+  dodge = dodges(game, user, pass).get(at) else return true
+  if not game.satellites[game.find(dodge.satellite)].is_operated_by(user) { return true }
+
+  var after = copy game
+  plan.burn = dodge.burn.value
+  after.schedule(user, dodge.satellite, plan) catch refusal {
+    return refusal is :not_enough_fuel and dodge.lacks_fuel == true
+  }
+
+  dodge.lacks_fuel is none
 }

@@ -1,6 +1,7 @@
 // Proofs that what a player is sent doesn't depend on a rival's secrets. None of this runs.
 import ./fairness { are_tracked_alike, is_found_alike, outcome, secrets_change_no_warning }
 import ./burns { Plan }
+import ./dodges { dodges }
 import ./game { Game }
 import ./proposals { Terms }
 import ./refusal { Refusal }
@@ -9,7 +10,7 @@ import ./satellite { Satellite, flew_alike }
 import ./stories { burns_before, forecasts, latest, story }
 import ./tracks { Pass }
 import ./units { Hour }
-import ./views { game_view, proposal_views, report, standings, visible_plans }
+import ./views { game_view, proposal_views, report, standings, visible_fuel, visible_plans }
 
 // Two games, before their end, that a player should be unable to tell apart. They may differ in
 // where each satellite really is, and in the private plans of the others, and so in their fuel,
@@ -78,6 +79,35 @@ pub fn secrets_change_no_report(
     == outcome(() => report(other, player, after_hour, about))
 }
 
+proof fn fuel_is_shown_alike(one: Game, other: Game, player: Str, at: Size) {
+  require differ_only_in_secrets(one, other, player) and at < one.satellites.size
+
+  claim if visible_fuel(one, one.satellites[at], player) returns ours {
+    if visible_fuel(other, other.satellites[at], player) returns theirs { ours == theirs }
+  }
+
+  plans_are_shown_alike(one, other, player)
+  prove every it in one.proposals { one.may_see(player, it) == other.may_see(player, it) }
+  filter_same(one.proposals, it => one.may_see(player, it), it => other.may_see(player, it))
+  prove one.proposals.filter(it => one.may_see(player, it))
+    == other.proposals.filter(it => other.may_see(player, it))
+}
+
+proof fn dodges_are_alike(one: Game, other: Game, player: Str, pass: Pass) {
+  require differ_only_in_secrets(one, other, player)
+
+  claim if dodges(one, player, pass) returns ours {
+    if dodges(other, player, pass) returns theirs { ours == theirs }
+  }
+
+  if pass.a < one.satellites.size and pass.b < one.satellites.size {
+    prove one.satellites[pass.a].tracked() == other.satellites[pass.a].tracked()
+    prove one.satellites[pass.b].tracked() == other.satellites[pass.b].tracked()
+    fuel_is_shown_alike(one, other, player, pass.a)
+    fuel_is_shown_alike(one, other, player, pass.b)
+  }
+}
+
 proof fn pass_is_told_alike(one: Game, other: Game, player: Str, pass: Pass) {
   require differ_only_in_secrets(one, other, player)
 
@@ -116,6 +146,7 @@ pub fn secrets_change_no_story(
 
   if outcome(() => one.find_pass(hour, one.find(a), one.find(b))) is :replied(pass) {
     proof pass_is_told_alike(one, other, player, pass)
+    proof dodges_are_alike(one, other, player, pass)
   }
 
   outcome(() => story(one, player, hour, a, b)) == outcome(() => story(other, player, hour, a, b))

@@ -68,6 +68,8 @@ pub fn visible_plans(game: Game, satellite: Satellite, user: Str) -> List<Plan> 
 // The satellite's uncommitted fuel, as far as this user can tell. For a rival that leaves out its
 // private plans and its offers to others, so it may really have less.
 pub fn visible_fuel(game: Game, satellite: Satellite, user: Str) -> Int {
+  claim result >= game.uncommitted(satellite)
+
   if may_see_secrets(game, satellite, user) { return game.uncommitted(satellite) }
   satellite.tank.capacity
     - visible_plans(game, satellite, user).sum(plan => plan.burn.fuel)

@@ -38,9 +38,19 @@ pub fn Forecast.ahead(self, a: Tracked, b: Tracked) -> Name? {
 // The chance of a collision if no plan changes. Two evenly spread errors add up to a triangle, so
 // each possible error is weighted by its distance from the edge. It's rounded up, so 0 means none.
 pub fn Forecast.collision_percent(self) -> Int {
+  claim result >= 0
+    and (result == 0) == (@uncertainty_m < 0 or @gap_m.abs() - @uncertainty_m >= 200)
+
   edge = @uncertainty_m + 1
   var weight = 0
-  for gap in 1 - collision_m..collision_m { weight += max(edge - (gap - @gap_m).abs(), 0) }
+  for gap in 1 - collision_m..collision_m {
+    invariant weight >= 0
+    invariant (weight > 0)
+      == (edge > 0 and gap > 1 - collision_m and 1 - collision_m - edge < @gap_m < gap - 1 + edge)
+
+    weight += max(edge - (gap - @gap_m).abs(), 0)
+  }
+
   (100 * weight).ceil_div(edge * edge)
 }
 
