@@ -87,10 +87,7 @@ proof fn fuel_is_shown_alike(one: Game, other: Game, player: Str, at: Size) {
   }
 
   plans_are_shown_alike(one, other, player)
-  prove every it in one.proposals { one.may_see(player, it) == other.may_see(player, it) }
   filter_same(one.proposals, it => one.may_see(player, it), it => other.may_see(player, it))
-  prove one.proposals.filter(it => one.may_see(player, it))
-    == other.proposals.filter(it => other.may_see(player, it))
 }
 
 proof fn dodges_are_alike(one: Game, other: Game, player: Str, pass: Pass) {

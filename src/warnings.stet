@@ -44,7 +44,6 @@ pub fn Forecast.collision_percent(self) -> Int {
   edge = @uncertainty_m + 1
   var weight = 0
   for gap in 1 - collision_m..collision_m {
-    invariant weight >= 0
     invariant (weight > 0)
       == (edge > 0 and gap > 1 - collision_m and 1 - collision_m - edge < @gap_m < gap - 1 + edge)
 
