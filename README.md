@@ -23,6 +23,7 @@ lists the names that it answers to. In another shell:
 
     as $ida -X POST $game/start
     as $ann "$game/warnings?satellite=aster"
+    as $ann $game/passes/30/aster/birch | grep -o '"dodges":[^]]*]'
     as $ann "$game/satellites/aster/preview?hour=2&direction=behind&fuel=2"
     id=$(as $ann $game/proposals --json '{"from": "aster", "to": "birch", "pass_hour": 30,
       "offer": {"hour": 2, "direction": "behind", "fuel": 1},
@@ -72,12 +73,36 @@ It has `hour`, `crossing` and `satellites`, and each pair of numbers is in the o
   oldest first, with the `sweep_hour`. The start is the sweep of hour 0. A pass that had no warning has the
   status `no_warning`. `shared_slide_m` is how far ahead the burns that were shared then would move each side.
 - **`now`** is the same as things stand, while the pass is 1 to 72 hours away.
+- **`dodges`** has what it would take for each side to make the pass safe. See below.
 - **`burns`** has the two sides' burns before the pass, if you can see them in the game. Each has its
   `satellite`, its `slide_m` by the pass and, unless it's private, its `shared_hour`. If you may see that
   side's private plans, it has its `planned_hour` too.
 - **`proposals`** has yours about this pass, and **`result`** is its entry in the report, once it has happened.
 
 A game that was saved before there were stories lacks the forecasts and hours from before the upgrade.
+
+### Dodges
+
+A dodge is the one burn by which a side alone would take the `collision_percent` in `now` to 0. A story has
+one for each of its satellites that has an operator, in the order of `satellites`. Tracking is noisy, but the
+example above prints something like this:
+
+    "dodges":[{"satellite":"aster","hour":1,"direction":"behind","fuel":3},
+              {"satellite":"birch","hour":1,"direction":"ahead","fuel":3}]
+
+So either Ann burns 3 units behind at hour 1, or Bob burns 3 ahead.
+
+- `hour` is the next hour, and `fuel` is the fewest whole units that do it.
+- `direction` widens the gap. The satellite that `now` has ahead burns `ahead`, and the other `behind`. In a
+  dead heat, the first of the two burns `ahead`.
+- `"lacks_fuel": true` flags a dodge that needs more fuel than the satellite has uncommitted, and is otherwise
+  left out. It's exact for your own satellite, and for the instructor. A rival's fuel is secret, so their
+  flag counts only their shared burns and the open offers that you can see. **A rival's dodge may be out of
+  reach even if it has no flag.**
+
+The list is empty before the start, when there's no `now`, when its `collision_percent` is already 0, and
+when the pass is in the next hour, since a burn would come too late. A dodge is only advice about this one
+pass, and schedules nothing. Preview it to see what it would do to the others.
 
 ## Routes
 
@@ -140,12 +165,18 @@ The numbers are those of the rules in NOTES.md.
   changes or drops a recorded sweep, or fills in an earlier one, so a forecast that you've seen stays as it
   was. Which sweeps a story lists, and that each is recorded before any move in its hour, is only tested.
 - (9) Until the week is over, a player's story depends on true positions and a rival's private plans only
-  through tracking, the passes so far and their own list of proposals. It doesn't depend on when a rival
-  planned a shared burn, and it has no result before its hour.
+  through tracking, the passes so far and their own list of proposals. That includes its dodges and their
+  flags. It doesn't depend on when a rival planned a shared burn, and it has no result before its hour.
+- (10) If a dodge is added to its satellite's shared burns, its pass has a `collision_percent` of 0, or no
+  warning. Any smaller burn in that hour and direction leaves it above 0. That takes for granted that no fix
+  is from a later hour than the game's. That the preview route gives those numbers is only tested.
+- (11) If you schedule your own satellite's dodge before anything else changes, it's refused for lack of fuel
+  if it was flagged, and otherwise goes through. The fuel that anyone's flag goes by is never less than the
+  satellite really has uncommitted.
 - Only its instructor creates or deletes a game.
 
 **Where the proofs stop**
-- Those for 1, 2, 3, 4, 7 and 9, and for what a forecast says in 8, are about the functions that the routes
+- Those for 1 to 4, 7 and 9 to 11, and for what a forecast says in 8, are about the functions that the routes
   call. They don't show that a route passes the right caller, or sends just what it's given, and they say
   nothing of timing.
 - Those for 1, 7 and 9 compare games with the same tracking data, so they allow a sweep to reveal a private
@@ -168,9 +199,12 @@ sweeps, are checked there too, as well as proved.
   afresh for each first fix and sweep.
 - The motion itself, and that a valid proposal or answer goes through. Generated weeks are compared with a
   model that flies an hour at a time.
-- The numbers in previews and `if_accepted`, scores, `collision_percent` and which encounters a dodge
-  created.
+- The numbers in previews and `if_accepted`, scores, the size of a `collision_percent` above 0, and which
+  encounters a dodge created.
 - Verdicts, `alone_miss_m`, `shared_slide_m`, the numbers of a pass with no warning, and which burns and
   proposals a story lists, with their order and hours. All but the proposals are compared with the model.
+- Which dodges a story lists, their order, hour and direction, and just when a rival or the instructor sees a
+  flag, including that it leaves out an offer to someone else. These are compared with the model, which
+  finds each dodge by trying previews.
 - That the clock moves on by itself, races for the same fuel, crashes and disk faults, the largest
   allowed game, and upgrading a game that an earlier release saved.
