@@ -135,10 +135,9 @@ Below, `G` is `/games/ID` and `S` is `G/satellites/NAME`.
 The numbers are those of the rules in NOTES.md.
 
 **Proved**
-- (1) Two games with the same tracks, hour, satellite names and marks, tracking data and shared plans get
-  the same warnings, previews, `if_accepted` and `new_threats`, whatever their true positions and private
-  plans are. A satellite's first fix, and each sweep of it, is out by all of the noise that it was given.
-  Drawing that noise is only tested.
+- (1) Warnings, previews, `if_accepted` and `new_threats` depend only on what's public: the tracks, the hour,
+  the satellites' names and marks, tracking data and shared plans. Every measurement is out by all of the
+  noise that was drawn for it. Drawing that noise is only tested.
 - (2) A warning in one satellite's list is in the other satellite's too, with the same numbers. A
   proposal's prediction is the same for everyone who sees it.
 - (3) While the week runs, your burn is refused exactly when its hour has come, or it needs more fuel than
@@ -147,44 +146,47 @@ The numbers are those of the rules in NOTES.md.
 - (4) If every burn of two satellites is shared or has been measured, and no plan changes, then their true
   miss is within the warning's uncertainty, and a pass that will be close is rated a threat. A later
   sweep gives a smaller uncertainty. Finding the passes to rate is only tested.
-- (5) No route or job changes a satellite's plans, except for its operator, or when a proposal that it's
-  part of is accepted. Only its operator proposes for it, and only the receiver accepts, while the
-  proposal is unanswered and its burns are still to come. That schedules both burns, and a refused
-  acceptance changes nothing. An agreed burn is never changed or removed, and a proposal is never reworded
-  or reopened.
-- (6) Once the week has started, no route or job turns the clock back, or changes the tracks, a satellite's
-  true motion or the burns that have fired. So the true result of a pass that has happened never changes.
-  An hour counts as past once it's due, even after an outage, and only the instructor brings one forward.
-- (7) Until the week is over, a player's view of the game doesn't depend on true positions or on a rival's
-  private plans, and so not on their fuel. Nor does whether a move is refused, or why. A report depends on
-  them only through the passes so far, and has none that's still to come. Making or canceling a private
-  plan changes nothing but those secrets. A player's list has just the proposals that they're part of, and
-  only the instructor is given the whole week's truth.
-- (8) The start and each sweep record what warnings then have to go on, and a forecast has the status and
-  numbers of a warning that's made from the same data. Everyone gets the same forecasts. No route or job
-  changes or drops a recorded sweep, or fills in an earlier one, so a forecast that you've seen stays as it
-  was. Which sweeps a story lists, and that each is recorded before any move in its hour, is only tested.
-- (9) Until the week is over, a player's story depends on true positions and a rival's private plans only
-  through tracking, the passes so far and their own list of proposals. That includes its dodges and their
-  flags. It doesn't depend on when a rival planned a shared burn, and it has no result before its hour.
-- (10) If a dodge is added to its satellite's shared burns, its pass has a `collision_percent` of 0, or no
-  warning. Any smaller burn in that hour and direction leaves it above 0. That takes for granted that no fix
-  is from a later hour than the game's. That the preview route gives those numbers is only tested.
-- (11) If you schedule your own satellite's dodge before anything else changes, it's refused for lack of fuel
-  if it was flagged, and otherwise goes through. The fuel that anyone's flag goes by is never less than the
-  satellite really has uncommitted.
-- Only its instructor creates or deletes a game.
+- (5) A satellite's plans are changed only by its operator, or by the acceptance of a proposal that it's
+  part of. Only its operator proposes for it, and only the receiver accepts, while the proposal is open.
+  Accepting schedules both burns, or is refused and changes nothing. A proposal is never reworded or
+  reopened. An agreed burn is never changed or removed, though its operator can still burn the other way.
+- (6) Once the week has started, the clock never goes back, and the tracks, each satellite's true motion
+  and the burns that have fired never change. So nor does the true result of a pass that has happened.
+  A move counts an hour as past once it's due, even after an outage. Only the instructor brings one forward.
+- (7) Until the week is over, true positions and a rival's private plans, and so their fuel, make no
+  difference to your view of the game, or to whether your move is refused and why. Your report shows them
+  only through tracking and the passes so far. Making or canceling a private plan changes nothing that a
+  rival sees. You're shown only the proposals that you're part of, and only the instructor is given the
+  whole week's truth.
+- (8) The start and each sweep are recorded, and a forecast has the status and numbers that a warning had
+  from that data. Everyone gets the same forecasts. No record is changed, dropped or filled in later, so a
+  forecast that you've seen stays as it was. Which sweeps a story lists, and that each is recorded before
+  any move in its hour, is only tested.
+- (9) Until the week is over, a story shows you no more of true positions or a rival's private plans than
+  tracking, the passes so far and your own proposals do. That includes its dodges and their flags. It has
+  no result before its hour, and no `planned_hour` for a rival's burn.
+- (10) Sharing a dodge takes its pass's `collision_percent` to 0, or ends its warning, and any smaller burn in
+  that hour and direction leaves it above 0. The proof assumes that no measurement is dated in the future.
+  That the preview route gives those numbers is only tested.
+- (11) If you schedule your own satellite's dodge in the same hour, and nothing else has changed, it's refused
+  for lack of fuel if it was flagged, and otherwise goes through. No reader's flag goes by less fuel than
+  the satellite really has uncommitted.
+- Whoever creates a game stays its instructor, and only they can delete it.
 
 **Where the proofs stop**
-- Those for 1 to 4, 7 and 9 to 11, and for what a forecast says in 8, are about the functions that the routes
-  call. They don't show that a route passes the right caller, or sends just what it's given, and they say
-  nothing of timing.
-- Those for 1, 7 and 9 compare games with the same tracking data, so they allow a sweep to reveal a private
-  burn that has fired, which is rule 7's exception. For 7 and 9, the games also have the same proposals and
-  recorded sweeps.
+- **A dodge may not make a pass safe.** Rule 10 is about the warning, which leaves out every private burn
+  that no sweep has measured, even your own. With one of those, a dodge can lead to a collision. And a later
+  sweep can put the percent above 0 again, even if no plan changes.
+- **Secrets can be worked out.** Tracking and past passes can reveal a private burn once it has fired, which
+  is rule 7's exception. Two past passes of a pair can give its later true distances. The proofs for 1, 7
+  and 9 allow both.
+- **The order of shared burns isn't covered** by 7 or 9. Today it can show a rival that you planned a burn
+  long before you shared it, which is a bug (see REVIEWS.md).
+- The proofs for 1 to 4, 7 and 9 to 11, and for what a forecast says in 8, are about the functions that the
+  routes call. They don't show that a route passes the right caller, or sends just what it's given, and they
+  say nothing of timing.
 - Those for 5 and 6, and for keeping sweeps in 8, cover every route and job, and trust the server library
-  to sign people in and to store rows. They're about a game that's kept, and its instructor may delete
-  the whole of it.
+  to sign people in and to store rows. They don't stop an instructor from deleting a whole game.
 - None says that a call won't panic.
 
 **Checked on every write.** An instructor has at most 100 games. The rules for 5 and 6, and for keeping
