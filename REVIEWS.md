@@ -52,3 +52,56 @@ All of it was through the built server.
   and starts without what was cut.
 - The largest game, with a 100-hour outage and 40 readers. The requests timed alone took at most 40 ms. Its layout
   gets 413 if the JSON is indented by four spaces (70 KB), and fits if by two.
+
+## 2027-01-07, at d50168a
+
+A second review, which looked where the first didn't. It found no new bug, and five more gaps for the owner to
+decide. The code hasn't changed, so the findings above are still open. The cases use examples/week.sh, just started.
+
+### For the owner to decide
+
+1. **The example week gives away its last two collisions.** This corrects gap 5 above, which says that the example
+   avoids it. No pair has to meet three times, since passes of different pairs can be combined. At hour 114, bob
+   takes the passes of hours 30, 44, 58, 76, 100 and 114 from his report, and their signs from the stories. They
+   fix the passes of hours 128, 142 and 154 at exactly 4, 926 and 94 m, while his warnings are uncertain by 274,
+   498 and 690 m. Burns don't hide this, since the report has `miss_without_burns_m`: it gave those three numbers
+   in 40 of 40 weeks, and in 39 of them everyone had burned privately. Other offsets wouldn't help, as it comes
+   from which satellites meet. README.md warns only of "two past passes of a pair". Is that a fair way to play?
+2. **A dodge that's announced and dropped between two sweeps leaves no trace.** At hour 19, ann shares a burn: hour
+   24, behind, 7 units. Bob's story of hour 30 has 0 percent and no dodges. She cancels it at hour 23, and they
+   collide. Even after the week, Ida's story has no burns, `shared_slide_m` [0, 0] in every forecast, and the
+   verdict `coasted`, so it looks as if bob ignored five warnings. The ticket for stories says that canceled burns
+   are gone, but its aim was to show "that a rival announced a dodge and then dropped it". Should they be listed?
+3. **A player can't tell their instructor's game from a stranger's copy.** Eve, who isn't in Ida's game, runs
+   examples/week.sh with the same three players, and starts it. Ann's `GET /games` has both under one title. No
+   reply names the instructor, and her two `GET G` replies differ only in `next_hour_at`. A private burn that she
+   makes in the copy is shown to eve, and doesn't move her real satellite. She can't leave or remove the copy.
+   Should a game name its instructor?
+4. **A private dodge is never reported as making a new threat** (NOTES.md says so). Ann privately burns 1 behind at
+   hour 1, which takes her pass with cedar at hour 58 from 674 m to a collision at 104 m. In 20 weeks, it was never
+   in her `new_threats` at any sweep. Her report first has it after the collision, with `created_by_dodge`.
+5. **A shared dodge can be blamed for a collision that was coming anyway.** Bob shares 1 ahead at hour 2, and cyd
+   privately burns 1 ahead at hour 20. At hour 126, their pass of hour 128 was in bob's `new_threats` in 20 of 20
+   weeks, though it misses by 4 m if nobody burns. Two hours later, it isn't `created_by_dodge`. So the two disagree
+   on what a dodge created, since only the first takes a measured private burn as given.
+
+### Tried, with no bug found
+
+All of it was through the built server.
+- README.md's example as written, and what examples/week.sh says about its week.
+- Accounts: names that differ in case, accents or spaces, a logout across a restart, and 60 sign-ups at once for 30
+  names. A name that only looks like another, such as "ann" with a Cyrillic "a", is accepted.
+- One idempotency key across people, bodies and a restart, and on a reply of 410 KB. A repeated `POST /join` gets
+  409 `taken` even under its key, and logging in then works.
+- Misspelled and doubled fields in a body, which are refused. A misspelled query, such as `?after=3`, is ignored.
+- A whole week on the real clock, at a second an hour, with the server paused for 15 seconds. Three players made
+  5,229 burns for the next hour and raced it to cancel them. The burns that were left matched the replies, and no
+  result or forecast changed.
+- Removing an operator's satellites one at a time, and starting and deleting a game with none.
+- The largest game, with its passes late in the week, 3,000 shared burns, 900 open proposals and 30 callers reading
+  and writing at once. None was refused, the slowest took under a second, and the server used about 70 MB.
+- The spread and independence of the noise in 1,440 sweeps, read back from stories. By calculation,
+  `collision_percent` is within 10 points of the chance that this noise gives, as NOTES.md says.
+- Data reached through a link or copied while in use, and the release before stories on today's data, which refuses
+  it and leaves it whole. If the files are replaced or removed while in use, writes get 503. If their folder is
+  renamed and a copy put in its place, writes go on to the renamed one, so a restart comes up without them.
