@@ -46,19 +46,19 @@ test "a meter can cost a unit, and in a dead heat the first goes ahead" {
   }
 }
 
-// Draws the noise again until the sweep of hour 24 shows the true miss.
-fn at_last_sweep() -> Game {
+// Draws the noise again until the sweep of that hour gives this outlook.
+fn swept_to(earlier: Game, hour: Hour, outlook: Str) -> Game {
   for seed in 0..10_000 {
-    var game = example_week(), rng = random.new(seed)
-    game.skip("ida", 24, Moment.epoch(), edit rng)
-    if story_for(game, "cyd").outlook() == "100 m, birch ahead, give or take 146" { return game }
+    var game = copy earlier, rng = random.new(seed)
+    game.skip("ida", hour, Moment.epoch(), edit rng)
+    if story_for(game, "cyd").outlook() == outlook { return game }
   }
 
-  panic("about one draw in 130 does")
+  panic("one draw in a few hundred shows the true miss")
 }
 
 test "a dodge costs more as the pass nears, until it's too late" {
-  var game = at_last_sweep()
+  var game = swept_to(example_week(), 24, "100 m, birch ahead, give or take 146")
   expect story_for(game, "cyd").advice() == ["aster 25 behind 5", "birch 25 ahead 5"]
   skip_to(edit game, 26)
   expect story_for(game, "cyd").advice()
@@ -181,6 +181,60 @@ test "a private burn flags a dodge for no rival, until it's shared" {
 
   game.share("ann", "aster", "at-100")
   expect told_aster_lacks_fuel(game) == everyone
+}
+
+test "a private burn that makes the pass safe leaves no dodge for those who may see it" {
+  var game = example_week()
+  before = story_for(game, "ann")
+  expect before.outlook() == "100 m, birch ahead, give or take 530"
+
+  game.schedule("ann", "aster", plan(1, :ahead, 3))
+  for user in ["ann", "ida"] { expect story_for(game, user).advice() == [] }
+  for user in ["bob", "cyd"] {
+    expect story_for(game, user).advice() == ["aster 1 behind 3", "birch 1 ahead 3"]
+  }
+
+  for user in everyone { expect story_for(game, user).now == before.now }
+}
+
+test "my dodges count my private burn just as if I'd shared it" {
+  var game = example_week()
+  game.schedule("ann", "aster", plan(1, :ahead, 1))
+  expect story_for(game, "ann").advice() == ["aster 1 ahead 2", "birch 1 behind 2"]
+
+  game.share("ann", "aster", "at-1")
+  for user in ["ann", "bob"] {
+    expect story_for(game, user).advice() == ["aster 1 ahead 2", "birch 1 behind 2"]
+  }
+}
+
+test "a private burn that a sweep has measured counts only once" {
+  var game = example_week()
+  game.schedule("ann", "aster", plan(1, :ahead, 1))
+  swept = swept_to(game, 6, "190 m, aster ahead, give or take 434")
+  for user in ["ann", "bob"] {
+    expect story_for(swept, user).advice() == ["aster 7 ahead 2", "birch 7 behind 2"]
+  }
+}
+
+test "a private burn that undoes a shared one brings my dodges back" {
+  var game = example_week()
+  game.schedule("ann", "aster", plan(1, :behind, 3, :shared))
+  game.schedule("ann", "aster", Plan { ..plan(1, :ahead, 3), id: "undo" })
+  own = story_for(game, "ann")
+  expect own.now is some(now) and (now.predicted_miss_m, now.collision_percent) == (970, 0)
+  expect own.advice() == ["aster 1 behind 3 flagged", "birch 1 ahead 3"]
+  expect story_for(game, "bob").advice() == []
+}
+
+test "someone who operates both sides gets dodges that count the private burns of both" {
+  var game = samples.empty_game("ida")
+  game.place("ida", samples.satellite("a", "ann", "polar", 0))
+  game.place("ida", samples.satellite("b", "ann", "low", 0))
+  game.start("ida", Moment.epoch())
+  game.schedule("ann", "a", plan(1, :ahead, 3))
+  game.schedule("ann", "b", plan(1, :ahead, 4))
+  expect stories.story(game, "ann", 48, "a", "b").advice() == ["a 1 behind 2", "b 1 ahead 2"]
 }
 
 // A dead heat, two hours before the pass, on a sweep that's five hours old.
