@@ -11,7 +11,7 @@ import ./stories { forecasts, latest, story }
 import ./tracking { Tracked }
 import ./tracks { Pass }
 import ./units { Hour }
-import ./views { proposal_view, report }
+import ./views { is_rival, proposal_view, report }
 import ./warnings { about, forecast, warning }
 
 // A refusal can give a secret away too, so the proofs compare those as well as replies.
@@ -212,17 +212,75 @@ fn previewed_chance(game: Game, pass: Pass, name: Str, burn: Burn) -> Int {
   warning(a, b, pass)?.collision_percent else 0
 }
 
-// A dodge leaves no chance of a collision, and every smaller burn like it leaves some.
-pub fn dodge_is_just_enough(game: Game, user: Str, pass: Pass, at: Size, less: Units) -> Bool {
+// Whether `later` is this game once every private burn that the user may see has been shared.
+spec fn has_shared_all_seen(game: Game, later: Game, user: Str) -> Bool {
+  later.satellites.size == game.satellites.size and every i, was in game.satellites {
+    now = later.satellites[i]
+    now.name == was.name
+      and now.fix == was.fix
+      and if is_rival(game, was, user) {
+        now.tank.plans == was.tank.plans
+      } else {
+        now.tank.burns() == was.tank.burns()
+          and every plan in now.tank.plans { plan.sharing is not :private }
+      }
+  }
+}
+
+// Once the private burns that I may see are shared, my dodge leaves no chance of a collision, and
+// every smaller burn like it leaves some.
+pub fn dodge_is_just_enough(
+  game: Game,
+  shared: Game,
+  user: Str,
+  pass: Pass,
+  at: Size,
+  less: Units,
+) -> Bool {
   proved require pass.a != pass.b and every it in game.satellites { it.fix.hour <= game.hour }
+  proved require has_shared_all_seen(game, shared, user)
 
   claim result
 
   dodge = dodges(game, user, pass).get(at) else return true
   burn = dodge.burn.value
-  previewed_chance(game, pass, dodge.satellite, burn) == 0
+  previewed_chance(shared, pass, dodge.satellite, burn) == 0
     and (less >= burn.fuel
-      or previewed_chance(game, pass, dodge.satellite, Burn { ..burn, fuel: less }) > 0)
+      or previewed_chance(shared, pass, dodge.satellite, Burn { ..burn, fuel: less }) > 0)
+}
+
+// Whether neither side has a burn that's hidden from both this user and the radar.
+spec fn knows_every_burn(game: Game, user: Str, pass: Pass) -> Bool {
+  pass.a < pass.b < game.satellites.size
+    and every it in [game.satellites[pass.a], game.satellites[pass.b]] {
+      it.fix.hour <= game.hour and (not is_rival(game, it, user) or it.hides_nothing())
+    }
+}
+
+// A dodge never steers me into a collision, unless a rival hides a burn or a plan changes.
+pub fn dodge_really_misses(game: Game, user: Str, pass: Pass, at: Size, take plan: Plan) -> Bool {
+  proved require knows_every_burn(game, user, pass)
+
+  claim if succeeds { result }
+
+  dodge = dodges(game, user, pass).get(at) else return true
+  plan.burn = dodge.burn.value
+  var a = copy game.satellites[pass.a], b = copy game.satellites[pass.b]
+  if dodge.satellite == a.name { a.schedule(plan, game.hour) } else { b.schedule(plan, game.hour) }
+  encounter(a, b, pass).miss_m >= 200
+}
+
+// Nor am I left without one, while there's still time to avoid a collision.
+pub fn collision_has_a_dodge(game: Game, user: Str, pass: Pass) -> Bool {
+  proved require knows_every_burn(game, user, pass)
+  proved require game.stage is :running(_) and 2 <= pass.hour - game.hour <= 72
+
+  claim result
+
+  (a, b) = (game.satellites[pass.a], game.satellites[pass.b])
+  offered = dodges(game, user, pass)
+  encounter(a, b, pass).miss_m >= 200
+    or [a, b].all(it => it.operator is none or offered.any(dodge => dodge.satellite == it.name))
 }
 
 // My own dodge is refused for lack of fuel if it's flagged, and otherwise goes through.

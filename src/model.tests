@@ -386,19 +386,31 @@ fn dodge_by_trial(game: Game, warned: Warning, side: Int) -> Burn {
   panic("a burn can be that large")
 }
 
+// The game as it would be once every private burn that this reader may see had been shared.
+fn shared_first(take game: Game, model: Model, reader: Int) -> Game {
+  for who, craft in model.crafts {
+    if reader != who and reader != 3 { continue }
+    for burn in craft.fired + craft.waiting { game.share("p{who}", "s{who}", burn.id) }
+  }
+
+  game
+}
+
+fn dodges_by_trial(game: Game, hour: Int, a: Int, b: Int) -> List<(Int, Burn)> {
+  warned = game.warnings().first_where(it => it.hour == hour and it.satellites == ["s{a}", "s{b}"])
+    else return []
+  if warned.collision_percent == 0 or hour == game.hour + 1 { return [] }
+  [(a, dodge_by_trial(game, warned, 0)), (b, dodge_by_trial(game, warned, 1))]
+}
+
 // Reads the dodges of one pair's next pass as everyone, and has each side try its own.
 fn expect_dodges(game: Game, model: Model, a: Int, b: Int) {
   var hour = model.hour + 1
   while hour % laps[a] != 0 or hour % laps[b] != 0 { hour += 1 }
   if hour > 168 { return }
 
-  warned = game.warnings().first_where(it => it.hour == hour and it.satellites == ["s{a}", "s{b}"])
-  var needed = List<(Int, Burn)>()
-  if warned is some(it) and it.collision_percent > 0 and hour > model.hour + 1 {
-    needed = [(a, dodge_by_trial(game, it, 0)), (b, dodge_by_trial(game, it, 1))]
-  }
-
   for reader, user in ["p0", "p1", "p2", "ida"] {
+    needed = dodges_by_trial(shared_first(game, model, reader), hour, a, b)
     seen = stories.story(game, user, hour, "s{b}", "s{a}").dodges
     expect seen.size == needed.size
     for at, (who, burn) in needed {

@@ -49,7 +49,7 @@ pub fn burn_view(plan: Plan, now: Hour) -> BurnView {
 
 // Someone who is still playing against this satellite, and so mustn't see its private plans or its
 // fuel.
-spec fn is_rival(game: Game, satellite: Satellite, user: Str) -> Bool {
+pub spec fn is_rival(game: Game, satellite: Satellite, user: Str) -> Bool {
   game.hour < 168 and user != game.instructor and satellite.operator?.id != user
 }
 
