@@ -24,8 +24,8 @@
    whatever is shared, canceled or restarted later.
 9. Until the week is over, a story tells me no more of a rival's private plans than tracking and reports
    do, and never a true distance before its pass.
-10. A preview of a dodge leaves its pass no chance of a collision, and one with a unit less still leaves
-    a chance.
+10. Once the private burns that I may see are shared, a preview of my dodge leaves its pass no chance of a
+    collision, and one with a unit less still leaves a chance.
 11. If I schedule my own satellite's dodge straight away, it's refused for lack of fuel exactly when it
     was flagged.
 
@@ -57,7 +57,6 @@
 - A dodge's `lacks_fuel` is exact for its operator and the instructor. For anyone else it counts the
   satellite's starting fuel, its shared and agreed burns, and the open offers in the reader's own list of
   proposals. It never counts a private burn for them, even one that has fired.
-- A dodge follows `now`, so its direction and size leave out your own private burns until a sweep measures them.
 - A dodge is for the hour after the one that the read shows. Once the clock has reached it, scheduling it is
   `hour_has_come`, flagged or not.
 - In a game that was saved before there were stories, earlier sweeps have no forecasts, and a burn's

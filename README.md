@@ -83,9 +83,11 @@ A game that was saved before there were stories lacks the forecasts and hours fr
 
 ### Dodges
 
-A dodge is the one burn by which a side alone would take the `collision_percent` in `now` to 0. A story has
-one for each of its satellites that has an operator, in the order of `satellites`. Tracking is noisy, but the
-example above prints something like this:
+A dodge is the one burn by which a side alone would take the pass's `collision_percent` to 0, if every private
+burn that you may see were shared first. So yours count your own private burns, the instructor's count both
+sides', and a rival's make no difference until a sweep measures them. A story has one for each of its satellites
+that has an operator, in the order of `satellites`. Tracking is noisy, but the example above prints something
+like this:
 
     "dodges":[{"satellite":"aster","hour":1,"direction":"behind","fuel":3},
               {"satellite":"birch","hour":1,"direction":"ahead","fuel":3}]
@@ -93,16 +95,19 @@ example above prints something like this:
 So either Ann burns 3 units behind at hour 1, or Bob burns 3 ahead.
 
 - `hour` is the next hour, and `fuel` is the fewest whole units that do it.
-- `direction` widens the gap. The satellite that `now` has ahead burns `ahead`, and the other `behind`. In a
+- `direction` widens the gap. The satellite that would be ahead burns `ahead`, and the other `behind`. In a
   dead heat, the first of the two burns `ahead`.
 - `"lacks_fuel": true` flags a dodge that needs more fuel than the satellite has uncommitted, and is otherwise
   left out. It's exact for your own satellite, and for the instructor. A rival's fuel is secret, so their
   flag counts only their shared burns and the open offers that you can see. **A rival's dodge may be out of
   reach even if it has no flag.**
 
-The list is empty before the start, when there's no `now`, when its `collision_percent` is already 0, and
-when the pass is in the next hour, since a burn would come too late. A dodge is only advice about this one
-pass, and schedules nothing. Preview it to see what it would do to the others.
+The list is empty before the start, when there's no `now`, when that chance is already 0, and when the pass
+is in the next hour, since a burn would come too late. A dodge is only advice about this one pass, and
+schedules nothing. Preview it to see what it would do to the others.
+
+`now` and previews leave out even your own private burns until a sweep measures them. So while you have one, the
+list can be empty though `now` is above 0 percent, or have dodges though it's at 0.
 
 ## Routes
 
@@ -165,18 +170,21 @@ The numbers are those of the rules in NOTES.md.
 - (9) Until the week is over, a story shows you no more of true positions or a rival's private plans than
   tracking, the passes so far and your own proposals do. That includes its dodges and their flags. It has
   no result before its hour, and no `planned_hour` for a rival's burn.
-- (10) Sharing a dodge takes its pass's `collision_percent` to 0, or ends its warning, and any smaller burn in
-  that hour and direction leaves it above 0. The proof assumes that no measurement is dated in the future.
+- (10) Once the private burns that you may see are shared, sharing your dodge takes its pass's
+  `collision_percent` to 0, or ends its warning, and any smaller burn in that hour and direction leaves it above 0.
   That the preview route gives those numbers is only tested.
+- (10) If each burn of the two sides is one that you may see, or has been measured, then a side that makes your
+  dodge really misses, unless another plan changes. And if they would really collide in 2 to 72 hours, you're given
+  a dodge for each side that has an operator. The proofs for 10 assume that no measurement is dated in the future.
 - (11) If you schedule your own satellite's dodge in the same hour, and nothing else has changed, it's refused
   for lack of fuel if it was flagged, and otherwise goes through. No reader's flag goes by less fuel than
   the satellite really has uncommitted.
 - Whoever creates a game stays its instructor, and only they can delete it.
 
 **Where the proofs stop**
-- **A dodge may not make a pass safe.** Rule 10 is about the warning, which leaves out every private burn
-  that no sweep has measured, even your own. With one of those, a dodge can lead to a collision. And a later
-  sweep can put the percent above 0 again, even if no plan changes.
+- **A dodge may not make a pass safe.** It leaves out a rival's private burns that no sweep has measured. With
+  one of those, it can lead to a collision. And a later sweep can put the percent above 0 again, even if no
+  plan changes.
 - **Secrets can be worked out.** Tracking and past passes can reveal a private burn once it has fired, which
   is rule 7's exception. Two past passes of a pair can give its later true distances. The proofs for 1, 7
   and 9 allow both.

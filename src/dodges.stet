@@ -5,7 +5,7 @@ import ./game { Game }
 import ./satellite { Satellite }
 import ./tracks { Pass }
 import ./units { Hour, Name }
-import ./views { visible_fuel }
+import ./views { visible_fuel, visible_tracking }
 import ./warnings { Forecast, forecast, is_in_horizon }
 
 pub data Dodge {
@@ -49,6 +49,7 @@ fn dodge_for(game: Game, user: Str, satellite: Satellite, burn: Burn) -> List<Do
   [Dodge { satellite: satellite.name, burn: Flat(burn), lacks_fuel }]
 }
 
+// Unlike a warning, these count the private burns that the user may see.
 pub fn dodges(game: Game, user: Str, pass: Pass) -> List<Dodge> {
   if game.stage is :setting_up or not is_in_horizon(pass, game.hour) { return [] }
 
@@ -56,7 +57,7 @@ pub fn dodges(game: Game, user: Str, pass: Pass) -> List<Dodge> {
   if next_hour == pass.hour { return [] }  // A burn has slid nothing by its own hour.
 
   (a, b) = (game.satellites[pass.a], game.satellites[pass.b])
-  planned = forecast(a.tracked(), b.tracked(), pass.hour)
+  planned = forecast(visible_tracking(game, a, user), visible_tracking(game, b, user), pass.hour)
   if planned.collision_percent() == 0 { return [] }
 
   (a_burn, b_burn) = least_burns(planned, next_hour, pass.hour)

@@ -6,12 +6,15 @@ import ./game { Game }
 import ./proposals { Proposal }
 import ./refusal { Refusal }
 import ./results { answer_key, encounter }
-import ./satellite { Satellite, fired_burns_fix_past, flew_alike, prediction_is_within_margin }
+import ./satellite {
+  Satellite, fired_burns_fix_past, flew_alike, open_prediction_is_within_margin,
+  prediction_is_within_margin,
+}
 import ./stories { forecasts, latest, story }
 import ./tracking { Tracked }
 import ./tracks { Pass }
 import ./units { Hour }
-import ./views { is_rival, proposal_view, report }
+import ./views { is_rival, proposal_view, report, visible_tracking }
 import ./warnings { about, forecast, warning }
 
 // A refusal can give a secret away too, so the proofs compare those as well as replies.
@@ -217,6 +220,7 @@ spec fn has_shared_all_seen(game: Game, later: Game, user: Str) -> Bool {
   later.satellites.size == game.satellites.size and every i, was in game.satellites {
     now = later.satellites[i]
     now.name == was.name
+      and now.slot == was.slot
       and now.fix == was.fix
       and if is_rival(game, was, user) {
         now.tank.plans == was.tank.plans
@@ -225,6 +229,12 @@ spec fn has_shared_all_seen(game: Game, later: Game, user: Str) -> Bool {
           and every plan in now.tank.plans { plan.sharing is not :private }
       }
   }
+}
+
+proof fn sharing_shows_what_was_seen(game: Game, shared: Game, user: Str, at: Size) {
+  require has_shared_all_seen(game, shared, user) and at < game.satellites.size
+
+  claim visible_tracking(game, game.satellites[at], user) == shared.satellites[at].tracked()
 }
 
 // Once the private burns that I may see are shared, my dodge leaves no chance of a collision, and
@@ -243,6 +253,8 @@ pub fn dodge_is_just_enough(
   claim result
 
   dodge = dodges(game, user, pass).get(at) else return true
+  proof sharing_shows_what_was_seen(game, shared, user, pass.a)
+  proof sharing_shows_what_was_seen(game, shared, user, pass.b)
   burn = dodge.burn.value
   previewed_chance(shared, pass, dodge.satellite, burn) == 0
     and (less >= burn.fuel
@@ -257,6 +269,16 @@ spec fn knows_every_burn(game: Game, user: Str, pass: Pass) -> Bool {
     }
 }
 
+proof fn seen_prediction_is_honest(game: Game, it: Satellite, user: Str, at: Hour) {
+  require it.fix.hour <= at and (not is_rival(game, it, user) or it.hides_nothing())
+
+  spec seen = visible_tracking(game, it, user)
+  claim (seen.predict(at) - it.true_offset(at)).abs() <= seen.margin(at)
+
+  open_prediction_is_within_margin(it, at)
+  if it.hides_nothing() { prediction_is_within_margin(it, at) }
+}
+
 // A dodge never steers me into a collision, unless a rival hides a burn or a plan changes.
 pub fn dodge_really_misses(game: Game, user: Str, pass: Pass, at: Size, take plan: Plan) -> Bool {
   proved require knows_every_burn(game, user, pass)
@@ -264,6 +286,8 @@ pub fn dodge_really_misses(game: Game, user: Str, pass: Pass, at: Size, take pla
   claim if succeeds { result }
 
   dodge = dodges(game, user, pass).get(at) else return true
+  proof seen_prediction_is_honest(game, game.satellites[pass.a], user, pass.hour)
+  proof seen_prediction_is_honest(game, game.satellites[pass.b], user, pass.hour)
   plan.burn = dodge.burn.value
   var a = copy game.satellites[pass.a], b = copy game.satellites[pass.b]
   if dodge.satellite == a.name { a.schedule(plan, game.hour) } else { b.schedule(plan, game.hour) }
@@ -278,6 +302,8 @@ pub fn collision_has_a_dodge(game: Game, user: Str, pass: Pass) -> Bool {
   claim result
 
   (a, b) = (game.satellites[pass.a], game.satellites[pass.b])
+  proof seen_prediction_is_honest(game, a, user, pass.hour)
+  proof seen_prediction_is_honest(game, b, user, pass.hour)
   offered = dodges(game, user, pass)
   encounter(a, b, pass).miss_m >= 200
     or [a, b].all(it => it.operator is none or offered.any(dodge => dodge.satellite == it.name))

@@ -10,7 +10,9 @@ import ./satellite { Satellite, flew_alike }
 import ./stories { burns_before, forecasts, latest, story }
 import ./tracks { Pass }
 import ./units { Hour }
-import ./views { game_view, proposal_views, report, standings, visible_fuel, visible_plans }
+import ./views {
+  game_view, proposal_views, report, standings, visible_fuel, visible_plans, visible_tracking,
+}
 
 // Two games, before their end, that a player should be unable to tell apart. They may differ in
 // where each satellite really is, and in the private plans of the others, and so in their fuel,
@@ -90,6 +92,13 @@ proof fn fuel_is_shown_alike(one: Game, other: Game, player: Str, at: Size) {
   filter_same(one.proposals, it => one.may_see(player, it), it => other.may_see(player, it))
 }
 
+proof fn tracking_is_shown_alike(one: Game, other: Game, player: Str, at: Size) {
+  require differ_only_in_secrets(one, other, player) and at < one.satellites.size
+
+  claim visible_tracking(one, one.satellites[at], player)
+    == visible_tracking(other, other.satellites[at], player)
+}
+
 proof fn dodges_are_alike(one: Game, other: Game, player: Str, pass: Pass) {
   require differ_only_in_secrets(one, other, player)
 
@@ -98,8 +107,8 @@ proof fn dodges_are_alike(one: Game, other: Game, player: Str, pass: Pass) {
   }
 
   if pass.a < one.satellites.size and pass.b < one.satellites.size {
-    prove one.satellites[pass.a].tracked() == other.satellites[pass.a].tracked()
-    prove one.satellites[pass.b].tracked() == other.satellites[pass.b].tracked()
+    tracking_is_shown_alike(one, other, player, pass.a)
+    tracking_is_shown_alike(one, other, player, pass.b)
     fuel_is_shown_alike(one, other, player, pass.a)
     fuel_is_shown_alike(one, other, player, pass.b)
   }

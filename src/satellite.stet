@@ -125,6 +125,10 @@ pub fn Satellite.tracked(self) -> Tracked {
   Tracked { name: @name, slot: @slot, fix: @fix, shared: @tank.shared() }
 }
 
+// The same, if all of its burns were shared. package.stet keeps this from every module but
+// views.stet.
+pub fn Satellite.tracked_openly(self) -> Tracked { Tracked { ..@tracked(), shared: @tank.burns() } }
+
 pub fn Satellite.is_operated_by(self, user: Str) -> Bool {
   @operator is some(operator) and operator.id == user
 }
@@ -160,6 +164,29 @@ pub proof fn prediction_is_within_margin(satellite: Satellite, at: Hour) {
   claim (satellite.tracked().predict(at) - satellite.true_offset(at)).abs()
     <= satellite.tracked().margin(at)
 
+  open_prediction_is_within_margin(satellite, at)
+  unmeasured_burns_are_shared(satellite.tank.plans, satellite.fix.hour)
+}
+
+proof fn unmeasured_burns_are_shared(plans: [Plan], fixed: Hour) {
+  require every plan in plans { plan.sharing is not :private or plan.burn.hour <= fixed }
+
+  claim plans.map(plan => plan.burn).filter(burn => burn.hour > fixed)
+    == plans
+      .filter(plan => plan.sharing is not :private)
+      .map(plan => plan.burn)
+      .filter(burn => burn.hour > fixed)
+
+  if plans.size > 0 { unmeasured_burns_are_shared(plans[..plans.size - 1], fixed) }
+}
+
+// Someone who may see all of its burns can predict it as well, whatever it hides from the others.
+pub proof fn open_prediction_is_within_margin(satellite: Satellite, at: Hour) {
+  require satellite.fix.hour <= at
+
+  claim (satellite.tracked_openly().predict(at) - satellite.true_offset(at)).abs()
+    <= satellite.tracked_openly().margin(at)
+
   Satellite { fix, truth, tank, .. } = satellite
   slide_splits_at_fix(tank.plans, fix.hour, at)
   error_builds_up(
@@ -178,19 +205,14 @@ proof fn error_builds_up(measured: Int, natural: Int, burned: Int, fixed: Hour, 
     <= max_drift_error * (at - fixed)
 }
 
-// A slide is what the fix saw of it, plus the drift that the fix saw, plus the later shared burns.
+// A slide is what the fix saw of it, plus the drift that the fix saw, plus the later burns.
 proof fn slide_splits_at_fix(plans: [Plan], fixed: Hour, at: Hour) {
   require fixed <= at
-  require every plan in plans { plan.sharing is not :private or plan.burn.hour <= fixed }
 
   claim plans.sum(plan => plan.burn.slide(at))
     == plans.sum(plan => plan.burn.slide(fixed))
       + plans.sum(plan => plan.burn.drift_by(fixed)) * (at - fixed)
-      + plans
-        .filter(plan => plan.sharing is not :private)
-        .map(plan => plan.burn)
-        .filter(burn => burn.hour > fixed)
-        .sum(burn => burn.slide(at))
+      + plans.map(plan => plan.burn).filter(burn => burn.hour > fixed).sum(burn => burn.slide(at))
 
   if plans.size > 0 { slide_splits_at_fix(plans[..plans.size - 1], fixed, at) }
 }

@@ -6,6 +6,7 @@ import ./game { Game }
 import ./proposals { Proposal, Status, Terms, offered }
 import ./results { Encounter }
 import ./satellite { Satellite }
+import ./tracking { Tracked }
 import ./tracks { Track }
 import ./units { Hour }
 import ./warnings { Warning }
@@ -63,6 +64,15 @@ pub fn visible_plans(game: Game, satellite: Satellite, user: Str) -> List<Plan> 
   satellite.tank.plans
     .filter(plan => plan.sharing is not :private)
     .map(plan => Plan { ..plan, planned_hour: none })
+}
+
+// The satellite as it would be tracked if the private burns that this user may see were shared.
+pub fn visible_tracking(game: Game, satellite: Satellite, user: Str) -> Tracked {
+  if may_see_secrets(game, satellite, user) {
+    satellite.tracked_openly()
+  } else {
+    satellite.tracked()
+  }
 }
 
 // The satellite's uncommitted fuel, as far as this user can tell. For a rival that leaves out its
