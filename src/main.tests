@@ -664,6 +664,107 @@ test "forecasts show a dodge that was announced and then dropped" {
   })
 }
 
+test "a dodge that's announced and dropped between two sweeps is on record for everyone" {
+  with_server(() => {
+    week = start_example_week()
+    week.skip(19)
+    path = week.schedule(week.ann, "aster", burn_body(24, "behind", 7), shared: true)
+    id = week.story(week.bob).json_at("burns.0.id")
+    week.skip(23)
+    expect week.ann.delete(path).status() == 204
+    expect week.ann.delete(path).text_at("error") == "no_such_burn"
+    if each(false, true) {
+      kill()
+      start([])
+    }
+
+    dropped = `[{"satellite":"aster","id":`
+      + id
+      + `,"hour":24,"direction":"behind","fuel":7,"shared_hour":19,"canceled_hour":23}]`
+    for hour in [23, 30, 168] {
+      if hour > 23 { week.skip(hour) }
+      for reader in [week.ann, week.bob, week.cyd, week.ida] {
+        story = week.story(reader)
+        expect story.json_at("dropped") == dropped and story.json_at("burns") == "[]"
+      }
+
+      expect week.ann.get(week.game).int_at("satellites.0.fuel.uncommitted") == 7
+    }
+
+    past = week.story(week.bob)
+    expect past.text_at("result.outcome") == "collision"
+    expect summary_at(past, "result") == "100 [100,100] coasted"
+    expect week.story(week.bob, "58/aster/cedar").json_at("dropped") == dropped
+    expect week.story(week.bob, "44/birch/cedar").json_at("dropped") == "[]"
+  })
+}
+
+test "a story has no drop of a burn that was private, or that wasn't before its pass" {
+  with_server(() => {
+    week = start_example_week()
+    week.skip(19)
+    (hour, shared) = each((24, false), (30, true))
+    path = week.schedule(week.ann, "aster", burn_body(hour, "behind", 7), shared)
+    week.skip(23)
+    expect week.ann.delete(path).status() == 204
+    for reader in [week.ann, week.bob, week.cyd, week.ida] {
+      expect week.story(reader).json_at("dropped") == "[]"
+    }
+  })
+}
+
+// Ann announces a burn and cancels it, that many times. Returns their ids, as `column` does.
+fn Week.drop_burns(self, count: Size) -> Text {
+  var ids = List<Text>()
+  for _ in 0..count {
+    path = @schedule(@ann, "aster", burn_body(10, "ahead", 1), shared: true)
+    ids.push(@story(@bob).json_at("burns.0.id"))
+    expect @ann.delete(path).status() == 204
+  }
+
+  ids.join(" ")
+}
+
+test "a satellite may drop 30 shared burns in a week" {
+  with_server(() => {
+    week = start_example_week()
+    ids = week.drop_burns(30)
+    burn = burn_body(10, "ahead", 1)
+    last = week.schedule(week.ann, "aster", burn, shared: true)
+    refused = week.ann.delete(last)
+    expect refused.status() == 409 and refused.text_at("error") == "too_many_drops"
+    story = week.story(week.bob)
+    expect column(story, "dropped", "id") == ids
+    expect last.ends_with(story.text_at("burns.0.id"))
+
+    expect week.ann.delete(week.schedule(week.ann, "aster", burn, shared: false)).status() == 204
+    expect week.bob.delete(week.schedule(week.bob, "birch", burn, shared: true)).status() == 204
+
+    week.agree_to_dodge(5, 1)
+    agreed = "{week.game}/satellites/aster/burns/{week.story(week.ann).text_at("burns.0.id")}"
+    expect week.ann.delete(agreed).text_at("error") == "agreed_burn"
+    week.skip(10)
+    expect week.ann.delete(last).text_at("error") == "already_fired"
+  })
+}
+
+test "when two cancels race for the last drop, one burn is dropped and the other stands" {
+  with_server(() => {
+    week = start_example_week()
+    _ = week.drop_burns(29)
+    paths = [11, 12].map(hour => {
+      week.schedule(week.ann, "aster", burn_body(hour, "ahead", 1), shared: true)
+    })
+
+    statuses = simulate(only: [], () => tasks.map(paths, path => week.ann.delete(path).status()))
+    expect statuses.sorted() == [204, 409]
+    story = week.story(week.bob)
+    expect story.int_at("dropped.size") == 30 and story.int_at("burns.size") == 1
+    expect (story.int_at("dropped.29.hour"), story.int_at("burns.0.hour"))
+      == if statuses[0] == 204 { (11, 12) } else { (12, 11) }
+  })
+}
+
 test "a move that comes straight after an outage is in none of that outage's forecasts" {
   with_server(() => {
     week = start_example_week()
