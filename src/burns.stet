@@ -53,8 +53,15 @@ pub fn Plan.made_at(self, now: Hour) -> Plan {
   Plan { ..self, planned_hour: now, shared_hour: if @sharing is :private { none } else { now } }
 }
 
+// A plan that was canceled while shared. Everyone sees this, so it doesn't say when it was made.
+pub data Dropped { id: Text, burn: Burn, shared_hour: Hour?, canceled_hour: Hour }
+
 // A satellite's fuel. A plan commits its fuel at once, and stays in the list after it has fired.
-pub type Tank { pub readonly capacity: Capacity, pub readonly plans: List<Plan> = [] }
+pub type Tank {
+  pub readonly capacity: Capacity,
+  pub readonly plans: List<Plan> = [],
+  pub readonly dropped: List<Dropped> = [],  // oldest first, without any from an earlier release
+}
   // No more is ever spent or promised than the satellite started with.
   claim @plans.sum(plan => plan.burn.fuel) <= @capacity
 

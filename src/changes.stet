@@ -1,6 +1,6 @@
 // How one write may change a game. `State.rules` holds every route and job to these. They keep
 // their own helpers, so that a slip in a move doesn't change its rule too.
-import ./burns { Plan }
+import ./burns { Dropped, Plan, Tank }
 import ./game { Game }
 import ./proposals { Proposal }
 import ./satellite { Satellite }
@@ -45,6 +45,38 @@ pub fn keeps_sweeps(earlier: Game, later: Game) -> Bool {
     and every i in earlier.sweeps.size..later.sweeps.size {
       earlier.stage is :setting_up or later.sweeps[i].hour > earlier.hour
     }
+}
+
+// A shared burn stands as it was, or goes on record as dropped in that hour. Nothing else goes on
+// that record, and nothing on it changes.
+pub fn keeps_shared_burns(earlier: Game, later: Game) -> Bool {
+  if earlier.stage is :setting_up { return true }
+
+  later.satellites.size == earlier.satellites.size and every k, was in earlier.satellites {
+    accounts_for_shared(was.tank, later.satellites[k].tank, later.hour)
+  }
+}
+
+fn accounts_for_shared(was: Tank, now: Tank, hour: Hour) -> Bool {
+  if now == was { return true }
+  if now.dropped.size < was.dropped.size { return false }
+
+  added = now.dropped[was.dropped.size..]
+  none_vanished = was.plans.all(plan => {
+    plan.sharing is :private or now.plans.has(plan) or added.any(it => is_drop_of(it, plan, hour))
+  })
+
+  now.dropped[..was.dropped.size] == was.dropped
+    and none_vanished
+    and added.all(it => was.plans.any(plan => is_drop_of(it, plan, hour)))
+}
+
+fn is_drop_of(drop: Dropped, plan: Plan, hour: Hour) -> Bool {
+  plan.sharing is :shared
+    and drop.id == plan.id
+    and drop.burn == plan.burn
+    and drop.shared_hour == plan.shared_hour
+    and drop.canceled_hour == hour
 }
 
 // A satellite's plans are changed only by its operator, or by the acceptance of a proposal, and

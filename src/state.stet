@@ -67,6 +67,14 @@ pub State is saved_state.Stored {
     kept_sweeps = tx.keeps_rule("a forecast never changes", sweeps_are_kept)
     proved require kept_sweeps
 
+    shared_burns_are_kept = games.all_changes(before.games, (_, was, now) => {
+      (some(earlier), some(later)) = (was, now) else return true
+      changes.keeps_shared_burns(earlier, later)
+    })
+
+    kept_shared_burns = tx.keeps_rule("a shared burn never vanishes", shared_burns_are_kept)
+    proved require kept_shared_burns
+
     steered_by_operators = games.all_changes(before.games, (_, was, now) => {
       (some(earlier), some(later)) = (was, now) else return true
       changes.is_steered_by_operators(earlier, later, tx.user_id)

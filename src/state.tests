@@ -93,6 +93,16 @@ test "nobody steers another's satellite" {
   expect not allows(other, duel(), steered) and not allows(other, steered, duel())
 }
 
+test "a shared burn doesn't vanish, change or go back to being private" {
+  var shared = duel(), later = duel()
+  shared.schedule("ann", "a", plan(9, :ahead, 1, :shared))
+  if each(none, some(plan(9, :ahead, 2, :shared)), some(plan(9, :ahead, 1))) is some(swapped) {
+    later.schedule("ann", "a", swapped)
+  }
+
+  expect not allows("ann", shared, later)
+}
+
 test "an offer is made only by its operator, and taken up only by its receiver" {
   var offered = duel()
   offered.propose("ann", "p", split_dodge())
