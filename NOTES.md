@@ -28,6 +28,7 @@
     collision, and one with a unit less still leaves a chance.
 11. If I schedule my own satellite's dodge straight away, it's refused for lack of fuel exactly when it
     was flagged.
+12. A shared burn never vanishes: it stands, or it's on record as dropped.
 
 ## Other rules
 - Anyone with an account may create a game, and instructs that game. They know its true positions, so
@@ -59,8 +60,9 @@
   proposals. It never counts a private burn for them, even one that has fired.
 - A dodge is for the hour after the one that the read shows. Once the clock has reached it, scheduling it is
   `hour_has_come`, flagged or not.
-- In a game that was saved before there were stories, earlier sweeps have no forecasts, and a burn's
-  `planned_hour` or `shared_hour` is left out if it wasn't recorded.
+- In a game that was saved before there were stories, earlier sweeps have no forecasts. A burn's `planned_hour`,
+  and a burn's or a drop's `shared_hour`, is left out if it wasn't recorded.
+- Drops from before they were recorded don't count toward a satellite's 30.
 - A proposal is about a real pass with an operated satellite, and its burns come before that pass. Only
   its two sides and the instructor see it.
 - An accepted proposal is binding, so its burns can't be canceled. Either side may still pay for a private

@@ -48,6 +48,9 @@ lists the names that it answers to. In another shell:
   week. So an early burn is cheap, and any burn changes later passes. A burn is shared or private.
   It commits its fuel at once, and can be canceled until it fires. After that, a rival can work out even a
   private one from warnings and reports.
+- **Drops.** A burn that's canceled while shared is *dropped*. It moves nothing and holds no fuel, but stays on
+  record. One that's canceled while private leaves nothing. A satellite may drop 30 in a week. After that, a
+  cancel that would be another drop is 409 `too_many_drops`, and the burn stays.
 - **Tracking.** Radar measures every satellite each 6 hours, with noise. A prediction is good to
   50 m, plus 16 m for each hour from that sweep to the pass: 818 m two days out, and 146 m or less at
   the end.
@@ -77,9 +80,12 @@ It has `hour`, `crossing` and `satellites`, and each pair of numbers is in the o
 - **`burns`** has the two sides' burns before the pass, if you can see them in the game. Each has its
   `satellite`, its `slide_m` by the pass and, unless it's private, its `shared_hour`. If you may see that
   side's private plans, it has its `planned_hour` too.
+- **`dropped`** has the two sides' dropped burns whose hour is before the pass, in the order of `satellites` and
+  then as they were canceled. Each has `satellite`, `id`, `hour`, `direction`, `fuel`, `shared_hour` and
+  `canceled_hour`. Everyone gets the same list.
 - **`proposals`** has yours about this pass, and **`result`** is its entry in the report, once it has happened.
 
-A game that was saved before there were stories lacks the forecasts and hours from before the upgrade.
+A game that an earlier release saved lacks the forecasts, hours and drops that it didn't record.
 
 ### Dodges
 
@@ -179,6 +185,9 @@ The numbers are those of the rules in NOTES.md.
 - (11) If you schedule your own satellite's dodge in the same hour, and nothing else has changed, it's refused
   for lack of fuel if it was flagged, and otherwise goes through. No reader's flag goes by less fuel than
   the satellite really has uncommitted.
+- (12) A shared burn stays as it was, or goes on record as dropped, with the hour of the cancel. Only such a burn
+  goes on that record, which is never rewritten and has at most 30 for a satellite. Drops make no difference to
+  warnings, and everyone's story of a pass has the same ones. Which ones a story lists is only tested.
 - Whoever creates a game stays its instructor, and only they can delete it.
 
 **Where the proofs stop**
@@ -190,15 +199,15 @@ The numbers are those of the rules in NOTES.md.
   and 9 allow both.
 - **The order of shared burns isn't covered** by 7 or 9. Today it can show a rival that you planned a burn
   long before you shared it, which is a bug (see REVIEWS.md).
-- The proofs for 1 to 4, 7 and 9 to 11, and for what a forecast says in 8, are about the functions that the
+- The proofs for 1 to 4, 7 and 9 to 11, and for what a story says in 8 and 12, are about the functions that the
   routes call. They don't show that a route passes the right caller, or sends just what it's given, and they
   say nothing of timing.
-- Those for 5 and 6, and for keeping sweeps in 8, cover every route and job, and trust the server library
+- Those for 5 and 6, and for keeping sweeps and drops, cover every route and job, and trust the server library
   to sign people in and to store rows. They don't stop an instructor from deleting a whole game.
 - None says that a call won't panic.
 
 **Checked on every write.** An instructor has at most 100 games. The rules for 5 and 6, and for keeping
-sweeps, are checked there too, as well as proved.
+sweeps and drops, are checked there too, as well as proved.
 
 **Only tested**
 - That the routes pass the right caller to those functions and send what they return, and that
@@ -211,8 +220,9 @@ sweeps, are checked there too, as well as proved.
   model that flies an hour at a time.
 - The numbers in previews and `if_accepted`, scores, the size of a `collision_percent` above 0, and which
   encounters a dodge created.
-- Verdicts, `alone_miss_m`, `shared_slide_m`, the numbers of a pass with no warning, and which burns and
+- Verdicts, `alone_miss_m`, `shared_slide_m`, the numbers of a pass with no warning, and which burns, drops and
   proposals a story lists, with their order and hours. All but the proposals are compared with the model.
+- That a cancel goes through when it should, and just when it's `too_many_drops`.
 - Which dodges a story lists, their order, hour and direction, and just when a rival or the instructor sees a
   flag, including that it leaves out an offer to someone else. These are compared with the model, which
   finds each dodge by trying previews.

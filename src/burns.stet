@@ -8,6 +8,9 @@ import ./units { Hour }
 // an early burn does more than a late one, and goes on to change later passes.
 const slide_per_unit = 10
 
+// How many shared burns a satellite may cancel in a week.
+const max_drops = 30
+
 pub type Capacity = Int where 0 <= it <= 100
 pub type Units = Int where 1 <= it <= 100
 pub type Direction = ahead | behind
@@ -64,6 +67,7 @@ pub type Tank {
 }
   // No more is ever spent or promised than the satellite started with.
   claim @plans.sum(plan => plan.burn.fuel) <= @capacity
+  claim @dropped.size <= max_drops
 
 pub Tank is store.Row
 
@@ -121,7 +125,17 @@ pub fn Tank.cancel(edit self, id: Str, now: Hour) {
   at = @find(id)
   if @plans[at].burn.hour <= now { fail Refusal.already_fired }
   if @plans[at].sharing is :agreed { fail Refusal.agreed_burn }
-  _ = @plans.remove(at)
+  if @plans[at].sharing is :shared and @dropped.size >= max_drops { fail Refusal.too_many_drops }
+
+  plan = @plans.remove(at)
+  if plan.sharing is :shared {
+    @dropped.push(Dropped {
+      id,
+      burn: plan.burn,
+      shared_hour: plan.shared_hour,
+      canceled_hour: now,
+    })
+  }
 }
 
 // Owning up to a burn that has already fired is allowed, and corrects the warnings.

@@ -171,7 +171,7 @@ pub fn sweep_keeps_what_was_said(game: Game, pass: Pass) -> Bool {
   latest(game, pass) is some(now) and forecasts(game, pass).last() is some(last) and last == now
 }
 
-pub fn all_get_the_same_forecasts(
+pub fn all_get_the_same_forecasts_and_drops(
   game: Game,
   me: Str,
   you: Str,
@@ -182,7 +182,7 @@ pub fn all_get_the_same_forecasts(
   claim if succeeds { result }
 
   (mine, yours) = (story(game, me, hour, a, b), story(game, you, hour, b, a))
-  mine.forecasts == yours.forecasts and mine.now == yours.now
+  mine.forecasts == yours.forecasts and mine.now == yours.now and mine.dropped == yours.dropped
 }
 
 // After any write that the rules allow, a pass's forecasts begin with those that it had.

@@ -63,6 +63,7 @@ data Craft {
   fuel: Int = 10,
   waiting: List<Waiting> = [],
   fired: List<Waiting> = [],
+  dropped: List<(Waiting, Int)> = [],  // with the hour of the cancel
   last_secret_burn: Int = -1,
 }
 
@@ -205,9 +206,12 @@ fn take_step(edit game: Game, edit model: Model, step: Step, id: Str) {
       if is_allowed { model.crafts[who].waiting.push(wanted) }
     }
     :cancel(who) => {
-      last = model.crafts[who].waiting.last() else return
-      expect works(() => game.cancel("p{who}", "s{who}", last.id)) == not last.is_binding
-      if not last.is_binding { _ = model.crafts[who].waiting.pop() }
+      edit craft = model.crafts[who]
+      last = copy (craft.waiting.last() else return)
+      is_allowed = not last.is_binding and (not last.is_shared or craft.dropped.size < 30)
+      expect works(() => game.cancel("p{who}", "s{who}", last.id)) == is_allowed
+      if is_allowed { _ = craft.waiting.pop() }
+      if is_allowed and last.is_shared { craft.dropped.push((last, now)) }
     }
     :share(who) => for edit burn in model.crafts[who].waiting {
       game.share("p{who}", "s{who}", burn.id)
@@ -307,6 +311,23 @@ fn expect_result(seen: results.Encounter, coasting_gap: Int, a_slid: Int, b_slid
   expect seen.alone_miss_m == alone[..] and fits.find(true) == names.find(seen.verdict.name)
 }
 
+fn expect_drops(seen: [stories.StoryDrop], model: Model, hour: Int, a: Int, b: Int) {
+  var at = 0
+  for who in [a, b] {
+    for (burn, canceled_at) in model.crafts[who].dropped {
+      if burn.hour >= hour { continue }
+
+      drop = seen[at]
+      expect drop.satellite == "s{who}" and drop.id == burn.id and drop.burn.value.hour == burn.hour
+      expect drop.burn.value.drift() == 10 * burn.push and drop.canceled_hour == canceled_at
+      expect drop.shared_hour.map(it => Int(it)) == burn.shared_at
+      at += 1
+    }
+  }
+
+  expect seen.size == at
+}
+
 // Reads every pass's story as the first player, who is in two of the three pairs.
 fn expect_stories(game: Game, model: Model, starts: [(Start, Wander)]) {
   var current = copy model
@@ -347,6 +368,7 @@ fn expect_stories(game: Game, model: Model, starts: [(Start, Wander)]) {
         )
       )
 
+      expect_drops(story.dropped, model, hour, a, b)
       expect (story.result is not none) == (hour <= model.hour)
       coasting_gap = starts[a].0 - starts[b].0 + (starts[a].1 - starts[b].1) * hour
       if story.result is some(seen) {

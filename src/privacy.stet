@@ -7,7 +7,7 @@ import ./proposals { Terms }
 import ./refusal { Refusal }
 import ./results { Encounter, encounter, so_far }
 import ./satellite { Satellite, flew_alike }
-import ./stories { burns_before, forecasts, latest, story }
+import ./stories { burns_before, drops_before, forecasts, latest, story }
 import ./tracks { Pass }
 import ./units { Hour }
 import ./views {
@@ -31,6 +31,7 @@ pub spec fn differ_only_in_secrets(one: Game, other: Game, player: Str) -> Bool 
       twin = other.satellites[i]
       it.operator == twin.operator
         and it.tank.capacity == twin.tank.capacity
+        and it.tank.dropped == twin.tank.dropped
         and (it.operator?.id != player or it.tank.plans == twin.tank.plans)
     }
 }
@@ -122,6 +123,10 @@ proof fn pass_is_told_alike(one: Game, other: Game, player: Str, pass: Pass) {
   claim every i, it in one.satellites {
     burns_before(one, it, player, pass.hour)
       == burns_before(other, other.satellites[i], player, pass.hour)
+  }
+
+  claim every i, it in one.satellites {
+    drops_before(it, pass.hour) == drops_before(other.satellites[i], pass.hour)
   }
 
   secrets_change_no_warning(one, other)

@@ -24,6 +24,7 @@ pub table Refusal        | status: u16 | message: error.Sentence {
   not_enough_fuel        | 409         | "The burn needs more fuel than remains uncommitted."
   already_fired          | 409         | "The burn has already fired."
   agreed_burn            | 409         | "A burn that both sides agreed on can't be canceled."
+  too_many_drops         | 409         | "A satellite can cancel at most 30 shared burns."
   no_such_pass           | 400         | "Those two satellites don't meet at that hour."
   nothing_proposed       | 400         | "A proposal needs an offer, an ask or both."
   too_late_for_pass      | 400         | "A proposed burn has to fire before the pass."

@@ -1,6 +1,6 @@
 // These tests break each rule in `State.rules` on purpose, which the routes never do.
 import random
-import ./burns { Plan }
+import ./burns { Plan, Units }
 import ./samples { duel, empty_game, plan, skip_to, split_dodge }
 import ./units { Hour }
 
@@ -101,6 +101,24 @@ test "a shared burn doesn't vanish, change or go back to being private" {
   }
 
   expect not allows("ann", shared, later)
+}
+
+// Ann announces a burn of that size, and cancels it.
+fn with_drop(take game: Game, fuel: Units) -> Game {
+  game.schedule("ann", "a", plan(9, :ahead, fuel, :shared))
+  game.cancel("ann", "a", "at-9")
+  game
+}
+
+test "a drop is recorded only for a burn that was shared, as it was and when, and for good" {
+  var shared = duel(), private = duel()
+  shared.schedule("ann", "a", plan(9, :ahead, 1, :shared))
+  private.schedule("ann", "a", plan(9, :ahead, 1))
+  dropped = with_drop(duel(), 1)
+  expect allows("ann", shared, dropped) and not allows("ann", each(duel(), private), dropped)
+  expect not allows("ann", shared, with_drop(duel(), 2))
+  expect not allows("ann", shared, on_time(dropped, 2), at: 2h)
+  expect not allows("ann", dropped, each(duel(), with_drop(duel(), 2)))
 }
 
 test "an offer is made only by its operator, and taken up only by its receiver" {

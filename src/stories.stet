@@ -2,7 +2,7 @@
 // proposals and result from the same functions as their game, their list and their report.
 import format { Flat }
 import json { Json }
-import ./burns { total_slide }
+import ./burns { Burn, total_slide }
 import ./dodges { Dodge, dodges }
 import ./game { Game }
 import ./results { Encounter }
@@ -31,6 +31,14 @@ pub data StoryBurn {
   planned_hour: Hour?,
 }
 
+pub data StoryDrop {
+  satellite: Name,
+  id: Text,
+  burn: Flat<Burn>,
+  shared_hour: Hour?,
+  canceled_hour: Hour,
+}
+
 pub data Story is Json {
   hour: Hour,
   crossing: Name,
@@ -39,6 +47,7 @@ pub data Story is Json {
   now: ForecastView?,
   dodges: List<Dodge>,
   burns: List<StoryBurn>,
+  dropped: List<StoryDrop>,
   proposals: List<ProposalView>,
   result: Encounter?,
 }
@@ -90,6 +99,16 @@ pub fn burns_before(game: Game, satellite: Satellite, user: Str, at: Hour) -> Li
     })
 }
 
+pub fn drops_before(satellite: Satellite, at: Hour) -> List<StoryDrop> {
+  satellite.tank.dropped.filter(drop => drop.burn.hour < at).map(drop => StoryDrop {
+    satellite: satellite.name,
+    id: drop.id,
+    burn: Flat(drop.burn),
+    shared_hour: drop.shared_hour,
+    canceled_hour: drop.canceled_hour,
+  })
+}
+
 // The two satellites may be named in either order.
 pub fn story(game: Game, user: Str, hour: Int, one: Str, other: Str) -> Story {
   claim if succeeds and hour > game.hour { result.result is none }
@@ -106,6 +125,7 @@ pub fn story(game: Game, user: Str, hour: Int, one: Str, other: Str) -> Story {
     now: latest(game, pass),
     dodges: dodges(game, user, pass),
     burns: burns.sorted_by(it => it.usual.value.hour),
+    dropped: drops_before(a, pass.hour) + drops_before(b, pass.hour),
     proposals: views.proposal_views(game, user).filter(it => {
       it.pass_hour == hour and names.all(name => name == it.from or name == it.to)
     }),

@@ -1,6 +1,6 @@
 import bytes
 import codec
-import ./samples { empty_game, satellite, skip_to }
+import ./samples { duel, empty_game, plan, satellite, skip_to }
 
 test "before the start, a story follows the warnings and has no forecasts" {
   var game = empty_game("ida")
@@ -24,9 +24,13 @@ const saved_duel = """
   dgyawORWAxJBcApDaWRhDaID3zCHe8S+RXBvbGFyoQLaI98wGDBFbm9ydGgYYENsb3ehAtoj3zAARW5vcnRoGDA=
   """
 
+fn open_saved(base64: Str) -> Game {
+  row = codec.from_base64(base64.replace("\n", "")) else panic("it's base64")
+  bytes.read_row<Game>(row) else panic("a saved game still opens")
+}
+
 test "a game that was saved before stories has only the sweeps and hours since then" {
-  row = codec.from_base64(saved_duel.replace("\n", "")) else panic("it's base64")
-  var game = bytes.read_row<Game>(row) else panic("a saved game still opens")
+  var game = open_saved(saved_duel)
   opened = story(game, "ida", 48, "a", "b")
   expect opened.forecasts == [] and opened.now?.sweep_hour == 12 and opened.burns.size == 4
   expect opened.burns.all(it => it.shared_hour is none and it.planned_hour is none)
@@ -38,4 +42,27 @@ test "a game that was saved before stories has only the sweeps and hours since t
   expect later.forecasts.map(it => it.sweep_hour) == [18, 24]
   expect later.burns.map(it => it.shared_hour) == [some(13), none, none, none]
   expect later.burns.all(it => it.planned_hour is none)
+}
+
+test "a drop leaves out its shared_hour if an earlier release didn't record it" {
+  var game = open_saved(saved_duel)
+  expect story(game, "ann", 48, "a", "b").dropped == []
+
+  game.cancel("bo", "b", "at-20")
+  expect json.encode(story(game, "ann", 48, "a", "b")).contains(
+    `"dropped":[{"satellite":"b","id":"at-20","hour":20,"direction":"ahead","fuel":1,"canceled_hour":13}]`
+  )
+}
+
+test "drops go by satellite, and then as they were canceled" {
+  var game = duel()
+  for (user, name, hour) in [("bo", "b", 5), ("ann", "a", 6), ("ann", "a", 7), ("ann", "a", 8)] {
+    game.schedule(user, name, plan(hour, :ahead, 1))
+    game.share(user, name, "at-{hour}")
+  }
+
+  game.cancel("bo", "b", "at-5")
+  for id in ["at-7", "at-8", "at-6"] { game.cancel("ann", "a", id) }
+  expect story(game, "bo", 48, "b", "a").dropped.map(it => it.id)
+    == ["at-7", "at-8", "at-6", "at-5"]
 }
