@@ -843,7 +843,7 @@ test "a story has a rival's private burn only once the week is over" {
   })
 }
 
-test "a story has the burns before its pass, by hour, then satellite, then the game's order" {
+test "a story has the burns before its pass, by hour, then satellite, then as the game lists them" {
   with_server(() => {
     week = start_example_week()
     for (hour, fuel) in [(30, 1), (20, 2), (29, 1), (20, 1)] {
@@ -856,7 +856,32 @@ test "a story has the burns before its pass, by hour, then satellite, then the g
 
     _ = week.schedule(week.cyd, "cedar", burn_body(1, "ahead", 1), shared: true)
     expect column(week.story(week.cyd, "30/birch/aster"), "burns", "slide_m")
-      == "-300 200 100 -150 10"
+      == "-300 100 200 -150 10"
+  })
+}
+
+test "the order of a satellite's burns doesn't show when they were planned" {
+  with_server(() => {
+    week = start_example_week()
+    (x_hour, expected) = each((25, `"ahead" "behind"`), (24, `"behind" "ahead"`))
+    plan_x = each(0, 20)
+    var x = ""
+    for hour in [0, 1, 20] {
+      if hour > 0 { week.skip(hour) }
+      if hour == 1 {
+        _ = week.schedule(week.ann, "aster", burn_body(25, "ahead", 1), shared: true)
+      }
+
+      if hour == plan_x {
+        x = week.schedule(week.ann, "aster", burn_body(x_hour, "behind", 2), shared: false)
+      }
+    }
+
+    expect week.ann.post("{x}/share", "").status() == 204
+    for reader in [week.bob, week.ann, week.ida] {
+      expect column(reader.get(week.game), "satellites.0.burns", "direction") == expected
+      expect column(week.story(reader), "burns", "direction") == expected
+    }
   })
 }
 
