@@ -351,7 +351,8 @@ fn expect_stories(game: Game, model: Model, starts: [(Start, Wander)]) {
       for at in 0..hour {
         for who in [a, b] {
           sees_all = who == 0 or model.hour == 168
-          for it in burns[who].filter(burn => burn.hour == at and (burn.is_shared or sees_all)) {
+          due = burns[who].filter(burn => burn.hour == at and (burn.is_shared or sees_all))
+          for it in due.sorted_by(burn => (burn.push < 0, burn.push.abs(), burn.id[..])) {
             expected.push(
               (it.id, slide([it], hour), it.shared_at, if sees_all { it.planned_at } else { none })
             )

@@ -52,7 +52,7 @@ pub data Story is Json {
   result: Encounter?,
 }
 
-fn forecast_view(a: Tracked, b: Tracked, pass: Pass) -> ForecastView {
+pub fn forecast_view(a: Tracked, b: Tracked, pass: Pass) -> ForecastView {
   claim if warning(a, b, pass) returns given {
     match given {
       some(warned) => result.status == warned.status.name

@@ -30,6 +30,18 @@ pub data Fix { hour: Hour, offset_m: Int, drift_m_per_hour: Int }
 // All that the service may know of a satellite when it predicts a pass.
 pub data Tracked { name: Name, slot: Slot, fix: Fix, shared: List<Burn> }
 
+// Whether the two are the same but for the order of their burns, which shows when each was planned.
+pub spec fn Tracked.is_like(self, other: Tracked) -> Bool {
+  @name == other.name
+    and @slot == other.slot
+    and @fix == other.fix
+    and is_permutation(@shared, other.shared)
+}
+
+pub spec fn are_alike(one: [Tracked], other: [Tracked]) -> Bool {
+  one.size == other.size and every i in 0..one.size { one[i].is_like(other[i]) }
+}
+
 // All that warnings had to go on straight after a sweep, with the satellites in the game's order.
 pub data Sweep { hour: Hour, satellites: List<Tracked> }
 
@@ -37,6 +49,21 @@ pub data Sweep { hour: Hour, satellites: List<Tracked> }
 pub fn Tracked.predict(self, at: Hour) -> Int {
   unmeasured = @shared.filter(burn => burn.hour > @fix.hour)
   @fix.offset_m + @fix.drift_m_per_hour * (at - @fix.hour) + total_slide(unmeasured, at)
+}
+
+pub proof fn order_changes_no_prediction(one: Tracked, other: Tracked, at: Hour) {
+  require one.is_like(other)
+
+  claim one.predict(at) == other.predict(at)
+  claim total_slide(one.shared, at) == total_slide(other.shared, at)
+
+  permutation_filter(one.shared, other.shared, burn => burn.hour > one.fix.hour)
+  permutation_sum(
+    one.shared.filter(burn => burn.hour > one.fix.hour),
+    other.shared.filter(burn => burn.hour > one.fix.hour),
+    burn => burn.slide(at),
+  )
+  permutation_sum(one.shared, other.shared, burn => burn.slide(at))
 }
 
 // The most that noise can put that prediction out by. The drift's error builds up with every hour

@@ -82,7 +82,21 @@ pub fn warning(a: Tracked, b: Tracked, pass: Pass) -> Warning? {
 
 pub fn is_in_horizon(pass: Pass, now: Hour) -> Bool { now < pass.hour <= now + horizon_hours }
 
+spec fn are_all_rated(near: [Pass], satellites: [Tracked]) -> Bool {
+  every pass in near {
+    pass.a < satellites.size
+      and pass.b < satellites.size
+      and warning(satellites[pass.a], satellites[pass.b], pass) returns _
+  }
+}
+
 pub fn upcoming(tracks: [Track], satellites: [Tracked], now: Hour) -> List<Warning> {
+  // This lets a proof compare two lists a pass at a time.
+  claim are_all_rated(
+    passes(tracks, satellites.map(it => it.slot)).filter(pass => is_in_horizon(pass, now)),
+    satellites,
+  )
+
   passes(tracks, satellites.map(it => it.slot))
     .filter(pass => is_in_horizon(pass, now))
     .filter_map(pass => warning(satellites[pass.a], satellites[pass.b], pass))
