@@ -29,6 +29,8 @@
 11. If I schedule my own satellite's dodge straight away, it's refused for lack of fuel exactly when it
     was flagged.
 12. A shared burn never vanishes: it stands, or it's on record as dropped.
+13. Until the week is over, nothing that a rival is sent, its order included, depends on how early I planned a
+    burn that I later shared, or on one that I canceled while private.
 
 ## Other rules
 - Anyone with an account may create a game, and instructs that game. They know its true positions, so
@@ -53,8 +55,7 @@
   before any move in that hour. The start is the sweep of hour 0, and sweeps in a skip or an outage count.
 - Before the start, a story has no forecasts, and its `now` follows the warnings, with `sweep_hour` 0.
 - A story of an hour outside the week is `no_such_pass`.
-- A story's burns of the same hour follow the order of its `satellites`, and then the game's. Only those who
-  may see a satellite's private plans are told when its burns were planned, even the shared ones.
+- Only those who may see a satellite's private plans are told when its burns were planned, even the shared ones.
 - A dodge's `lacks_fuel` is exact for its operator and the instructor. For anyone else it counts the
   satellite's starting fuel, its shared and agreed burns, and the open offers in the reader's own list of
   proposals. It never counts a private burn for them, even one that has fired.

@@ -47,7 +47,8 @@ lists the names that it answers to. In another shell:
 - **Burns.** Each unit of fuel slides a satellite 10 m an hour, from the burn's hour to the end of the
   week. So an early burn is cheap, and any burn changes later passes. A burn is shared or private.
   It commits its fuel at once, and can be canceled until it fires. After that, a rival can work out even a
-  private one from warnings and reports.
+  private one from warnings and reports. Everyone gets a satellite's burns by hour, then `ahead` before `behind`,
+  then fewest units first, then by `id`.
 - **Drops.** A burn that's canceled while shared is *dropped*. It moves nothing and holds no fuel, but stays on
   record. One that's canceled while private leaves nothing. A satellite may drop 30 in a week. After that, a
   cancel that would be another drop is 409 `too_many_drops`, and the burn stays.
@@ -79,7 +80,7 @@ It has `hour`, `crossing` and `satellites`, and each pair of numbers is in the o
 - **`dodges`** has what it would take for each side to make the pass safe. See below.
 - **`burns`** has the two sides' burns before the pass, if you can see them in the game. Each has its
   `satellite`, its `slide_m` by the pass and, unless it's private, its `shared_hour`. If you may see that
-  side's private plans, it has its `planned_hour` too.
+  side's private plans, it has its `planned_hour` too. They go by hour, then by satellite, and then as in the game.
 - **`dropped`** has the two sides' dropped burns whose hour is before the pass, in the order of `satellites` and
   then as they were canceled. Each has `satellite`, `id`, `hour`, `direction`, `fuel`, `shared_hour` and
   `canceled_hour`. Everyone gets the same list.
@@ -188,6 +189,9 @@ The numbers are those of the rules in NOTES.md.
 - (12) A shared burn stays as it was, or goes on record as dropped, with the hour of the cancel. Only such a burn
   goes on that record, which is never rewritten and has at most 30 for a satellite. Drops make no difference to
   warnings, and everyone's story of a pass has the same ones. Which ones a story lists is only tested.
+- (13) The proofs for 1, 7 and 9 hold whenever a rival's shared burns were planned, and in whatever order. Sharing
+  an old plan leaves a rival where scheduling it then would, and canceling a private one leaves no trace. Those for
+  your view of the game and for stories assume that a satellite's burns have different ids.
 - Whoever creates a game stays its instructor, and only they can delete it.
 
 **Where the proofs stop**
@@ -197,9 +201,9 @@ The numbers are those of the rules in NOTES.md.
 - **Secrets can be worked out.** Tracking and past passes can reveal a private burn once it has fired, which
   is rule 7's exception. Two past passes of a pair can give its later true distances. The proofs for 1, 7
   and 9 allow both.
-- **The order of shared burns isn't covered** by 7 or 9. Today it can show a rival that you planned a burn
-  long before you shared it, which is a bug (see REVIEWS.md).
-- The proofs for 1 to 4, 7 and 9 to 11, and for what a story says in 8 and 12, are about the functions that the
+- **Rule 13 isn't proved of a whole week.** That later sweeps, drops and moves by others keep the secret is only
+  tested, by playing generated weeks with and without the secret planning. It also rests on ids being random.
+- The proofs for 1 to 4, 7, 9 to 11 and 13, and for what a story says in 8 and 12, are about the functions that the
   routes call. They don't show that a route passes the right caller, or sends just what it's given, and they
   say nothing of timing.
 - Those for 5 and 6, and for keeping sweeps and drops, cover every route and job, and trust the server library
@@ -222,6 +226,7 @@ sweeps and drops, are checked there too, as well as proved.
   encounters a dodge created.
 - Verdicts, `alone_miss_m`, `shared_slide_m`, the numbers of a pass with no warning, and which burns, drops and
   proposals a story lists, with their order and hours. All but the proposals are compared with the model.
+- The order in which a game lists a satellite's burns.
 - That a cancel goes through when it should, and just when it's `too_many_drops`.
 - Which dodges a story lists, their order, hour and direction, and just when a rival or the instructor sees a
   flag, including that it leaves out an offer to someone else. These are compared with the model, which

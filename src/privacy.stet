@@ -16,7 +16,8 @@ import ./tracks { Pass }
 import ./units { Hour }
 import ./warnings { is_in_horizon }
 import ./views {
-  game_view, proposal_views, report, standings, visible_fuel, visible_plans, visible_tracking,
+  game_view, in_listed_order, is_rival, proposal_views, report, standings, visible_fuel,
+  visible_plans, visible_tracking,
 }
 
 // Two games, before their end, that a player should be unable to tell apart. They may differ in
@@ -53,11 +54,57 @@ spec fn ids_tell_apart(one: Game, other: Game) -> Bool {
   }
 }
 
+proof fn are_listed_alike(one: [Plan], other: [Plan]) {
+  require is_permutation(one, other) and one.all_distinct(plan => plan.id)
+
+  claim if in_listed_order(one) returns ours {
+    if in_listed_order(other) returns theirs { ours == theirs }
+  }
+
+  if in_listed_order(one) returns ours {
+    if in_listed_order(other) returns theirs {
+      prove is_permutation(ours, theirs)
+      prove theirs.all_distinct(plan => plan.id)
+      permutation_sorted(
+        ours,
+        theirs,
+        (x, y) => (x.burn.hour, x.burn.direction is :behind, x.burn.fuel, x.id[..])
+          < (y.burn.hour, y.burn.direction is :behind, y.burn.fuel, y.id[..]),
+      )
+    }
+  }
+}
+
+proof fn satellite_is_shown_alike(one: Game, other: Game, player: Str, at: Size) {
+  require differ_only_in_secrets(one, other, player) and ids_tell_apart(one, other)
+  require at < one.satellites.size
+
+  spec it = one.satellites[at]
+  spec twin = other.satellites[at]
+  claim visible_plans(one, it, player) == visible_plans(other, twin, player)
+
+  if is_rival(one, it, player) {
+    prove it.announced()
+      == it.tank.plans
+        .filter(plan => plan.sharing is not :private)
+        .map(plan => Plan { ..plan, planned_hour: none })
+    prove twin.announced()
+      == twin.tank.plans
+        .filter(plan => plan.sharing is not :private)
+        .map(plan => Plan { ..plan, planned_hour: none })
+    if it.announced().all_distinct(plan => plan.id) {
+      are_listed_alike(it.announced(), twin.announced())
+    }
+  }
+}
+
 proof fn plans_are_shown_alike(one: Game, other: Game, player: Str) {
   require differ_only_in_secrets(one, other, player) and ids_tell_apart(one, other)
 
   claim every i, it in one.satellites {
     visible_plans(one, it, player) == visible_plans(other, other.satellites[i], player)
+  } by {
+    satellite_is_shown_alike(one, other, player, i)
   }
 }
 
@@ -102,13 +149,17 @@ pub fn secrets_change_no_report(
 
 proof fn fuel_is_shown_alike(one: Game, other: Game, player: Str, at: Size) {
   require differ_only_in_secrets(one, other, player) and at < one.satellites.size
-  require ids_tell_apart(one, other)
 
   claim if visible_fuel(one, one.satellites[at], player) returns ours {
     if visible_fuel(other, other.satellites[at], player) returns theirs { ours == theirs }
   }
 
-  plans_are_shown_alike(one, other, player)
+  is_tracked_alike(one.satellites[at], other.satellites[at])
+  permutation_sum(
+    one.satellites[at].tank.shared(),
+    other.satellites[at].tank.shared(),
+    burn => burn.fuel,
+  )
   filter_same(one.proposals, it => one.may_see(player, it), it => other.may_see(player, it))
 }
 
@@ -122,7 +173,7 @@ proof fn tracking_is_shown_alike(one: Game, other: Game, player: Str, at: Size) 
 }
 
 proof fn dodges_are_alike(one: Game, other: Game, player: Str, pass: Pass) {
-  require differ_only_in_secrets(one, other, player) and ids_tell_apart(one, other)
+  require differ_only_in_secrets(one, other, player)
 
   claim if dodges(one, player, pass) returns ours {
     if dodges(other, player, pass) returns theirs { ours == theirs }

@@ -1,5 +1,6 @@
 import bytes
 import codec
+import ./burns { Plan }
 import ./samples { duel, empty_game, plan, satellite, skip_to }
 
 test "before the start, a story follows the warnings and has no forecasts" {
@@ -65,4 +66,23 @@ test "drops go by satellite, and then as they were canceled" {
   for id in ["at-7", "at-8", "at-6"] { game.cancel("ann", "a", id) }
   expect story(game, "bo", 48, "b", "a").dropped.map(it => it.id)
     == ["at-7", "at-8", "at-6", "at-5"]
+}
+
+test "burns go by hour, then ahead before behind, then fewest units, then id" {
+  var game = duel()
+  for (id, it) in [
+    ("a", plan(10, :ahead, 1)),
+    ("b", plan(9, :behind, 1)),
+    ("c", plan(9, :ahead, 3)),
+    ("e", plan(9, :ahead, 2)),
+    ("d", plan(9, :ahead, 2)),
+  ] {
+    game.schedule("ann", "a", Plan { ..it, id, sharing: :shared })
+  }
+
+  user = each("ann", "bo", "ida")
+  expect views.game_view(game, user).satellites[0].burns.map(it => it.id)
+    == ["d", "e", "c", "b", "a"]
+  expect story(game, user, 48, "a", "b").burns.map(it => it.usual.value.id)
+    == ["d", "e", "c", "b", "a"]
 }

@@ -58,12 +58,19 @@ fn may_see_secrets(game: Game, satellite: Satellite, user: Str) -> Bool {
   satellite.is_operated_by(user) or user == game.instructor or game.stage is :over
 }
 
+// A tank has its plans in the order that they were made, which is a secret.
+pub fn in_listed_order(plans: [Plan]) -> List<Plan> {
+  plans.sorted_by(it => (it.burn.hour, it.burn.direction is :behind, it.burn.fuel, it.id[..]))
+}
+
 // A rival isn't told when a shared burn was planned, which would show how long it was kept private.
 pub fn visible_plans(game: Game, satellite: Satellite, user: Str) -> List<Plan> {
-  if may_see_secrets(game, satellite, user) { return satellite.tank.plans }
-  satellite.tank.plans
-    .filter(plan => plan.sharing is not :private)
-    .map(plan => Plan { ..plan, planned_hour: none })
+  if may_see_secrets(game, satellite, user) { return in_listed_order(satellite.tank.plans) }
+  in_listed_order(
+    satellite.tank.plans
+      .filter(plan => plan.sharing is not :private)
+      .map(plan => Plan { ..plan, planned_hour: none })
+  )
 }
 
 // The satellite as it would be tracked if the private burns that this user may see were shared.
@@ -82,7 +89,7 @@ pub fn visible_fuel(game: Game, satellite: Satellite, user: Str) -> Int {
 
   if may_see_secrets(game, satellite, user) { return game.uncommitted(satellite) }
   satellite.tank.capacity
-    - visible_plans(game, satellite, user).sum(plan => plan.burn.fuel)
+    - satellite.tank.shared().sum(burn => burn.fuel)
     - offered(game.proposals.filter(it => game.may_see(user, it)), satellite.name, game.hour)
 }
 
