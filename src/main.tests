@@ -503,14 +503,20 @@ data Week { game: Text, ida: TestClient, ann: TestClient, bob: TestClient, cyd: 
 
 fn start_example_week() -> Week {
   (ida, ann, bob, cyd) = (sign_up("ida"), sign_up("ann"), sign_up("bob"), sign_up("cyd"))
-  created = ida.post("/games", "\{\"title\": \"Example\", \"tracks\": {samples.example_tracks}}")
+  Week { game: start_example_game(ida), ida, ann, bob, cyd }
+}
+
+// Returns the game's path.
+fn start_example_game(instructor: TestClient) -> Text {
+  created =
+    instructor.post("/games", "\{\"title\": \"Example\", \"tracks\": {samples.example_tracks}}")
   game = "/games/{created.text_at("id")}"
   for body in samples.example_satellites {
-    expect ida.post("{game}/satellites", body).status() == 201
+    expect instructor.post("{game}/satellites", body).status() == 201
   }
 
-  expect ida.post("{game}/start", "").status() == 200
-  Week { game, ida, ann, bob, cyd }
+  expect instructor.post("{game}/start", "").status() == 200
+  game
 }
 
 fn Week.skip(self, to_hour: Int) { skip(@ida, @game, to_hour) }
@@ -977,6 +983,45 @@ test "a story needs a real pass, and someone in the game" {
 
     expect week.story(outsider).status() == 404
       and week.story(outsider).text_at("error") == "not_found"
+  })
+}
+
+test "a player can tell their instructor's game from a stranger's copy" {
+  with_server(() => {
+    week = start_example_week()
+    lookalike = start_example_game(sign_up("eve"))
+    expect anonymous().post("/join", "name=IDA&password=a+long+password", :form).status() == 409
+
+    listed = week.ann.get("/games")
+    expect listed.int_at("games.size") == 2
+    named = [0, 1].map(at => {
+      (listed.text_at("games.{at}.instructor"), "/games/{listed.text_at("games.{at}.id")}")
+    })
+
+    expect named.sorted() == [("eve", lookalike), ("ida", week.game)]
+    for (instructor, game) in named {
+      expect week.ann.get(game).text_at("instructor") == instructor
+    }
+  })
+}
+
+test "every reply with a game names its instructor, as they spelled it when they joined" {
+  with_server(() => {
+    (ida, ann) = (sign_up("Ida"), sign_up("ann"))
+    game = create_game(ida)
+    for reply in [
+      ida.get(game),
+      place(ida, game, "a", "ann", "polar"),
+      ida.post("{game}/start", ""),
+      ida.post("{game}/skip", `{"to_hour":168}`),
+      ann.get(game),
+    ] {
+      expect reply.text_at("instructor") == "Ida"
+    }
+
+    for reader in [ida, ann] {
+      expect reader.get("/games").text_at("games.0.instructor") == "Ida"
+    }
   })
 }
 
