@@ -4,6 +4,9 @@
 - Is it enough that a rival's dodge is flagged only by what the reader can see? The ticket flags every dodge
   that's short of uncommitted fuel, but that would show a rival my fuel and my private plans, which rules 7
   and 9 forbid. They're kept, so a rival's dodge can be out of reach and have no flag.
+- Should names that only look alike be refused? Nobody else can join as "ida" or "IDA", but a stranger can join as
+  "ida" with a Cyrillic "a", and their copy of a game would then seem to name the same instructor. For now that's
+  allowed, since the ticket sets no limit on names.
 
 ## Rules that must always hold
 1. A warning uses only tracking data and plans that have been shared. It never uses a true position,
@@ -36,6 +39,7 @@
 - Anyone with an account may create a game, and instructs that game. They know its true positions, so
   they can't operate a satellite in it, though a second account of theirs can. They name operators
   without asking, and nobody can leave.
+- Placing a satellite, starting and skipping reply with the game as a read shows it, so they name its instructor too.
 - One player may operate several satellites.
 - A collision costs points, and both satellites fly on.
 - Satellites can be placed and removed only before the start, and each needs its own starting mark.

@@ -121,17 +121,21 @@ list can be empty though `now` is above 0 percent, or have dodges though it's at
 `POST /join` and `POST /login` take a `name` and a `password`, and return a `token`. The rest need it
 as a bearer token, and `POST /logout` ends it. A refusal is `{"error": CODE, "message": …}`, and
 src/refusal.stet lists the game's codes. Send an `idempotency-key` header to make a write safe to retry.
+
+Anyone can copy a week and name you in it, and would then see your private burns there. So check a game's
+`instructor`, which is the name under which that person joined.
+
 Below, `G` is `/games/ID` and `S` is `G/satellites/NAME`.
 
 | Who | Route | Takes or gives |
 |-|-|-|
 | Anyone | `POST /games` | `title`, `tracks` (see examples/week.sh), and optionally `seconds_per_hour` |
-| | `GET /games` | Your games, 50 at a time. Pass `next` back as `?from=` |
+| | `GET /games` | Your games, 50 at a time, each with its `id`, `title` and `instructor`. Pass `next` back as `?from=` |
 | Instructor | `POST G/satellites` | `name`, `track`, `mark`, and optionally `operator` (none for debris), `offset_m`, `drift_m_per_hour` and `fuel` (10) |
 | | `DELETE S`, `DELETE G` | |
 | | `GET G/truth` | The whole week's true passes, if no plan changes |
 | | `POST G/start`, `POST G/skip` | A skip takes `to_hour` |
-| In the game | `GET G` | The hour, tracks, satellites, shared burns, and your own burns and fuel |
+| In the game | `GET G` | The `instructor`, hour, tracks, satellites, shared burns, and your own burns and fuel |
 | | `GET G/warnings` | Optionally `?satellite=` |
 | | `GET S/preview?hour=&direction=&fuel=` | Any satellite's warnings, if it shared that burn |
 | | `GET G/report` | True misses and verdicts, the encounters that dodges created, the threats that shared ones did, fuel and scores. Optionally `?satellite=` and `?after_hour=` |
@@ -216,6 +220,7 @@ sweeps and drops, are checked there too, as well as proved.
 **Only tested**
 - That the routes pass the right caller to those functions and send what they return, and that
   outsiders see nothing of a game. Three scenes compare what a rival is sent with and without a private plan.
+- That replies name a game's instructor.
 - That only the instructor sets a game up and starts it, that only a proposal's receiver declines it, and
   that only its sender withdraws it.
 - That sweeps come every 6 hours, and that noise is spread evenly, in position and drift, and is drawn

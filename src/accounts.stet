@@ -1,6 +1,6 @@
-// Signing up, logging in and logging out.
+// Signing up, logging in and logging out, and the names that people joined under.
 import server/http { Anyone, NoLimit, Request, Response, SignedIn }
-import server/members
+import server/members { Members }
 import server/verbs { Verbs }
 import ./state { database }
 
@@ -25,4 +25,8 @@ fn log_in(_: Anyone<NoLimit>, request: Request) -> Response {
 
 fn log_out(caller: SignedIn<Text>, request: Request) -> Response {
   members.log_out(request, caller, database)
+}
+
+pub fn name_of(everyone: Members, id: Str) -> Text {
+  everyone.get(id)?.name else panic("accounts are never deleted")
 }

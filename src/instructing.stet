@@ -2,8 +2,10 @@
 import codec
 import json { Json }
 import server/http { Created, Reply, Request, Response, SignedIn }
+import server/saved_state { Tx }
 import server/verbs { Verbs }
 import ./access
+import ./accounts
 import ./burns { Capacity }
 import ./clock
 import ./game { Game, Pace, Title }
@@ -14,7 +16,7 @@ import ./state { database }
 import ./tracking
 import ./tracks { Mark, Slot, Tracks }
 import ./units { Hour, Name }
-import ./views
+import ./views { GameView }
 
 pub fn add_routes(edit router: http.Router<Text>) {
   router.write("POST /games", create)
@@ -45,6 +47,10 @@ fn delete(caller: SignedIn<Text>, request: Request, id: Str) -> Response {
   access.delete_game(request, caller, id)
 }
 
+fn instructors_view(game: Game, tx: Tx) -> GameView {
+  views.game_view(game, tx.user_id, accounts.name_of(tx.members, game.instructor))
+}
+
 data NewSatellite is Json {
   name: Name,
   operator: Text?,  // a member's name
@@ -69,7 +75,7 @@ fn place(caller: SignedIn<Text>, request: Request, id: Str, new: NewSatellite) -
     }
 
     game.place(tx.user_id, Satellite(new.name, operator, slot, truth, new.fuel, noise))
-    Created(views.game_view(game, tx.user_id)).respond()
+    Created(instructors_view(game, tx)).respond()
   })
 }
 
@@ -83,7 +89,7 @@ fn remove(caller: SignedIn<Text>, request: Request, id: Str, name: Str) -> Respo
 fn start(caller: SignedIn<Text>, request: Request, id: Str) -> Response {
   access.change_game(request, caller, id, (game, tx) => {
     game.start(tx.user_id, tx.now)
-    http.json_of(200, views.game_view(game, tx.user_id))
+    http.json_of(200, instructors_view(game, tx))
   })
 }
 
@@ -94,7 +100,7 @@ fn skip(caller: SignedIn<Text>, request: Request, id: Str, wanted: Skip) -> Resp
   access.change_game(request, caller, id, (game, tx) => {
     var rng = copy fresh
     game.skip(tx.user_id, wanted.to_hour, tx.now, edit rng)
-    http.json_of(200, views.game_view(game, tx.user_id))
+    http.json_of(200, instructors_view(game, tx))
   })
 }
 

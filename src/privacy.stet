@@ -108,13 +108,13 @@ proof fn plans_are_shown_alike(one: Game, other: Game, player: Str) {
   }
 }
 
-pub fn secrets_change_no_view(one: Game, other: Game, player: Str) -> Bool {
+pub fn secrets_change_no_view(one: Game, other: Game, player: Str, instructor_name: Str) -> Bool {
   proved require differ_only_in_secrets(one, other, player) and ids_tell_apart(one, other)
 
   claim result
 
   proof plans_are_shown_alike(one, other, player)
-  game_view(one, player) == game_view(other, player)
+  game_view(one, player, instructor_name) == game_view(other, player, instructor_name)
 }
 
 proof fn standings_are_alike(one: Game, other: Game, player: Str, past: [Encounter]) {

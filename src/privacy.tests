@@ -21,7 +21,7 @@ type Ideas = List<Idea> where it.size <= 30  // so that she's never short of fue
 
 fn sent_to_bo(game: Game) -> List<Text> {
   [
-    json.encode(game_view(game, "bo")),
+    json.encode(game_view(game, "bo", "Ida")),
     json.encode(game.warnings()),
     json.encode(game.preview("a", Burn { hour: 40, direction: :ahead, fuel: 1 })),
     json.encode(report(game, "bo", 0, none)),

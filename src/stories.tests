@@ -55,6 +55,41 @@ test "a drop leaves out its shared_hour if an earlier release didn't record it" 
   )
 }
 
+// The example week at hour 23, as the last release before drops saved it. Ann shared a burn at hour
+// 19, and has just canceled it.
+const saved_week = """
+  igAAdxIYKGwtwkXya6t7dYoMmuzQAsEyoxsApJPWYEdFeGFtcGxlGRAOpgYpFSktnDDfMOQ3oVaC3zDYXUNhbm5DYW5ugpMT
+  mB8AAIOTE5gfDJolJRJFYXN0ZXKCARfaI0Vwb2xhcgCCeWuRpWAHgt8w2F1DYm9iQ2JvYoKTE5gfKRmQAYOTE5gfDJowGOgS
+  RWJpcmNoggEX2iNGdGlsdGVkAIJ5a5GlYAeC3zDYXUNjeWRDY3lkgpMTmB8iOfMBg5MTmB8Mmik5OwISRWNlZGFyggEX2iNH
+  ZXF1YXRvcgCCeWuRpWAH4IKTE5gfCzk/BoOTE5gfDJoTOXcFEkZyb2NrZXSCARfaI0ZqdW5rLTEAgnlrkaVgAOCCkxOYHzgr
+  GRAOg5MTmB8MmjgzGQ8LEkVwYW5lbIIBF9ojRmp1bmstMgCCeWuRpWAA4IKTE5gfGCo5exWDkxOYHwyaGDE5fRISRGJvbHSC
+  ARfaI0ZqdW5rLTMAgnlrkaVgAKQC8msMmqYEnDDfMOQ3LOCDkxOYHwyaAAAARWFzdGVyggEX2iNFcG9sYXIAYIOTE5gfDJop
+  GZABAEViaXJjaIIBF9ojRnRpbHRlZABgg5MTmB8MmiI58wEARWNlZGFyggEX2iNHZXF1YXRvcgBgg5MTmB8Mmgs5PwYARnJv
+  Y2tldIIBF9ojRmp1bmstMQBgg5MTmB8MmjgrGRAOAEVwYW5lbIIBF9ojRmp1bmstMgBgg5MTmB8MmhgqOXsVAERib2x0ggEX
+  2iNGanVuay0zAGAApgScMN8w5Dcs4IOTE5gfDJoADgZFYXN0ZXKCARfaI0Vwb2xhcgBgg5MTmB8MmisZQgEGRWJpcmNoggEX
+  2iNGdGlsdGVkAGCDkxOYHwyaIDn3AQZFY2VkYXKCARfaI0dlcXVhdG9yAGCDkxOYHwyaEDkDBgZGcm9ja2V0ggEX2iNGanVu
+  ay0xAGCDkxOYHwyaODAZAw0GRXBhbmVsggEX2iNGanVuay0yAGCDkxOYHwyaGCY5ehQGRGJvbHSCARfaI0ZqdW5rLTMAYAam
+  BJww3zDkNyzgg5MTmB8MmiYFDEVhc3RlcoIBF9ojRXBvbGFyAGCDkxOYHwyaLBkTAQxFYmlyY2iCARfaI0Z0aWx0ZWQAYIOT
+  E5gfDJopOSoCDEVjZWRhcoIBF9ojR2VxdWF0b3IAYIOTE5gfDJoTOcMFDEZyb2NrZXSCARfaI0ZqdW5rLTEAYIOTE5gfDJo4
+  KRn2CwxFcGFuZWyCARfaI0ZqdW5rLTIAYIOTE5gfDJoYJDmGEwxEYm9sdIIBF9ojRmp1bmstMwBgDKYEnDDfMOQ3LOCDkxOY
+  HwyaJSUSRWFzdGVyggEX2iNFcG9sYXIAYIOTE5gfDJowGOgSRWJpcmNoggEX2iNGdGlsdGVkAGCDkxOYHwyaKTk7AhJFY2Vk
+  YXKCARfaI0dlcXVhdG9yAGCDkxOYHwyaEzl3BRJGcm9ja2V0ggEX2iNGanVuay0xAGCDkxOYHwyaODMZDwsSRXBhbmVsggEX
+  2iNGanVuay0yAGCDkxOYHwyaGDE5fRISRGJvbHSCARfaI0ZqdW5rLTMAYBJDaWRhF6YD3zCHe8S+RXBvbGFypQLaI98wCERy
+  aWdhGB5Eb3NsbxgoRGxpbWEYOkVxdWl0bxhGRG5vbWUYVEZ0aWx0ZWSlAtoj3zAQRWNhaXJvGB5Eb3NsbxgsRXBlcnRoGDRF
+  ZGVsaGkYTkRjb3JrGFRHZXF1YXRvcqUC2iPfMBgYRWFjY3JhGCxFcGVydGgYOkVxdWl0bxhARGJhbGkYTERmaWppGFRGanVu
+  ay0xowLaI98wGExEZmlqaRhkRWNhaXJvGJpEbm9tZRioRmp1bmstMqMC2iPfMBhsRWFjY3JhGHxEbGltYRiIRWRlbGhpGKhG
+  anVuay0zowLaI98wGFxEcmlnYRiURGJhbGkYokRjb3JrGKg=
+  """
+
+test "a game that was saved before drops has its instructor, and none of its earlier drops" {
+  game = open_saved(saved_week)
+  expect game.hour == 23 and game.instructor == "ida"
+  for user in ["ann", "bob", "cyd", "ida"] {
+    opened = story(game, user, 30, "aster", "birch")
+    expect opened.dropped == [] and opened.burns == [] and opened.forecasts.size == 4
+  }
+}
+
 test "drops go by satellite, and then as they were canceled" {
   var game = duel()
   for (user, name, hour) in [("bo", "b", 5), ("ann", "a", 6), ("ann", "a", 7), ("ann", "a", 8)] {
@@ -81,7 +116,7 @@ test "burns go by hour, then ahead before behind, then fewest units, then id" {
   }
 
   user = each("ann", "bo", "ida")
-  expect views.game_view(game, user).satellites[0].burns.map(it => it.id)
+  expect views.game_view(game, user, "Ida").satellites[0].burns.map(it => it.id)
     == ["d", "e", "c", "b", "a"]
   expect story(game, user, 48, "a", "b").burns.map(it => it.usual.value.id)
     == ["d", "e", "c", "b", "a"]

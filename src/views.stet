@@ -34,6 +34,7 @@ pub data SatelliteView {
 
 pub data GameView is Json {
   title: Text,
+  instructor: Text,  // a member's name
   you_instruct: Bool,
   stage: Text,
   hour: Int,
@@ -117,9 +118,10 @@ fn satellite_view(game: Game, satellite: Satellite, user: Str) -> SatelliteView 
   }
 }
 
-pub fn game_view(game: Game, user: Str) -> GameView {
+pub fn game_view(game: Game, user: Str, instructor_name: Str) -> GameView {
   GameView {
     title: game.title,
+    instructor: instructor_name,
     you_instruct: game.instructor == user,
     stage: match game.stage {
       :setting_up => "setting_up"

@@ -4,6 +4,7 @@ import json { Json }
 import server/http { Request, SignedIn }
 import server/verbs { Verbs }
 import ./access
+import ./accounts
 import ./burns { Burn, Direction, Units }
 import ./state { database }
 import ./stories { Story }
@@ -21,19 +22,29 @@ pub fn add_routes(edit router: http.Router<Text>) {
 }
 
 data Wanted is http.Query { from: Text = "" }
-data Listed { id: Text, title: Text }
+data Listed { id: Text, title: Text, instructor: Text }
 data GameList is Json { games: List<Listed>, next: Text? }
 
 fn list(caller: SignedIn<Text>, request: Request, wanted: Wanted) -> GameList {
-  database.read(request, state => {
+  page = database.read(request, state => {
     mine = state.games.all_with_key(it => it.person, caller.id)
-    page = mine.page(wanted.from, 50, (id, game) => Listed { id, title: game.title })
-    GameList { games: page.items, next: page.next }
+    mine.page(wanted.from, 50, (id, game) => (copy id, copy game.title, copy game.instructor))
   })
+
+  // These are read after the games, so they have even an instructor who has only just joined.
+  members = database.members()
+  games = page.items.map(((id, title, instructor)) => {
+    Listed { id, title, instructor: accounts.name_of(members, instructor) }
+  })
+
+  GameList { games, next: page.next }
 }
 
 fn show(caller: SignedIn<Text>, request: Request, id: Str) -> GameView {
-  access.read_game(request, caller, id, game => views.game_view(game, caller.id))
+  members = database.members()
+  access.read_game(request, caller, id, game => {
+    views.game_view(game, caller.id, accounts.name_of(members, game.instructor))
+  })
 }
 
 data About is http.Query { satellite: Text? }
