@@ -68,6 +68,16 @@ lists the names that it answers to. In another shell:
   burns), `both_paid` (better, and each alone would have done at least as well), `helped` (better) and
   `no_difference`.
 
+### For instructors: past passes give later ones away
+
+Satellites drift steadily, and a report has each past pass's `miss_without_burns_m`. So players can work out some
+later passes exactly, whatever the tracking says. Two past passes of one pair do it, and so can passes of different
+pairs. In the example week, the passes up to hour 114 fix those of hours 128, 142 and 154 at 4, 926 and 94 m,
+before burns, though warnings are then uncertain by 274, 498 and 690 m.
+
+Working that out is fair play. Other offsets and private burns don't prevent it, since it comes from which
+satellites meet. Allow for it when you design a week.
+
 ## The story of a pass
 
 Each pass has a story, which shows where its warning is heading, and afterwards what was known at the time.
@@ -203,8 +213,8 @@ The numbers are those of the rules in NOTES.md.
   one of those, it can lead to a collision. And a later sweep can put the percent above 0 again, even if no
   plan changes.
 - **Secrets can be worked out.** Tracking and past passes can reveal a private burn once it has fired, which
-  is rule 7's exception. Two past passes of a pair can give its later true distances. The proofs for 1, 7
-  and 9 allow both.
+  is rule 7's exception. Past passes, even of different pairs, can give later true distances (see "For instructors").
+  The proofs for 1, 7 and 9 allow both.
 - **Rule 13 isn't proved of a whole week.** That later sweeps, drops and moves by others keep the secret is only
   tested, by playing generated weeks with and without the secret planning. It also rests on ids being random.
 - The proofs for 1 to 4, 7, 9 to 11 and 13, and for what a story says in 8 and 12, are about the functions that the
