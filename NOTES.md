@@ -1,9 +1,6 @@
 # Notes
 
 ## Open questions
-- Is it enough that a rival's dodge is flagged only by what the reader can see? The ticket flags every dodge
-  that's short of uncommitted fuel, but that would show a rival my fuel and my private plans, which rules 7
-  and 9 forbid. They're kept, so a rival's dodge can be out of reach and have no flag.
 - Should names that only look alike be refused? Nobody else can join as "ida" or "IDA", but a stranger can join as
   "ida" with a Cyrillic "a", and their copy of a game would then seem to name the same instructor. For now that's
   allowed, since the ticket sets no limit on names.
