@@ -55,11 +55,14 @@ def set_up():
 
 
 def play(game, partners):
-    """Spends all of the fuel a unit at a time, and makes 30 proposals from each satellite."""
+    """Has each satellite drop 29 burns, spend all of its fuel a unit at a time and make 30 proposals."""
     burn = {"hour": 7, "direction": "ahead", "fuel": 1}
     for name in partners:
-        for _ in range(99):
-            last = call("burn", tokens[operator(name)], "POST", f"{game}/satellites/{name}/burns", {**burn, "shared": True})
+        token, burns = tokens[operator(name)], f"{game}/satellites/{name}/burns"
+        for number in range(29 + 99):
+            last = call("burn", token, "POST", burns, {**burn, "shared": True})
+            if number < 29:
+                call("cancel", token, "DELETE", f"{burns}/{last['id']}")
     proposals = []
     for name, (partner, hour) in partners.items():
         body = {"from": name, "to": partner, "pass_hour": hour, "ask": burn, "note": "\U0001f6f0" * 200}
@@ -83,13 +86,13 @@ def advise(game, partners):
 
 
 def debrief(game, partners):
-    """Reads a story that has every forecast and burn, and moves once every sweep has been saved."""
+    """Reads a story that has every forecast, burn and drop so far, and moves once every sweep has been saved."""
     name = long_name("s", 1)
     partner, hour = partners[name]
     path = f"{game}/passes/{hour}/{name}/{partner}"
     call("skip", ida, "POST", f"{game}/skip", {"to_hour": 166})
     story = call("story", ann, "GET", path)
-    assert [len(story[it]) for it in ["forecasts", "burns", "proposals"]] == [12, 198, 30]
+    assert [len(story[it]) for it in ["forecasts", "burns", "dropped", "proposals"]] == [12, 198, 58, 30]
 
     burns = f"{game}/satellites/{name}/burns"
     late = call("late burn", ann, "POST", burns, {"hour": 167, "direction": "ahead", "fuel": 1, "shared": False})
