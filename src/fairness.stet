@@ -67,9 +67,6 @@ pub proof fn order_changes_no_warning(
   claim if warning(a, b, pass) returns ours {
     if warning(twin_a, twin_b, pass) returns theirs { ours == theirs }
   }
-
-  order_changes_no_prediction(a, twin_a, pass.hour)
-  order_changes_no_prediction(b, twin_b, pass.hour)
 }
 
 proof fn order_changes_no_rating(one: [Tracked], other: [Tracked]) {

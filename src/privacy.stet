@@ -65,12 +65,6 @@ proof fn are_listed_alike(one: [Plan], other: [Plan]) {
     if in_listed_order(other) returns theirs {
       prove is_permutation(ours, theirs)
       prove theirs.all_distinct(plan => plan.id)
-      permutation_sorted(
-        ours,
-        theirs,
-        (x, y) => (x.burn.hour, x.burn.direction is :behind, x.burn.fuel, x.id[..])
-          < (y.burn.hour, y.burn.direction is :behind, y.burn.fuel, y.id[..]),
-      )
     }
   }
 }
@@ -163,15 +157,6 @@ proof fn fuel_is_shown_alike(one: Game, other: Game, player: Str, at: Size) {
   filter_same(one.proposals, it => one.may_see(player, it), it => other.may_see(player, it))
 }
 
-proof fn tracking_is_shown_alike(one: Game, other: Game, player: Str, at: Size) {
-  require differ_only_in_secrets(one, other, player) and at < one.satellites.size
-
-  claim visible_tracking(one, one.satellites[at], player)
-    .is_like(visible_tracking(other, other.satellites[at], player))
-
-  is_tracked_alike(one.satellites[at], other.satellites[at])
-}
-
 proof fn dodges_are_alike(one: Game, other: Game, player: Str, pass: Pass) {
   require differ_only_in_secrets(one, other, player)
 
@@ -180,8 +165,6 @@ proof fn dodges_are_alike(one: Game, other: Game, player: Str, pass: Pass) {
   }
 
   if pass.a < one.satellites.size and pass.b < one.satellites.size {
-    tracking_is_shown_alike(one, other, player, pass.a)
-    tracking_is_shown_alike(one, other, player, pass.b)
     order_changes_no_warning(
       visible_tracking(one, one.satellites[pass.a], player),
       visible_tracking(one, one.satellites[pass.b], player),
@@ -190,7 +173,7 @@ proof fn dodges_are_alike(one: Game, other: Game, player: Str, pass: Pass) {
       pass,
     )
     fuel_is_shown_alike(one, other, player, pass.a)
-    fuel_is_shown_alike(one, other, player, pass.b)
+    fuel_is_shown_alike(one, other, player, pass.b)  // Each side's flag goes by its own fuel.
   }
 }
 

@@ -56,14 +56,6 @@ pub proof fn order_changes_no_prediction(one: Tracked, other: Tracked, at: Hour)
 
   claim one.predict(at) == other.predict(at)
   claim total_slide(one.shared, at) == total_slide(other.shared, at)
-
-  permutation_filter(one.shared, other.shared, burn => burn.hour > one.fix.hour)
-  permutation_sum(
-    one.shared.filter(burn => burn.hour > one.fix.hour),
-    other.shared.filter(burn => burn.hour > one.fix.hour),
-    burn => burn.slide(at),
-  )
-  permutation_sum(one.shared, other.shared, burn => burn.slide(at))
 }
 
 // The most that noise can put that prediction out by. The drift's error builds up with every hour
