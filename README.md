@@ -194,18 +194,19 @@ The numbers are those of the rules in NOTES.md.
 - (10) Once the private burns that you may see are shared, sharing your dodge takes its pass's
   `collision_percent` to 0, or ends its warning, and any smaller burn in that hour and direction leaves it above 0.
   That the preview route gives those numbers is only tested.
-- (10) If each burn of the two sides is one that you may see, or has been measured, then a side that makes your
-  dodge really misses, unless another plan changes. And if they would really collide in 2 to 72 hours, you're given
-  a dodge for each side that has an operator. The proofs for 10 assume that no measurement is dated in the future.
+- (10) If each burn of the two sides is one that you may see, or has been measured, they really don't collide once
+  one of them makes your dodge, unless another plan changes. And if they would really collide in 2 to 72 hours,
+  you're given a dodge for each side that has an operator. The proofs for 10 assume that no measurement is dated
+  in the future.
 - (11) If you schedule your own satellite's dodge in the same hour, and nothing else has changed, it's refused
   for lack of fuel if it was flagged, and otherwise goes through. No reader's flag goes by less fuel than
   the satellite really has uncommitted.
 - (12) A shared burn stays as it was, or goes on record as dropped, with the hour of the cancel. Only such a burn
   goes on that record, which is never rewritten and has at most 30 for a satellite. Drops make no difference to
   warnings, and everyone's story of a pass has the same ones. Which ones a story lists is only tested.
-- (13) The proofs for 1, 7 and 9 hold whenever a rival's shared burns were planned, and in whatever order. Sharing
-  an old plan leaves a rival where scheduling it then would, and canceling a private one leaves no trace. Those for
-  your view of the game and for stories assume that a satellite's burns have different ids.
+- (13) The proofs for 1, 7 and 9 treat it as a secret when a rival's shared burns were planned, and in what order.
+  Those for your view of the game and for stories assume that a satellite's burns have different ids. Sharing an
+  old plan shows a rival just what scheduling it then would, and canceling a private one leaves no trace.
 - Whoever creates a game stays its instructor, and only they can delete it.
 
 **Where the proofs stop**

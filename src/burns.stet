@@ -67,7 +67,7 @@ pub type Tank {
 }
   // No more is ever spent or promised than the satellite started with.
   claim @plans.sum(plan => plan.burn.fuel) <= @capacity
-  claim @dropped.size <= max_drops
+  claim @dropped.size <= 30
 
 pub Tank is store.Row
 
