@@ -49,6 +49,8 @@ lists the names that it answers to. In another shell:
   It commits its fuel at once, and can be canceled until it fires. After that, a rival can work out even a
   private one from warnings and reports. Everyone gets a satellite's burns by hour, then `ahead` before `behind`,
   then fewest units first, then by `id`.
+- **Secrets.** Only a satellite's operator and the instructor see its private burns and its fuel gauge, until the
+  week is over. Then everyone in the game does.
 - **Drops.** A burn that's canceled while shared is *dropped*. It moves nothing and holds no fuel, but stays on
   record. One that's canceled while private leaves nothing. A satellite may drop 30 in a week. After that, a
   cancel that would be another drop is 409 `too_many_drops`, and the burn stays.
@@ -64,9 +66,9 @@ lists the names that it answers to. In another shell:
   collision.
 - **Verdicts.** A past pass has `alone_miss_m`, its miss had only the first satellite made its burns, and
   had only the second. Its `verdict` compares outcomes, not meters, and is the first of these that fits:
-  `coasted` (neither slid), `clashed` (each alone would have done better), `made_worse` (worse than without
+  `coasted` (neither's burns added up to any slide), `clashed` (each alone would have done better), `made_worse` (worse than without
   burns), `both_paid` (better, and each alone would have done at least as well), `helped` (better) and
-  `no_difference`.
+  `no_difference`. It's `created_by_dodge` if its outcome is worse than it would have been had neither ever burned.
 
 ### For instructors: past passes give later ones away
 
@@ -133,7 +135,8 @@ as a bearer token, and `POST /logout` ends it. A refusal is `{"error": CODE, "me
 src/refusal.stet lists the game's codes. Send an `idempotency-key` header to make a write safe to retry.
 
 Anyone can copy a week and name you in it, and would then see your private burns there. So check a game's
-`instructor`, which is the name under which that person joined.
+`instructor`, which is the name under which that person joined. Names that only look alike are allowed: nobody
+else can join as "ida" or "IDA", but a stranger can join as "ida" with a Cyrillic "a".
 
 Below, `G` is `/games/ID` and `S` is `G/satellites/NAME`.
 
@@ -188,23 +191,23 @@ The numbers are those of the rules in NOTES.md.
   from that data. Everyone gets the same forecasts. No record is changed, dropped or filled in later, so a
   forecast that you've seen stays as it was. Which sweeps a story lists, and that each is recorded before
   any move in its hour, is only tested.
-- (9) Until the week is over, a story shows you no more of true positions or a rival's private plans than
+- (7) Until the week is over, a story shows you no more of true positions or a rival's private plans than
   tracking, the passes so far and your own proposals do. That includes its dodges and their flags. It has
   no result before its hour, and no `planned_hour` for a rival's burn.
-- (10) Once the private burns that you may see are shared, sharing your dodge takes its pass's
+- (9) Once the private burns that you may see are shared, sharing your dodge takes its pass's
   `collision_percent` to 0, or ends its warning, and any smaller burn in that hour and direction leaves it above 0.
   That the preview route gives those numbers is only tested.
-- (10) If each burn of the two sides is one that you may see, or has been measured, they really don't collide once
+- (9) If each burn of the two sides is one that you may see, or has been measured, they really don't collide once
   one of them makes your dodge, unless another plan changes. And if they would really collide in 2 to 72 hours,
-  you're given a dodge for each side that has an operator. The proofs for 10 assume that no measurement is dated
+  you're given a dodge for each side that has an operator. The proofs for 9 assume that no measurement is dated
   in the future.
-- (11) If you schedule your own satellite's dodge in the same hour, and nothing else has changed, it's refused
+- (10) If you schedule your own satellite's dodge in the same hour, and nothing else has changed, it's refused
   for lack of fuel if it was flagged, and otherwise goes through. No reader's flag goes by less fuel than
   the satellite really has uncommitted.
-- (12) A shared burn stays as it was, or goes on record as dropped, with the hour of the cancel. Only such a burn
+- (11) A shared burn stays as it was, or goes on record as dropped, with the hour of the cancel. Only such a burn
   goes on that record, which is never rewritten and has at most 30 for a satellite. Drops make no difference to
   warnings, and everyone's story of a pass has the same ones. Which ones a story lists is only tested.
-- (13) The proofs for 1, 7 and 9 treat it as a secret when a rival's shared burns were planned, and in what order.
+- (7) The proofs for 1 and 7 treat it as a secret when a rival's shared burns were planned, and in what order.
   Those for your view of the game and for stories assume that a satellite's burns have different ids. Sharing an
   old plan shows a rival just what scheduling it then would, and canceling a private one leaves no trace.
 - Whoever creates a game stays its instructor, and only they can delete it.
@@ -215,10 +218,10 @@ The numbers are those of the rules in NOTES.md.
   plan changes.
 - **Secrets can be worked out.** Tracking and past passes can reveal a private burn once it has fired, which
   is rule 7's exception. Past passes, even of different pairs, can give later true distances (see "For instructors").
-  The proofs for 1, 7 and 9 allow both.
-- **Rule 13 isn't proved of a whole week.** That later sweeps, drops and moves by others keep the secret is only
+  The proofs for 1 and 7 allow both.
+- **The secret of when a burn was planned isn't proved of a whole week.** That later sweeps, drops and moves by others keep the secret is only
   tested, by playing generated weeks with and without the secret planning. It also rests on ids being random.
-- The proofs for 1 to 4, 7, 9 to 11 and 13, and for what a story says in 8 and 12, are about the functions that the
+- The proofs for 1 to 4, 7, 9 and 10, and for what a story says in 8 and 11, are about the functions that the
   routes call. They don't show that a route passes the right caller, or sends just what it's given, and they
   say nothing of timing.
 - Those for 5 and 6, and for keeping sweeps and drops, cover every route and job, and trust the server library
