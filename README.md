@@ -37,7 +37,8 @@ lists the names that it answers to. In another shell:
 ## How it plays
 
 - **Time.** A week is 168 hours. Each lasts a real hour, unless the instructor sets
-  `seconds_per_hour` or skips ahead.
+  `seconds_per_hour` or skips ahead. The clock runs on while the server is down or its disk is full. Afterwards a
+  read may show the old hour for about a minute, but a move is always judged by the clock.
 - **Tracks.** A track is a ring of `lap_hours` marks, and every satellite moves on by one mark an hour.
   Tracks that name the same crossing meet there. Two satellites on one crossing in the same hour make
   a *pass*.
@@ -69,6 +70,7 @@ lists the names that it answers to. In another shell:
   `coasted` (neither's burns added up to any slide), `clashed` (each alone would have done better), `made_worse` (worse than without
   burns), `both_paid` (better, and each alone would have done at least as well), `helped` (better) and
   `no_difference`. It's `created_by_dodge` if its outcome is worse than it would have been had neither ever burned.
+  A report's `new_threats` takes a private burn as given once a sweep has measured it, so the two can disagree.
 
 ### For instructors: past passes give later ones away
 
@@ -219,6 +221,8 @@ The numbers are those of the rules in NOTES.md.
 - **Secrets can be worked out.** Tracking and past passes can reveal a private burn once it has fired, which
   is rule 7's exception. Past passes, even of different pairs, can give later true distances (see "For instructors").
   The proofs for 1 and 7 allow both.
+- **An outage can show that someone moved.** For about a minute after one, any move, even a private one, can bring
+  the hour that rivals read up to date.
 - **The secret of when a burn was planned isn't proved of a whole week.** That later sweeps, drops and moves by others keep the secret is only
   tested, by playing generated weeks with and without the secret planning. It also rests on ids being random.
 - The proofs for 1 to 4, 7, 9 and 10, and for what a story says in 8 and 11, are about the functions that the
