@@ -11,7 +11,7 @@ import ./samples
 
 with scenarios
 
-fn with_server(scene: fn()) { scenarios.run(main, scene) }
+pub fn with_server(scene: fn()) { scenarios.run(main, scene) }
 
 fn sign_up(name: Str) -> TestClient {
   as_user(name).with_login(anonymous().post("/join", "name={name}&password={name}+password", :form))
@@ -19,25 +19,6 @@ fn sign_up(name: Str) -> TestClient {
 
 fn new_game(title: Str) -> Text {
   "\{\"title\": \"{title}\", \"seconds_per_hour\": 3600, \"tracks\": {samples.two_tracks}}"
-}
-
-test "a game whose tracks don't cross is refused, with the reason" {
-  with_server(() => {
-    refused = sign_up("ida").post("/games", new_game("Week one").replace("48}", "96}"))
-    expect refused.status() == 400 and refused.text_at("error") == "mark_off_track"
-    expect refused.text_at("message").contains("lap_hours")
-  })
-}
-
-test "a game is created once for each idempotency key, even across a crash" {
-  with_server(() => {
-    ida = sign_up("ida").with_header("idempotency-key", "k")
-    id = ida.post("/games", new_game("Week one")).text_at("id")
-    kill()
-    start([])
-    expect ida.post("/games", new_game("Week one")).text_at("id") == id
-    expect anonymous().post("/games", new_game("Week one")).status() == 401
-  })
 }
 
 fn place(
@@ -56,27 +37,6 @@ fn place(
 // Creates a game with no satellites, and returns its path.
 fn create_game(instructor: TestClient, title: Str = "Week one") -> Text {
   "/games/{instructor.post("/games", new_game(title)).text_at("id")}"
-}
-
-test "a player is in a game for as long as they have a satellite in it" {
-  with_server(() => {
-    (ida, ann) = (sign_up("ida"), sign_up("ann"))
-    game = create_game(ida)
-    expect ann.get(game).status() == 404
-    expect place(ida, game, "a", "nobody", "polar").text_at("error") == "no_such_player"
-    expect place(ida, game, "a", "Ann", "polar").status() == 201
-    expect place(ida, game, "b", "ann", "low").status() == 201
-    expect ann.get(game).text_at("satellites.0.operator") == "ann"
-    expect ann.get("/games").int_at("games.size") == 1
-    expect ann.delete(game).status() == 403
-
-    for name in ["a", "b"] {
-      expect ida.delete("{game}/satellites/{name}").status() == 204
-    }
-
-    expect ann.get(game).status() == 404 and ann.get("/games").int_at("games.size") == 0
-    expect ida.delete(game).status() == 204 and ida.get(game).status() == 404
-  })
 }
 
 fn skip(instructor: TestClient, game: Str, to_hour: Int) {
@@ -1001,26 +961,6 @@ test "a player can tell their instructor's game from a stranger's copy" {
     expect named.sorted() == [("eve", lookalike), ("ida", week.game)]
     for (instructor, game) in named {
       expect week.ann.get(game).text_at("instructor") == instructor
-    }
-  })
-}
-
-test "every reply with a game names its instructor, as they spelled it when they joined" {
-  with_server(() => {
-    (ida, ann) = (sign_up("Ida"), sign_up("ann"))
-    game = create_game(ida)
-    for reply in [
-      ida.get(game),
-      place(ida, game, "a", "ann", "polar"),
-      ida.post("{game}/start", ""),
-      ida.post("{game}/skip", `{"to_hour":168}`),
-      ann.get(game),
-    ] {
-      expect reply.text_at("instructor") == "Ida"
-    }
-
-    for reader in [ida, ann] {
-      expect reader.get("/games").text_at("games.0.instructor") == "Ida"
     }
   })
 }
