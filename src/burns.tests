@@ -1,3 +1,9 @@
+import tasks
+import server/scenarios
+import ./main { with_server }
+import ./samples { burn }
+import ./scenes { start_duel }
+
 fn plan(id: Str, hour: Hour, fuel: Units) -> Plan {
   Plan { id, burn: Burn { hour, direction: :ahead, fuel }, sharing: :private }
 }
@@ -52,4 +58,47 @@ test "a plan records when it was made, and when it was first shared" {
   for now in [7, 9] { tank.share("first", now) }
   expect tank.plans[0].planned_hour == 2
   expect tank.plans[0].shared_hour == if sharing is :private { 7 } else { 2 }
+}
+
+test "a burn takes whole units of fuel" with scenarios {
+  with_server(() => {
+    (_, ann, _) = start_duel()
+    for fuel in ["0", "-1", "1.5"] {
+      body = `{"hour":1,"direction":"ahead","shared":true,"fuel":FUEL}`.replace("FUEL", fuel)
+      expect ann.client.post("{ann.game}/satellites/a/burns", body).status() == 400
+    }
+
+    refused = ann.schedule("a", burn(1, :ahead, 11), shared: false)
+    expect refused.text_at("error") == "not_enough_fuel"
+    expect ann.schedule("a", burn(1, :ahead, 10), shared: false).status() == 201
+  })
+}
+
+test "burns that are sent together can't share the same fuel" with scenarios {
+  with_server(() => {
+    (_, ann, _) = start_duel()
+    statuses = simulate(only: [], () => tasks.map_index(3, i => {
+      ann.schedule("a", burn(1 + i, :ahead, 4), shared: false).status()
+    }))
+
+    expect statuses.sorted() == [201, 201, 409]
+  })
+}
+
+test "whatever fails, an acknowledged burn is kept and a retry doesn't pay twice" with scenarios {
+  with_server(() => {
+    (_, ann, _) = start_duel()
+    senders = ["k", "l"].map(key => ann.seat_for(ann.client.with_header("idempotency-key", key)))
+    wanted = burn(9, :ahead, 3)
+    replies = simulate(() => tasks.map(senders, it => it.schedule("a", wanted, shared: false)))
+    for reply in replies {
+      if reply.end is :status(201) { expect ann.view().contains(reply.text_at("id")) }
+    }
+
+    for sender in senders {
+      expect sender.schedule("a", wanted, shared: false).status() == 201
+    }
+
+    expect ann.view().int_at("satellites.0.fuel.uncommitted") == 4
+  })
 }

@@ -95,19 +95,6 @@ fn burn(
   player.post("{game}/satellites/{satellite}/burns", body.finish())
 }
 
-test "a burn takes whole units of fuel" {
-  with_server(() => {
-    Duel { game, ann, .. } = start_duel()
-    for fuel in ["0", "-1", "1.5"] {
-      body = `{"hour":1,"direction":"ahead","shared":true,"fuel":FUEL}`.replace("FUEL", fuel)
-      expect ann.post("{game}/satellites/a/burns", body).status() == 400
-    }
-
-    expect burn(ann, game, "a", 1, 11).text_at("error") == "not_enough_fuel"
-    expect burn(ann, game, "a", 1, 10).status() == 201
-  })
-}
-
 test "a rival sees a burn once it's shared, and the fuel once the week is over" {
   with_server(() => {
     Duel { game, ida, ann, bo } = start_duel()
@@ -123,29 +110,6 @@ test "a rival sees a burn once it's shared, and the fuel once the week is over" 
     skip(ida, game, 168)
     expect bo.get(game).int_at("satellites.0.burns.size") == 2
     expect bo.get(game).int_at("satellites.0.fuel.remaining") == 5
-  })
-}
-
-test "burns that are sent together can't share the same fuel" {
-  with_server(() => {
-    Duel { game, ann, .. } = start_duel()
-    statuses =
-      simulate(only: [], () => tasks.map_index(3, i => burn(ann, game, "a", 1 + i, 4).status()))
-    expect statuses.sorted() == [201, 201, 409]
-  })
-}
-
-test "whatever fails, an acknowledged burn is kept and a retry doesn't pay twice" {
-  with_server(() => {
-    Duel { game, ann, .. } = start_duel()
-    senders = ["k", "l"].map(key => ann.with_header("idempotency-key", key))
-    replies = simulate(() => tasks.map(senders, sender => burn(sender, game, "a", 9, 3)))
-    for reply in replies {
-      if reply.end is :status(201) { expect ann.get(game).contains(reply.text_at("id")) }
-    }
-
-    for sender in senders { expect burn(sender, game, "a", 9, 3).status() == 201 }
-    expect ann.get(game).int_at("satellites.0.fuel.uncommitted") == 4
   })
 }
 
@@ -342,74 +306,6 @@ test "Bo can't tell from Ann's proposal that she has a private plan" {
     for answer in ["withdraw", "decline"] { _ = bo.post("{first}/{answer}", "") }
     _ = bo.post("{second}/accept", "")
   }, except: writes_apart_from_proposals)
-}
-
-test "a proposal's prediction becomes the warning once it's accepted" {
-  with_server(() => {
-    Duel { game, ida, ann, bo } = start_duel()
-    proposal = propose(ann, game)
-    listed = bo.get("{game}/proposals")
-    expect listed.body == ann.get("{game}/proposals").body
-    expect ann.post("{proposal}/accept", "").status() == 403
-    expect bo.post("{proposal}/accept", "").status() == 204
-    expect ann.get("{game}/warnings").int_at("warnings.0.predicted_miss_m")
-      == listed.int_at("proposals.0.if_accepted.predicted_miss_m")
-
-    kill()
-    start([])
-    skip(ida, game, 48)
-    expect ann.get("{game}/proposals").text_at("proposals.0.status") == "accepted"
-    expect ann.get("{game}/report").int_at("passes.0.miss_m") == 2000
-  })
-}
-
-test "a third player can't see or answer a proposal" {
-  with_server(() => {
-    players = ["ann", "bo", "cy"].map(name => sign_up(name))
-    ida = sign_up("ida")
-    game = create_game(ida)
-    _ = place(ida, game, "a", "ann", "polar")
-    _ = place(ida, game, "b", "bo", "low")
-    _ = place(ida, game, "c", "cy", "low", 1)
-    _ = ida.post("{game}/start", "")
-
-    proposal = propose(players[0], game)
-    expect players[2].get("{game}/proposals").int_at("proposals.size") == 0
-    expect players[2].post("{proposal}/accept", "").status() == 404
-    expect ida.get("{game}/proposals").int_at("proposals.size") == 1
-  })
-}
-
-test "when an acceptance races a withdrawal, both burns are scheduled or neither is" {
-  with_server(() => {
-    Duel { game, ida, ann, bo } = start_duel()
-    proposal = propose(ann, game)
-    statuses = simulate(only: [], () => tasks.map_index(2, i => {
-      if i == 0 { return bo.post("{proposal}/accept", "").status() }
-      ann.post("{proposal}/withdraw", "").status()
-    }))
-
-    expect statuses.sorted() == [204, 409]
-    seen = ida.get(game)
-    left = [0, 1].map(at => seen.int_at("satellites.{at}.fuel.uncommitted"))
-    expect left == if statuses[0] == 204 { [8, 7] } else { [10, 10] }
-  })
-}
-
-test "when an acceptance races the proposer's burn for its fuel, the acceptance wins" {
-  with_server(() => {
-    Duel { game, ida, ann, bo } = start_duel()
-    proposal = propose(ann, game)
-    expect ann.get(game).json_at("satellites.0.fuel")
-      == `{"remaining":10,"offered":2,"uncommitted":8}`
-    replies = simulate(only: [], () => tasks.map_index(2, i => {
-      if i == 0 { bo.post("{proposal}/accept", "") } else { burn(ann, game, "a", 9, 9) }
-    }))
-
-    expect replies.map(it => it.status()) == [204, 409]
-    seen = ida.get(game)
-    expect [0, 1].map(at => seen.int_at("satellites.{at}.fuel.uncommitted")) == [8, 7]
-  })
 }
 
 type Outage = server_down | disk_full

@@ -1,5 +1,9 @@
+import tasks
+import server/scenarios { kill, start }
 import ./game { Game }
-import ./samples { duel, empty_game, plan, satellite, skip_to, split_dodge }
+import ./main { with_server }
+import ./samples { burn, duel, empty_game, plan, satellite, skip_to, split_dodge }
+import ./scenes { create_game, dodge_apart, sign_up, start_duel }
 
 fn statuses(game: Game) -> List<Status> { game.proposals.map(it => it.status(game.hour)) }
 
@@ -135,4 +139,72 @@ test "debris can't be asked" {
   game.place("ida", satellite("b", none, "low", 0))
   game.start("ida", Moment.epoch())
   expect game.propose("ann", "p", split_dodge()) fails :debris_cannot_answer
+}
+
+test "a proposal's prediction becomes the warning once it's accepted" with scenarios {
+  with_server(() => {
+    (ida, ann, bo) = start_duel()
+    id = ann.propose(dodge_apart()).text_at("id")
+    listed = bo.get("proposals")
+    expect listed.body == ann.get("proposals").body
+    expect ann.answer(id, :accept).status() == 403
+    expect bo.answer(id, :accept).status() == 204
+    expect ann.get("warnings").int_at("warnings.0.predicted_miss_m")
+      == listed.int_at("proposals.0.if_accepted.predicted_miss_m")
+
+    kill()
+    start([])
+    ida.skip(48)
+    expect ann.get("proposals").text_at("proposals.0.status") == "accepted"
+    expect ann.get("report").int_at("passes.0.miss_m") == 2000
+  })
+}
+
+test "a third player can't see or answer a proposal" with scenarios {
+  with_server(() => {
+    ida = create_game(sign_up("ida"))
+    (ann, _, cy) = (ida.seat_for(sign_up("ann")), sign_up("bo"), ida.seat_for(sign_up("cy")))
+    _ = ida.place("a", "ann", "polar")
+    _ = ida.place("b", "bo", "low")
+    _ = ida.place("c", "cy", "low", mark: 1)
+    _ = ida.start()
+
+    id = ann.propose(dodge_apart()).text_at("id")
+    expect cy.get("proposals").int_at("proposals.size") == 0
+    expect cy.answer(id, :accept).status() == 404
+    expect ida.get("proposals").int_at("proposals.size") == 1
+  })
+}
+
+test "when an acceptance races a withdrawal, both burns are scheduled or neither is"
+    with scenarios {
+  with_server(() => {
+    (ida, ann, bo) = start_duel()
+    id = ann.propose(dodge_apart()).text_at("id")
+    statuses = simulate(only: [], () => tasks.map_index(2, i => {
+      if i == 0 { bo.answer(id, :accept).status() } else { ann.answer(id, :withdraw).status() }
+    }))
+
+    expect statuses.sorted() == [204, 409]
+    seen = ida.view()
+    left = [0, 1].map(at => seen.int_at("satellites.{at}.fuel.uncommitted"))
+    expect left == if statuses[0] == 204 { [8, 7] } else { [10, 10] }
+  })
+}
+
+test "when an acceptance races the proposer's burn for its fuel, the acceptance wins"
+    with scenarios {
+  with_server(() => {
+    (ida, ann, bo) = start_duel()
+    id = ann.propose(dodge_apart()).text_at("id")
+    expect ann.view().json_at("satellites.0.fuel") == `{"remaining":10,"offered":2,"uncommitted":8}`
+    replies = simulate(only: [], () => tasks.map_index(2, i => {
+      if i == 0 { return bo.answer(id, :accept) }
+      ann.schedule("a", burn(9, :ahead, 9), shared: false)
+    }))
+
+    expect replies.map(it => it.status()) == [204, 409]
+    seen = ida.view()
+    expect [0, 1].map(at => seen.int_at("satellites.{at}.fuel.uncommitted")) == [8, 7]
+  })
 }

@@ -59,6 +59,10 @@ pub fn duel() -> Game {
   game
 }
 
+pub fn burn(hour: Hour, direction: Direction, fuel: Units) -> Burn {
+  Burn { hour, direction, fuel }
+}
+
 pub fn plan(hour: Hour, direction: Direction, fuel: Units, sharing: Sharing = :private) -> Plan {
   Plan { id: "at-{hour}", burn: Burn { hour, direction, fuel }, sharing }
 }

@@ -2,7 +2,9 @@
 // and clock. Each is in the .tests file of its subject, and makes its moves through a `Seat`.
 import json
 import server/scenarios { Reply, TestClient, anonymous, as_user }
-import ./samples
+import ./burns { Burn }
+import ./proposals { Terms }
+import ./samples { burn }
 
 pub fn sign_up(name: Str) -> TestClient {
   as_user(name).with_login(anonymous().post("/join", "name={name}&password={name}+password", :form))
@@ -22,10 +24,38 @@ pub fn create_game(take instructor: TestClient, body: Str = new_game("Week one")
   Seat { game: "/games/{instructor.post("/games", body).text_at("id")}", client: instructor }
 }
 
+// `samples.duel`, in which Ann's "a" and Bo's "b" will collide at hours 48 and 144. Returns the
+// seats of Ida, who instructs, Ann and Bo.
+pub fn start_duel(class: Str = "class") -> (Seat, Seat, Seat) {
+  (instructor, ann, bo) = (sign_up("{class}-ida"), sign_up("{class}-ann"), sign_up("{class}-bo"))
+  ida = create_game(instructor, new_game("{class}'s week"))
+  expect ida.place("a", ann.name, "polar").status() == 201
+  expect ida.place("b", bo.name, "low").status() == 201
+  expect ida.start().status() == 200
+  (copy ida, ida.seat_for(ann), ida.seat_for(bo))
+}
+
+// What Ann proposes in that duel: that they dodge apart at hour 8.
+pub fn dodge_apart() -> Terms {
+  Terms {
+    from: "a",
+    to: "b",
+    pass_hour: 48,
+    offer: burn(8, :ahead, 2),
+    ask: burn(8, :behind, 3),
+    note: "Split it?",
+  }
+}
+
 pub fn Seat.view(self) -> Reply { @client.get(@game) }
 
 // Reads a path under the game's, such as "report".
 pub fn Seat.get(self, path: Str) -> Reply { @client.get("{@game}/{path}") }
+
+pub fn Seat.preview(self, satellite: Str, burn: Burn) -> Reply {
+  Burn { hour, direction, fuel } = burn
+  @get("satellites/{satellite}/preview?hour={hour}&direction={direction}&fuel={fuel}")
+}
 
 // The moves. Each returns the server's reply, which may be a refusal.
 
@@ -60,3 +90,36 @@ pub fn Seat.try_skip(self, to_hour: Int) -> Reply {
 
 // Most scenes skip only to let time pass, and so need it to work.
 pub fn Seat.skip(self, to_hour: Int) { expect @try_skip(to_hour).status() == 200 }
+
+// The fields are spelled out here, so that renaming one in the program fails a test.
+fn burn_body(burn: Burn) -> json.Writer {
+  json.object().put("hour", burn.hour).put("direction", burn.direction.name).put("fuel", burn.fuel)
+}
+
+pub fn Seat.schedule(self, satellite: Str, burn: Burn, shared: Bool) -> Reply {
+  body = burn_body(burn).put("shared", shared)
+  @client.post("{@game}/satellites/{satellite}/burns", body.finish())
+}
+
+pub fn Seat.share(self, satellite: Str, burn_id: Str) -> Reply {
+  @client.post("{@game}/satellites/{satellite}/burns/{burn_id}/share", "")
+}
+
+pub fn Seat.cancel(self, satellite: Str, burn_id: Str) -> Reply {
+  @client.delete("{@game}/satellites/{satellite}/burns/{burn_id}")
+}
+
+pub fn Seat.propose(self, terms: Terms) -> Reply {
+  var body =
+    json.object().put("from", terms.from).put("to", terms.to).put("pass_hour", terms.pass_hour)
+  if terms.offer is some(offer) { body = body.object("offer", burn_body(offer)) }
+  if terms.ask is some(ask) { body = body.object("ask", burn_body(ask)) }
+  if terms.note != "" { body = body.put("note", terms.note) }
+  @client.post("{@game}/proposals", body.finish())
+}
+
+pub type Answer = accept | decline | withdraw
+
+pub fn Seat.answer(self, proposal_id: Str, answer: Answer) -> Reply {
+  @client.post("{@game}/proposals/{proposal_id}/{answer}", "")
+}
