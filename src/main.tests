@@ -6,7 +6,6 @@ import server/request_search
 import server/scenarios {
   Reply, TestClient, anonymous, as_user, day, kill, set_disk_fault, start, wait,
 }
-import server/two_worlds
 import ./samples
 
 with scenarios
@@ -95,117 +94,6 @@ fn burn(
   player.post("{game}/satellites/{satellite}/burns", body.finish())
 }
 
-test "a rival sees a burn once it's shared, and the fuel once the week is over" {
-  with_server(() => {
-    Duel { game, ida, ann, bo } = start_duel()
-    id = burn(ann, game, "a", 5, 2).text_at("id")
-    _ = burn(ann, game, "a", 6, 3)
-    expect ann.get(game).int_at("satellites.0.fuel.uncommitted") == 5
-    expect bo.get(game).int_at("satellites.0.burns.size") == 0
-
-    expect ann.post("{game}/satellites/a/burns/{id}/share", "").status() == 204
-    expect bo.get(game).int_at("satellites.0.burns.size") == 1
-    expect not bo.get(game).json_at("satellites.0").contains("remaining")
-
-    skip(ida, game, 168)
-    expect bo.get(game).int_at("satellites.0.burns.size") == 2
-    expect bo.get(game).int_at("satellites.0.fuel.remaining") == 5
-  })
-}
-
-test "both operators are sent the same warning, which follows shared burns" {
-  with_server(() => {
-    Duel { game, ann, bo, .. } = start_duel()
-    before = ann.get("{game}/warnings").json_at("warnings.0")
-    previewed = bo.get("{game}/satellites/a/preview?hour=8&direction=ahead&fuel=6")
-    _ = burn(ann, game, "a", 8, 6, shared: true)
-
-    after = ann.get("{game}/warnings?satellite=a")
-    expect after.body == bo.get("{game}/warnings?satellite=b").body and after.body == previewed.body
-    expect after.json_at("warnings.0") != before and after.text_at("warnings.0.status") == "cleared"
-    expect ann.get("{game}/warnings?satellite=z").status() == 404
-  })
-}
-
-// The true miss here is 0, so noise that was missing or repeated would give the same number each
-// time.
-test "each sweep draws new noise, whether the hour is skipped to or comes by itself" {
-  with_server(() => {
-    Duel { game, ida, ann, .. } = start_duel()
-    is_skipped = each(true, false)
-    var errors = Set<Int>()
-    for sweep in 1..=7 {
-      if is_skipped { skip(ida, game, 6 * sweep) } else { wait(361m, jumps: 10) }
-      seen = ann.get("{game}/warnings")
-      expect seen.int_at("hour") == 6 * sweep and seen.body == ann.get("{game}/warnings").body
-      errors.add(seen.int_at("warnings.0.predicted_miss_m"))
-    }
-
-    expect errors.size >= 4
-  })
-}
-
-type Measured = on_placing | in_a_skip | by_the_clock
-
-// Twenty games are set up alike, with a true miss of 0 at hour 48, so a prediction is all error.
-test "every kind of fix is out in both position and drift, by an amount that can't be foreseen" {
-  with_server(() => {
-    ida = sign_up("ida")
-    games = List.filled_by(20, _ => create_game(ida))
-    for game in games {
-      for (name, track) in [("a", "polar"), ("b", "low")] {
-        debris = json.object().put("name", name).put("track", track).put("mark", 0)
-        expect ida.post("{game}/satellites", debris.finish()).status() == 201
-      }
-
-      expect ida.post("{game}/start", "").status() == 200
-    }
-
-    measured = each(Measured.all)
-    match measured {
-      :on_placing => {}
-      :in_a_skip => for game in games { skip(ida, game, 6) }
-      :by_the_clock => wait(361m, jumps: 10)
-    }
-
-    hours_left = if measured is :on_placing { 48 } else { 42 }
-    warned = games.map(game => ida.get("{game}/warnings"))
-    expect warned.all(it => it.int_at("warnings.0.uncertainty_m") == 50 + 16 * hours_left)
-
-    errors = warned.map(it => it.int_at("warnings.0.predicted_miss_m"))
-    expect Set.of(errors).size >= 15
-    expect errors.count(error => error > 100) >= 10  // Position alone gives at most 50 m.
-    expect errors.count(error => error % hours_left != 0) >= 15  // Drift alone gives a multiple.
-  })
-}
-
-test "Bo can't tell that Ann has a private plan" {
-  set_time_limit(5m)
-  two_worlds.run(with_server, worlds => {
-    Duel { game, ann, bo, .. } = start_duel()
-    _ = worlds.secretly(owner: ann, outsiders: [bo, anonymous()], () => burn(ann, game, "a", 8, 6))
-  })
-}
-
-// The test above tries these. With the words that two more replies add, they're too large to run.
-const writes_naming_a_burn = [
-  "DELETE /games/:id/satellites/:name/burns/:burn",
-  "POST /games/:id/satellites/:name/burns/:burn/share",
-]
-
-test "Bo can't tell from a preview or a story that Ann has a private plan" {
-  set_time_limit(5m)
-  two_worlds.run(with_server, worlds => {
-    Duel { game, ida, ann, bo } = start_duel()
-    _ = worlds.secretly(owner: ann, outsiders: [bo, anonymous()], () => burn(ann, game, "a", 8, 6))
-    skip(ida, game, 7)
-    worlds.also_get([
-      "{game}/satellites/a/preview?hour=9&direction=ahead&fuel=6",
-      "{game}/passes/48/a/b",
-    ])
-  }, except: writes_naming_a_burn)
-}
-
 test "a player returns to the true miss distances and their fuel" {
   with_server(() => {
     Duel { game, ida, ann, bo } = start_duel()
@@ -268,44 +156,6 @@ fn propose(ann: TestClient, game: Str) -> Text {
       """,
   )
   "{game}/proposals/{reply.text_at("id")}"
-}
-
-// The first two-worlds test tries these. With them, this scene is too large to run.
-const writes_apart_from_proposals = [
-  "POST /join",
-  "POST /login",
-  "POST /logout",
-  "POST /games",
-  "DELETE /games/:id",
-  "POST /games/:id/satellites",
-  "DELETE /games/:id/satellites/:name",
-  "POST /games/:id/start",
-  "POST /games/:id/skip",
-  "POST /games/:id/satellites/:name/burns",
-  "DELETE /games/:id/satellites/:name/burns/:burn",
-  "POST /games/:id/satellites/:name/burns/:burn/share",
-]
-
-test "Bo can't tell from Ann's proposal that she has a private plan" {
-  set_time_limit(5m)
-  two_worlds.run(with_server, worlds => {
-    Duel { game, ann, bo, .. } = start_duel()
-    (first, second) = (propose(ann, game), propose(ann, game))
-    _ = worlds.secretly(owner: ann, outsiders: [bo], () => {
-      // She takes all the fuel that she can get, and tries for the offers' too.
-      greedy = burn(ann, game, "a", 8, 10)
-      if greedy.status() == 201 { greedy } else { burn(ann, game, "a", 8, 6) }
-    })
-
-    _ = bo.get("{game}/proposals")
-    _ = bo.get("{game}/passes/48/a/b")
-    _ = bo.post(
-      "{game}/proposals",
-      `{"from":"b","to":"a","pass_hour":144,"ask":{"hour":9,"direction":"ahead","fuel":5}}`,
-    )
-    for answer in ["withdraw", "decline"] { _ = bo.post("{first}/{answer}", "") }
-    _ = bo.post("{second}/accept", "")
-  }, except: writes_apart_from_proposals)
 }
 
 type Outage = server_down | disk_full

@@ -1,7 +1,12 @@
-// Plays a week twice, with and without Ann's secret planning, and compares all that Bo is sent.
+// Tests that a rival learns nothing of private plans. Most of them play twice, with and without
+// Ann's secret, and compare all that Bo is sent.
 import json
+import server/scenarios { anonymous }
+import server/two_worlds
 import ./burns { Burn, Direction }
-import ./samples { empty_game, satellite, skip_to }
+import ./main { with_server }
+import ./samples { burn, empty_game, satellite, skip_to }
+import ./scenes { dodge_apart, start_duel }
 
 type Delay = Int where 0 <= it <= 4
 type Small = Int where 1 <= it <= 3
@@ -59,4 +64,93 @@ test "a rival can't tell how early I planned, or what I canceled while private" 
     skip_to(edit early, now + 1)
     skip_to(edit late, now + 1)
   }
+}
+
+test "a rival sees a burn once it's shared, and the fuel once the week is over" with scenarios {
+  with_server(() => {
+    (ida, ann, bo) = start_duel()
+    id = ann.schedule("a", burn(5, :ahead, 2), shared: false).text_at("id")
+    _ = ann.schedule("a", burn(6, :ahead, 3), shared: false)
+    expect ann.view().int_at("satellites.0.fuel.uncommitted") == 5
+    expect bo.view().int_at("satellites.0.burns.size") == 0
+
+    expect ann.share("a", id).status() == 204
+    expect bo.view().int_at("satellites.0.burns.size") == 1
+    expect not bo.view().json_at("satellites.0").contains("remaining")
+
+    ida.skip(168)
+    expect bo.view().int_at("satellites.0.burns.size") == 2
+    expect bo.view().int_at("satellites.0.fuel.remaining") == 5
+  })
+}
+
+test "Bo can't tell that Ann has a private plan" with scenarios {
+  set_time_limit(5m)
+  two_worlds.run(with_server, worlds => {
+    (_, ann, bo) = start_duel()
+    _ = worlds.secretly(owner: ann.client, outsiders: [bo.client, anonymous()], () => {
+      ann.schedule("a", burn(8, :ahead, 6), shared: false)
+    })
+  })
+}
+
+// The test above tries these. With the words that two more replies add, they're too large to run.
+const writes_naming_a_burn = [
+  "DELETE /games/:id/satellites/:name/burns/:burn",
+  "POST /games/:id/satellites/:name/burns/:burn/share",
+]
+
+test "Bo can't tell from a preview or a story that Ann has a private plan" with scenarios {
+  set_time_limit(5m)
+  two_worlds.run(with_server, worlds => {
+    (ida, ann, bo) = start_duel()
+    _ = worlds.secretly(owner: ann.client, outsiders: [bo.client, anonymous()], () => {
+      ann.schedule("a", burn(8, :ahead, 6), shared: false)
+    })
+
+    ida.skip(7)
+    worlds.also_get([
+      "{bo.game}/satellites/a/preview?hour=9&direction=ahead&fuel=6",
+      "{bo.game}/passes/48/a/b",
+    ])
+  }, except: writes_naming_a_burn)
+}
+
+// The first two-worlds test tries these. With them, this scene is too large to run.
+const writes_apart_from_proposals = [
+  "POST /join",
+  "POST /login",
+  "POST /logout",
+  "POST /games",
+  "DELETE /games/:id",
+  "POST /games/:id/satellites",
+  "DELETE /games/:id/satellites/:name",
+  "POST /games/:id/start",
+  "POST /games/:id/skip",
+  "POST /games/:id/satellites/:name/burns",
+  "DELETE /games/:id/satellites/:name/burns/:burn",
+  "POST /games/:id/satellites/:name/burns/:burn/share",
+]
+
+test "Bo can't tell from Ann's proposal that she has a private plan" with scenarios {
+  set_time_limit(5m)
+  two_worlds.run(with_server, worlds => {
+    (_, ann, bo) = start_duel()
+    first = ann.propose(dodge_apart()).text_at("id")
+    second = ann.propose(dodge_apart()).text_at("id")
+    _ = worlds.secretly(owner: ann.client, outsiders: [bo.client], () => {
+      // She takes all the fuel that she can get, and tries for the offers' too.
+      greedy = ann.schedule("a", burn(8, :ahead, 10), shared: false)
+      if greedy.status() == 201 { return greedy }
+      ann.schedule("a", burn(8, :ahead, 6), shared: false)
+    })
+
+    _ = bo.get("proposals")
+    _ = bo.story("48/a/b")
+    ask = burn(9, :ahead, 5)
+    _ = bo.propose(Terms { from: "b", to: "a", pass_hour: 144, offer: none, ask })
+    _ = bo.answer(first, :withdraw)
+    _ = bo.answer(first, :decline)
+    _ = bo.answer(second, :accept)
+  }, except: writes_apart_from_proposals)
 }

@@ -57,6 +57,9 @@ pub fn Seat.preview(self, satellite: Str, burn: Burn) -> Reply {
   @get("satellites/{satellite}/preview?hour={hour}&direction={direction}&fuel={fuel}")
 }
 
+// The pass is written as in the route, such as "48/a/b".
+pub fn Seat.story(self, pass: Str) -> Reply { @get("passes/{pass}") }
+
 // The moves. Each returns the server's reply, which may be a refusal.
 
 // What isn't given is left out of the request, so that the server uses its defaults.

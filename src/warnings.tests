@@ -1,6 +1,9 @@
 import json
+import server/scenarios
 import ./burns { Burn }
-import ./samples
+import ./main { with_server }
+import ./samples { burn }
+import ./scenes { start_duel }
 import ./tracking { Fix }
 import ./tracks { Slot, Tracks }
 
@@ -43,4 +46,18 @@ test "warnings cover the next 72 hours" {
   both = [tracked("a", "polar", 0), tracked("b", "low", 0)]
   hours = ([47, 48, 71, 72]).map(now => upcoming(tracks, both, now).map(it => it.hour))
   expect hours == [[48], [], [], [144]]
+}
+
+test "both operators are sent the same warning, which follows shared burns" with scenarios {
+  with_server(() => {
+    (_, ann, bo) = start_duel()
+    before = ann.get("warnings").json_at("warnings.0")
+    previewed = bo.preview("a", burn(8, :ahead, 6))
+    _ = ann.schedule("a", burn(8, :ahead, 6), shared: true)
+
+    after = ann.get("warnings?satellite=a")
+    expect after.body == bo.get("warnings?satellite=b").body and after.body == previewed.body
+    expect after.json_at("warnings.0") != before and after.text_at("warnings.0.status") == "cleared"
+    expect ann.get("warnings?satellite=z").status() == 404
+  })
 }
