@@ -4,7 +4,8 @@
 #
 # Each pair of players meets twice, and some of those passes are false alarms. A dead rocket threatens
 # each player once. The panel and the bolt hit nobody who coasts, but lie where dodges lead.
-# Change the offsets before you use this on players who may have read it.
+# Change the offsets before you use this on players who may have read it. Do that in a copy: the tests
+# play this same week from src/example.tests, so a change here has to be made there too.
 set -e
 url=$1 token=$2
 post() { curl -sS --fail-with-body "$url$1" -H "Authorization: Bearer $token" --json "$2"; }

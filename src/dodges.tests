@@ -1,8 +1,9 @@
 import random
 import ./burns { Plan }
+import ./example { example_draft, example_week }
 import ./proposals { Terms }
 import ./refusal { Refusal }
-import ./samples { example_week, plan, skip_to }
+import ./samples { plan, skip_to }
 import ./stories { Story }
 
 fn story_for(game: Game, user: Str) -> Story { stories.story(game, user, 30, "aster", "birch") }
@@ -92,7 +93,7 @@ test "in a dead heat with debris that comes first, the other goes behind" {
 }
 
 test "before the start, no story has a dodge" {
-  game = samples.example_draft()
+  game = example_draft()
   expect story_for(game, "ann").now is some(now) and now.collision_percent > 0
   for pass in game.passes() {
     (a, b) = (game.satellites[pass.a], game.satellites[pass.b])

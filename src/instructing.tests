@@ -1,7 +1,7 @@
 // Scenes in which a game is created and set up, and its players find it.
 import server/scenarios { anonymous, kill }
 import ./main { with_server }
-import ./scenes { create_game, new_game, sign_up }
+import ./scenes { create_game, new_game, set_up_example, sign_up, start_example_week }
 
 with scenarios
 
@@ -39,6 +39,26 @@ test "a player is in a game for as long as they have a satellite in it" {
     for name in ["a", "b"] { expect ida.remove(name).status() == 204 }
     expect ann.view().status() == 404 and ann.client.get("/games").int_at("games.size") == 0
     expect ida.client.delete(ida.game).status() == 204 and ida.view().status() == 404
+  })
+}
+
+test "a player can tell their instructor's game from a stranger's copy" {
+  with_server(() => {
+    (ida, ann, _, _) = start_example_week()
+    eve = set_up_example(sign_up("eve"))
+    expect eve.start().status() == 200
+    expect anonymous().post("/join", "name=IDA&password=a+long+password", :form).status() == 409
+
+    listed = ann.client.get("/games")
+    expect listed.int_at("games.size") == 2
+    named = [0, 1].map(at => {
+      (listed.text_at("games.{at}.instructor"), "/games/{listed.text_at("games.{at}.id")}")
+    })
+
+    expect named.sorted() == [("eve", eve.game), ("ida", ida.game)]
+    for (instructor, game) in named {
+      expect ann.client.get(game).text_at("instructor") == instructor
+    }
   })
 }
 

@@ -7,6 +7,7 @@ import server/scenarios {
   Reply, TestClient, anonymous, as_user, day, kill, set_disk_fault, start, wait,
 }
 import ./samples
+import ./scenes
 
 with scenarios
 
@@ -214,15 +215,9 @@ fn start_example_week() -> Week {
 
 // Returns the game's path.
 fn start_example_game(instructor: TestClient) -> Text {
-  created =
-    instructor.post("/games", "\{\"title\": \"Example\", \"tracks\": {samples.example_tracks}}")
-  game = "/games/{created.text_at("id")}"
-  for body in samples.example_satellites {
-    expect instructor.post("{game}/satellites", body).status() == 201
-  }
-
-  expect instructor.post("{game}/start", "").status() == 200
-  game
+  ida = scenes.set_up_example(instructor)
+  expect ida.start().status() == 200
+  ida.game
 }
 
 fn Week.skip(self, to_hour: Int) { skip(@ida, @game, to_hour) }
@@ -689,25 +684,6 @@ test "a story needs a real pass, and someone in the game" {
 
     expect week.story(outsider).status() == 404
       and week.story(outsider).text_at("error") == "not_found"
-  })
-}
-
-test "a player can tell their instructor's game from a stranger's copy" {
-  with_server(() => {
-    week = start_example_week()
-    lookalike = start_example_game(sign_up("eve"))
-    expect anonymous().post("/join", "name=IDA&password=a+long+password", :form).status() == 409
-
-    listed = week.ann.get("/games")
-    expect listed.int_at("games.size") == 2
-    named = [0, 1].map(at => {
-      (listed.text_at("games.{at}.instructor"), "/games/{listed.text_at("games.{at}.id")}")
-    })
-
-    expect named.sorted() == [("eve", lookalike), ("ida", week.game)]
-    for (instructor, game) in named {
-      expect week.ann.get(game).text_at("instructor") == instructor
-    }
   })
 }
 

@@ -1,5 +1,5 @@
-// The small game that the tests play.
-import json { Json }
+// The small games that the tests play, and the moves that they make in them.
+import json
 import random
 import ./burns { Burn, Capacity, Direction, Plan, Sharing, Units }
 import ./game { Game }
@@ -81,64 +81,4 @@ pub fn split_dodge() -> Terms {
     offer: plan(8, :ahead, 2).burn,
     ask: plan(18, :behind, 3).burn,
   }
-}
-
-// The tracks of examples/week.sh.
-pub const example_tracks = """
-  [\{"name": "polar", "lap_hours": 84, "crossings": [
-     \{"name": "riga", "mark": 8}, \{"name": "oslo", "mark": 30}, \{"name": "lima", "mark": 40},
-     \{"name": "quito", "mark": 58}, \{"name": "nome", "mark": 70}]},
-   \{"name": "tilted", "lap_hours": 84, "crossings": [
-     \{"name": "cairo", "mark": 16}, \{"name": "oslo", "mark": 30}, \{"name": "perth", "mark": 44},
-     \{"name": "delhi", "mark": 52}, \{"name": "cork", "mark": 78}]},
-   \{"name": "equator", "lap_hours": 84, "crossings": [
-     \{"name": "accra", "mark": 24}, \{"name": "perth", "mark": 44}, \{"name": "quito", "mark": 58},
-     \{"name": "bali", "mark": 64}, \{"name": "fiji", "mark": 76}]},
-   \{"name": "junk-1", "lap_hours": 168, "crossings": [
-     \{"name": "fiji", "mark": 76}, \{"name": "cairo", "mark": 100}, \{"name": "nome", "mark": 154}]},
-   \{"name": "junk-2", "lap_hours": 168, "crossings": [
-     \{"name": "accra", "mark": 108}, \{"name": "lima", "mark": 124}, \{"name": "delhi", "mark": 136}]},
-   \{"name": "junk-3", "lap_hours": 168, "crossings": [
-     \{"name": "riga", "mark": 92}, \{"name": "bali", "mark": 148}, \{"name": "cork", "mark": 162}]}]
-  """
-
-// And its satellites.
-pub const example_satellites: List<Text> = [
-  `{"name":"aster","operator":"ann","track":"polar","mark":0,"fuel":7}`,
-  `{"name":"birch","operator":"bob","track":"tilted","mark":0,"offset_m":400,"drift_m_per_hour":-10,"fuel":7}`,
-  `{"name":"cedar","operator":"cyd","track":"equator","mark":0,"offset_m":-500,"drift_m_per_hour":-3,"fuel":7}`,
-  `{"name":"rocket","track":"junk-1","mark":0,"offset_m":-1600,"drift_m_per_hour":11,"fuel":0}`,
-  `{"name":"panel","track":"junk-2","mark":0,"offset_m":3600,"drift_m_per_hour":-44,"fuel":0}`,
-  `{"name":"bolt","track":"junk-3","mark":0,"offset_m":-5500,"drift_m_per_hour":42,"fuel":0}`,
-]
-
-data Placing is Json {
-  name: Name,
-  operator: Text?,
-  track: Name,
-  mark: Mark,
-  offset_m: Offset = 0,
-  drift_m_per_hour: Drift = 0,
-  fuel: Capacity,
-}
-
-// That week before its start, with first fixes that have no noise.
-pub fn example_draft(birch_offset_m: Offset = 400) -> Game {
-  var game = Game("Example", "ida", json.decode<Tracks>(example_tracks), 3600)
-  for body in example_satellites {
-    it = json.decode<Placing>(body)
-    offset_m = if it.name == "birch" { birch_offset_m } else { it.offset_m }
-    game.place(
-      "ida",
-      satellite(it.name, it.operator, it.track, it.mark, offset_m, it.drift_m_per_hour, it.fuel),
-    )
-  }
-
-  game
-}
-
-pub fn example_week(birch_offset_m: Offset = 400) -> Game {
-  var game = example_draft(birch_offset_m)
-  game.start("ida", Moment.epoch())
-  game
 }

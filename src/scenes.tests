@@ -3,6 +3,7 @@
 import json
 import server/scenarios { Reply, TestClient, anonymous, as_user }
 import ./burns { Burn }
+import ./example { example_satellites, example_tracks }
 import ./proposals { Terms }
 import ./samples { burn }
 
@@ -45,6 +46,26 @@ pub fn dodge_apart() -> Terms {
     ask: burn(8, :behind, 3),
     note: "Split it?",
   }
+}
+
+// The example week before its start. Ann, Bob and Cyd have to have joined.
+pub fn set_up_example(take instructor: TestClient) -> Seat {
+  ida = create_game(instructor, "\{\"title\": \"Example\", \"tracks\": {example_tracks}}")
+  for it in example_satellites {
+    placed = ida.place(it.name, it.operator, it.track, 0, it.offset_m, it.drift, it.fuel)
+    expect placed.status() == 201
+  }
+
+  ida
+}
+
+// Returns the seats of Ida, who instructs, and of Ann, Bob and Cyd, who operate aster, birch and
+// cedar.
+pub fn start_example_week() -> (Seat, Seat, Seat, Seat) {
+  (instructor, ann, bob, cyd) = (sign_up("ida"), sign_up("ann"), sign_up("bob"), sign_up("cyd"))
+  ida = set_up_example(instructor)
+  expect ida.start().status() == 200
+  (copy ida, ida.seat_for(ann), ida.seat_for(bob), ida.seat_for(cyd))
 }
 
 pub fn Seat.view(self) -> Reply { @client.get(@game) }
