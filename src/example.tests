@@ -26,6 +26,9 @@ pub const example_tracks = """
      \{"name": "riga", "mark": 92}, \{"name": "bali", "mark": 148}, \{"name": "cork", "mark": 162}]}]
   """
 
+// As a story's route names it. If nobody burns, it's a collision at 100 m.
+pub const first_pass = "30/aster/birch"
+
 // Each starts at mark 0.
 pub data Placing {
   name: Name,

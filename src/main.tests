@@ -7,7 +7,7 @@ import server/scenarios {
   Reply, TestClient, anonymous, as_user, day, kill, set_disk_fault, start, wait,
 }
 import ./samples
-import ./scenes
+import ./scenes { Outage, column, find_pass, has_field, hold_up_clock, summary_at }
 
 with scenarios
 
@@ -44,29 +44,6 @@ fn skip(instructor: TestClient, game: Str, to_hour: Int) {
     == 200
 }
 
-test "the week runs by itself, and catches up after the server has been down" {
-  with_server(() => {
-    ida = sign_up("ida")
-    game = create_game(ida)
-    wait(2h)
-    expect ida.post("{game}/start", "").int_at("hour") == 0
-    wait(150m)
-    expect ida.get(game).int_at("hour") == 2
-
-    kill()
-    wait(day)
-    start([])
-    wait(1m)
-    expect ida.get(game).int_at("hour") == 26
-
-    skip(ida, game, 167)
-    wait(59m)
-    expect ida.get(game).text_at("stage") == "running"
-    wait(2m)
-    expect ida.get(game).text_at("stage") == "over"
-  })
-}
-
 // A running game at hour 0, in which Ann's "a" and Bo's "b" will collide at hours 48 and 144.
 data Duel { game: Text, ida: TestClient, ann: TestClient, bo: TestClient }
 
@@ -95,57 +72,6 @@ fn burn(
   player.post("{game}/satellites/{satellite}/burns", body.finish())
 }
 
-test "a player returns to the true miss distances and their fuel" {
-  with_server(() => {
-    Duel { game, ida, ann, bo } = start_duel()
-    _ = burn(ann, game, "a", 8, 2)
-    expect ann.get("{game}/truth").status() == 403
-    expect ida.get("{game}/truth").int_at("passes.0.miss_m") == 800
-    expect ann.get("{game}/report").int_at("passes.size") == 0
-
-    skip(ida, game, 144)
-    report = ann.get("{game}/report?satellite=a&after_hour=48")
-    expect report.int_at("passes.size") == 1 and report.int_at("passes.0.miss_m") == 2720
-    expect report.int_at("standings.0.fuel_remaining") == 8
-      and report.int_at("standings.0.score") == 8
-    expect bo.get("{game}/report").json_at("standings.0")
-      == `{"satellite":"a","operator":"class-ann","collisions":0}`
-  })
-}
-
-// "a" is 3,000 m ahead at hour 48, until Ann's burn slides it back by just that much.
-test "a satellite flies as it was placed, and a dodge that goes wrong is warned of and scored" {
-  with_server(() => {
-    (ida, ann) = (sign_up("ida"), sign_up("ann"))
-    game = create_game(ida)
-    for body in [
-      `{"name":"a","operator":"ann","track":"polar","mark":0,"offset_m":2520,"drift_m_per_hour":10,"fuel":17}`,
-      `{"name":"b","track":"low","mark":0}`,
-    ] {
-      expect ida.post("{game}/satellites", body).status() == 201
-    }
-
-    _ = ida.post("{game}/start", "")
-    expect ann.get("{game}/warnings").int_at("warnings.size") == 0
-    previewed = ann.get("{game}/satellites/a/preview?hour=28&direction=behind&fuel=15")
-    dodge = `{"hour":28,"direction":"behind","fuel":15,"shared":true}`
-    expect ann.post("{game}/satellites/a/burns", dodge).status() == 201
-
-    warned = ann.get("{game}/report")
-    expect warned.text_at("new_threats.0.status") == "new_threat"
-    expect warned.json_at("new_threats") == previewed.json_at("warnings")
-
-    skip(ida, game, 48)
-    report = ann.get("{game}/report")
-    expect report.json_at("passes")
-      == `[{"hour":48,"crossing":"north","satellites":["a","b"],"slid_m":[-3000,0],"miss_m":0,`
-        + `"outcome":"collision","miss_without_burns_m":3000,"created_by_dodge":true,`
-        + `"alone_miss_m":[0,3000],"verdict":"made_worse"}]`
-    expect report.json_at("standings")
-      == `[{"satellite":"a","operator":"ann","collisions":1,"fuel_remaining":2,"score":-18}]`
-  })
-}
-
 // Ann proposes that they dodge apart before the pass at hour 48. Returns the proposal's path.
 fn propose(ann: TestClient, game: Str) -> Text {
   reply = ann.post(
@@ -157,52 +83,6 @@ fn propose(ann: TestClient, game: Str) -> Text {
       """,
   )
   "{game}/proposals/{reply.text_at("id")}"
-}
-
-type Outage = server_down | disk_full
-
-// Lets that much time pass while the clock's job can't save anything.
-fn hold_up_clock(outage: Outage, time: Duration) {
-  match outage {
-    :server_down => {
-      kill()
-      wait(time)
-      start([])
-    }
-    :disk_full => {
-      set_disk_fault(:full)
-      wait(time)
-      set_disk_fault(:ok)
-    }
-  }
-}
-
-type LateMove = burn | cancel | accept | propose | skip
-
-test "a move that comes straight after an outage can't reach back into it" {
-  with_server(() => {
-    Duel { game, ida, ann, bo } = start_duel()
-    planned = burn(ann, game, "a", 30, 1).text_at("id")
-    proposal = propose(ann, game)
-    hold_up_clock(each(Outage.all), 50h + 30m)
-
-    late_ask =
-      `{"from":"b","to":"a","pass_hour":144,"ask":{"hour":50,"direction":"ahead","fuel":1}}`
-    (reply, code) = match each(LateMove.all) {
-      :burn => (burn(bo, game, "b", 50, 1), "hour_has_come")
-      :cancel => (ann.delete("{game}/satellites/a/burns/{planned}"), "already_fired")
-      :accept => (bo.post("{proposal}/accept", ""), "proposal_closed")
-      :propose => (bo.post("{game}/proposals", late_ask), "hour_has_come")
-      :skip => (ida.post("{game}/skip", `{"to_hour":40}`), "hour_has_come")
-    }
-
-    expect reply.status() == 409 and reply.text_at("error") == code
-    expect burn(bo, game, "b", 51, 1).status() == 201
-
-    wait(2m)
-    report = ann.get("{game}/report")
-    expect report.int_at("hour") == 50 and report.int_at("passes.0.miss_m") == 180
-  })
 }
 
 // The week of examples/week.sh, just started. Ann, Bob and Cyd operate aster, birch and cedar.
@@ -253,27 +133,6 @@ fn Week.schedule(
 ) -> Text {
   path = "{@game}/satellites/{satellite}/burns"
   "{path}/{player.post(path, burn.put("shared", shared).finish()).text_at("id")}"
-}
-
-fn has_field(reply: Reply, name: Str) -> Bool { reply.body.contains("\"{name}\":") }
-
-// The miss, the misses had each burned alone, and the verdict.
-fn summary_at(reply: Reply, path: Str) -> Text {
-  "{reply.int_at("{path}.miss_m")} {reply.json_at("{path}.alone_miss_m")} {reply.text_at("{path}.verdict")}"
-}
-
-// The position of a pass in a list of warnings or results.
-fn find_pass(reply: Reply, list: Str, hour: Int) -> Int {
-  for at in 0..reply.int_at("{list}.size") {
-    if reply.int_at("{list}.{at}.hour") == hour { return at }
-  }
-
-  panic("the pass is listed")
-}
-
-// One field of each item in a list, as JSON.
-fn column(reply: Reply, list: Str, field: Str) -> Text {
-  List.filled_by(reply.int_at("{list}.size"), at => reply.json_at("{list}.{at}.{field}")).join(" ")
 }
 
 const forecast_fields = ["status", "predicted_miss_m", "uncertainty_m", "collision_percent"]
@@ -472,18 +331,6 @@ test "when two cancels race for the last drop, one burn is dropped and the other
   })
 }
 
-test "a move that comes straight after an outage is in none of that outage's forecasts" {
-  with_server(() => {
-    week = start_example_week()
-    hold_up_clock(each(Outage.all), 12h + 30m)
-    _ = week.schedule(week.ann, "aster", burn_body(20, "behind", 3), shared: true)
-    story = week.story(week.bob)
-    expect column(story, "forecasts", "shared_slide_m") == "[0,0] [0,0] [0,0]"
-    expect story.json_at("now.shared_slide_m") == "[-300,0]"
-      and story.int_at("burns.0.shared_hour") == 12
-  })
-}
-
 test "when a burn races a skip, the forecast has it only if it was shared before the sweep" {
   with_server(() => {
     week = start_example_week()
@@ -605,26 +452,6 @@ test "a burn that's shared late shows when, and only its own side sees when it w
     expect column(rivals, "forecasts", "shared_slide_m") == "[0,0] [0,0] [0,0] [-560,0]"
     expect column(rivals, "burns", "shared_hour") == "13" and not has_field(rivals, "planned_hour")
     expect own.int_at("burns.0.shared_hour") == 13 and own.int_at("burns.0.planned_hour") == 0
-  })
-}
-
-test "a dodge that helps one pass can make no difference to the next" {
-  with_server(() => {
-    week = start_example_week()
-    week.agree_to_dodge(2, 1)
-    week.skip(114)
-    report = week.cyd.get("{week.game}/report")
-    expect [30, 114].map(hour => summary_at(report, "passes.{find_pass(report, "passes", hour)}"))
-      == ["660 [380,380] helped", "1500 [380,380] no_difference"]
-  })
-}
-
-test "one side's burn can make a pass worse" {
-  with_server(() => {
-    week = start_example_week()
-    _ = week.schedule(week.ann, "aster", burn_body(44, "behind", 1), shared: false)
-    week.skip(114)
-    expect summary_at(week.story(week.bob, "114/aster/birch"), "result") == "40 [40,740] made_worse"
   })
 }
 

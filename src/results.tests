@@ -1,5 +1,10 @@
+import server/scenarios
 import ./burns { Direction }
-import ./samples { duel, empty_game, plan, satellite, skip_to }
+import ./main { with_server }
+import ./samples { burn, duel, empty_game, plan, satellite, skip_to }
+import ./scenes {
+  agree_to_dodge, create_game, find_pass, sign_up, start_duel, start_example_week, summary_at,
+}
 
 expect [199, 200, 499, 500].map(miss_m => outcome_of(miss_m))
   == [:collision, :close, :close, :clear]
@@ -79,4 +84,71 @@ test "burns that add up to no slide count as coasting" {
   game.schedule("ann", "a", plan(8, :ahead, 1))
   game.schedule("ann", "a", plan(28, :behind, 2))
   expect answer_key(game, "ida").map(it => it.verdict) == [:coasted, :helped]
+}
+
+test "a player returns to the true miss distances and their fuel" with scenarios {
+  with_server(() => {
+    (ida, ann, bo) = start_duel()
+    _ = ann.schedule("a", burn(8, :ahead, 2), shared: false)
+    expect ann.get("truth").status() == 403
+    expect ida.get("truth").int_at("passes.0.miss_m") == 800
+    expect ann.get("report").int_at("passes.size") == 0
+
+    ida.skip(144)
+    report = ann.get("report?satellite=a&after_hour=48")
+    expect report.int_at("passes.size") == 1 and report.int_at("passes.0.miss_m") == 2720
+    expect report.int_at("standings.0.fuel_remaining") == 8
+      and report.int_at("standings.0.score") == 8
+    expect bo.get("report").json_at("standings.0")
+      == `{"satellite":"a","operator":"class-ann","collisions":0}`
+  })
+}
+
+// "a" is 3,000 m ahead at hour 48, until Ann's burn slides it back by just that much.
+test "a satellite flies as it was placed, and a dodge that goes wrong is warned of and scored"
+    with scenarios {
+  with_server(() => {
+    ida = create_game(sign_up("ida"))
+    ann = ida.seat_for(sign_up("ann"))
+    expect ida.place("a", "ann", "polar", offset_m: 2520, drift: 10, fuel: 17).status() == 201
+    expect ida.place("b", none, "low").status() == 201
+
+    _ = ida.start()
+    expect ann.get("warnings").int_at("warnings.size") == 0
+    previewed = ann.preview("a", burn(28, :behind, 15))
+    expect ann.schedule("a", burn(28, :behind, 15), shared: true).status() == 201
+
+    warned = ann.get("report")
+    expect warned.text_at("new_threats.0.status") == "new_threat"
+    expect warned.json_at("new_threats") == previewed.json_at("warnings")
+
+    ida.skip(48)
+    report = ann.get("report")
+    expect report.json_at("passes")
+      == `[{"hour":48,"crossing":"north","satellites":["a","b"],"slid_m":[-3000,0],"miss_m":0,`
+        + `"outcome":"collision","miss_without_burns_m":3000,"created_by_dodge":true,`
+        + `"alone_miss_m":[0,3000],"verdict":"made_worse"}]`
+    expect report.json_at("standings")
+      == `[{"satellite":"a","operator":"ann","collisions":1,"fuel_remaining":2,"score":-18}]`
+  })
+}
+
+test "a dodge that helps one pass can make no difference to the next" with scenarios {
+  with_server(() => {
+    (ida, ann, bob, cyd) = start_example_week()
+    agree_to_dodge(ida, ann, bob, hour: 2, fuel: 1)
+    ida.skip(114)
+    report = cyd.get("report")
+    expect [30, 114].map(hour => summary_at(report, "passes.{find_pass(report, "passes", hour)}"))
+      == ["660 [380,380] helped", "1500 [380,380] no_difference"]
+  })
+}
+
+test "one side's burn can make a pass worse" with scenarios {
+  with_server(() => {
+    (ida, ann, bob, _) = start_example_week()
+    expect ann.schedule("aster", burn(44, :behind, 1), shared: false).status() == 201
+    ida.skip(114)
+    expect summary_at(bob.story("114/aster/birch"), "result") == "40 [40,740] made_worse"
+  })
 }

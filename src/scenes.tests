@@ -1,11 +1,12 @@
 // What the scenes share. A scene is a test that runs the real server on a simulated network, disk
 // and clock. Each is in the .tests file of its subject, and makes its moves through a `Seat`.
 import json
-import server/scenarios { Reply, TestClient, anonymous, as_user }
-import ./burns { Burn }
+import server/scenarios { Reply, TestClient, anonymous, as_user, kill, set_disk_fault, start, wait }
+import ./burns { Burn, Units }
 import ./example { example_satellites, example_tracks }
 import ./proposals { Terms }
 import ./samples { burn }
+import ./units { Hour }
 
 pub fn sign_up(name: Str) -> TestClient {
   as_user(name).with_login(anonymous().post("/join", "name={name}&password={name}+password", :form))
@@ -146,4 +147,56 @@ pub type Answer = accept | decline | withdraw
 
 pub fn Seat.answer(self, proposal_id: Str, answer: Answer) -> Reply {
   @client.post("{@game}/proposals/{proposal_id}/{answer}", "")
+}
+
+// Steps that several subjects take.
+
+// In the example week, Ann proposes that aster burn behind and birch ahead, and Bob accepts at hour
+// 1.
+pub fn agree_to_dodge(ida: Seat, ann: Seat, bob: Seat, hour: Hour, fuel: Units) {
+  (offer, ask) = (burn(hour, :behind, fuel), burn(hour, :ahead, fuel))
+  id = ann.propose(Terms { from: "aster", to: "birch", pass_hour: 30, offer, ask }).text_at("id")
+  ida.skip(1)
+  expect bob.answer(id, :accept).status() == 204
+}
+
+pub type Outage = server_down | disk_full
+
+// Lets that much time pass while the clock's job can't save anything.
+pub fn hold_up_clock(outage: Outage, time: Duration) {
+  match outage {
+    :server_down => {
+      kill()
+      wait(time)
+      start([])
+    }
+    :disk_full => {
+      set_disk_fault(:full)
+      wait(time)
+      set_disk_fault(:ok)
+    }
+  }
+}
+
+// Reading replies.
+
+pub fn has_field(reply: Reply, name: Str) -> Bool { reply.body.contains("\"{name}\":") }
+
+// One field of each item in a list, as JSON.
+pub fn column(reply: Reply, list: Str, field: Str) -> Text {
+  List.filled_by(reply.int_at("{list}.size"), at => reply.json_at("{list}.{at}.{field}")).join(" ")
+}
+
+// The position of a pass in a list of warnings or results.
+pub fn find_pass(reply: Reply, list: Str, hour: Int) -> Int {
+  for at in 0..reply.int_at("{list}.size") {
+    if reply.int_at("{list}.{at}.hour") == hour { return at }
+  }
+
+  panic("the pass is listed")
+}
+
+// A result's miss, its misses had each burned alone, and its verdict.
+pub fn summary_at(reply: Reply, path: Str) -> Text {
+  "{reply.int_at("{path}.miss_m")} {reply.json_at("{path}.alone_miss_m")} {reply.text_at("{path}.verdict")}"
 }

@@ -1,0 +1,73 @@
+// Scenes in which time passes, with and without an outage.
+import server/scenarios { day, kill, start, wait }
+import ./example { first_pass }
+import ./main { with_server }
+import ./proposals { Terms }
+import ./samples { burn }
+import ./scenes {
+  Outage, column, create_game, dodge_apart, hold_up_clock, sign_up, start_duel, start_example_week,
+}
+
+with scenarios
+
+test "the week runs by itself, and catches up after the server has been down" {
+  with_server(() => {
+    ida = create_game(sign_up("ida"))
+    wait(2h)
+    expect ida.start().int_at("hour") == 0
+    wait(150m)
+    expect ida.view().int_at("hour") == 2
+
+    kill()
+    wait(day)
+    start([])
+    wait(1m)
+    expect ida.view().int_at("hour") == 26
+
+    ida.skip(167)
+    wait(59m)
+    expect ida.view().text_at("stage") == "running"
+    wait(2m)
+    expect ida.view().text_at("stage") == "over"
+  })
+}
+
+type LateMove = burn | cancel | accept | propose | skip
+
+test "a move that comes straight after an outage can't reach back into it" {
+  with_server(() => {
+    (ida, ann, bo) = start_duel()
+    planned = ann.schedule("a", burn(30, :ahead, 1), shared: false).text_at("id")
+    proposal = ann.propose(dodge_apart()).text_at("id")
+    hold_up_clock(each(Outage.all), 50h + 30m)
+
+    late = burn(50, :ahead, 1)
+    late_ask = Terms { from: "b", to: "a", pass_hour: 144, offer: none, ask: late }
+    (reply, code) = match each(LateMove.all) {
+      :burn => (bo.schedule("b", late, shared: false), "hour_has_come")
+      :cancel => (ann.cancel("a", planned), "already_fired")
+      :accept => (bo.answer(proposal, :accept), "proposal_closed")
+      :propose => (bo.propose(late_ask), "hour_has_come")
+      :skip => (ida.try_skip(40), "hour_has_come")
+    }
+
+    expect reply.status() == 409 and reply.text_at("error") == code
+    expect bo.schedule("b", burn(51, :ahead, 1), shared: false).status() == 201
+
+    wait(2m)
+    report = ann.get("report")
+    expect report.int_at("hour") == 50 and report.int_at("passes.0.miss_m") == 180
+  })
+}
+
+test "a move that comes straight after an outage is in none of that outage's forecasts" {
+  with_server(() => {
+    (_, ann, bob, _) = start_example_week()
+    hold_up_clock(each(Outage.all), 12h + 30m)
+    expect ann.schedule("aster", burn(20, :behind, 3), shared: true).status() == 201
+    story = bob.story(first_pass)
+    expect column(story, "forecasts", "shared_slide_m") == "[0,0] [0,0] [0,0]"
+    expect story.json_at("now.shared_slide_m") == "[-300,0]"
+      and story.int_at("burns.0.shared_hour") == 12
+  })
+}
