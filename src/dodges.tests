@@ -1,9 +1,12 @@
 import random
+import server/scenarios
 import ./burns { Plan }
-import ./example { example_draft, example_week }
+import ./example { example_draft, example_week, first_pass }
+import ./main { with_server }
 import ./proposals { Terms }
 import ./refusal { Refusal }
-import ./samples { plan, skip_to }
+import ./samples { burn, plan, skip_to }
+import ./scenes { column, find_pass, start_example_week }
 import ./stories { Story }
 
 fn story_for(game: Game, user: Str) -> Story { stories.story(game, user, 30, "aster", "birch") }
@@ -240,3 +243,38 @@ test "someone who operates both sides gets dodges that count the private burns o
 
 // A dead heat, two hours before the pass, on a sweep that's five hours old.
 expect least_burns(Forecast { gap_m: 0, uncertainty_m: 50 + 16 * 7 }, 30, 31).0.fuel == 37
+
+// Whatever the noise, the first fixes leave a chance of a collision, which 1 to 3 units remove.
+test "a dodge can be previewed and scheduled as it's sent, unless it's flagged" with scenarios {
+  with_server(() => {
+    (ida, ann, bob, cyd) = start_example_week()
+    story = cyd.story(first_pass)
+    direction = Direction.from_name(story.text_at("dodges.0.direction")) else panic("it has one")
+    fuel = story.int_at("dodges.0.fuel")
+    expect column(story, "dodges", "satellite") == `"aster" "birch"`
+    unflagged =
+      "\{\"satellite\":\"aster\",\"hour\":1,\"direction\":\"{direction}\",\"fuel\":{fuel}}"
+    expect story.json_at("dodges.0") == unflagged
+
+    dodge = burn(1, direction, fuel)
+    previewed = cyd.preview("aster", dodge)
+    expect previewed.int_at("warnings.{find_pass(previewed, "warnings", 30)}.collision_percent")
+      == 0
+
+    // Ann secretly leaves herself a unit too few.
+    expect ann.schedule("aster", burn(100, :ahead, 7 - fuel), shared: false).status() == 201
+    last_unit = ann.schedule("aster", burn(100, :ahead, 1), shared: false).text_at("id")
+    flagged = unflagged.replace("}", `,"lacks_fuel":true}`)
+    for reader in [ann, ida] {
+      expect reader.story(first_pass).json_at("dodges.0") == flagged
+    }
+
+    for rival in [bob, cyd] { expect rival.story(first_pass).body == story.body }
+
+    expect ann.schedule("aster", dodge, shared: true).text_at("error") == "not_enough_fuel"
+    expect ann.cancel("aster", last_unit).status() == 204
+    expect ann.story(first_pass).json_at("dodges.0") == unflagged
+    expect ann.schedule("aster", dodge, shared: true).status() == 201
+    expect cyd.story(first_pass).json_at("dodges") == "[]"
+  })
+}

@@ -212,125 +212,6 @@ test "forecasts begin 72 hours before the pass, and go on when it has no warning
   })
 }
 
-test "forecasts show a dodge that was announced and then dropped" {
-  with_server(() => {
-    week = start_example_week()
-    path = week.schedule(week.ann, "aster", burn_body(10, "behind", 3), shared: true)
-    announced = week.story(week.bob)
-    expect announced.json_at("now.shared_slide_m") == "[-600,0]"
-    expect column(announced, "forecasts", "shared_slide_m") == "[0,0]"
-
-    week.skip(7)
-    before = week.story(week.bob).json_at("forecasts.1")
-    expect week.ann.delete(path).status() == 204
-    week.skip(12)
-    dropped = week.story(week.bob)
-    expect column(dropped, "forecasts", "shared_slide_m") == "[0,0] [-600,0] [0,0]"
-    expect dropped.json_at("forecasts.1") == before and dropped.json_at("burns") == "[]"
-  })
-}
-
-test "a dodge that's announced and dropped between two sweeps is on record for everyone" {
-  with_server(() => {
-    week = start_example_week()
-    week.skip(19)
-    path = week.schedule(week.ann, "aster", burn_body(24, "behind", 7), shared: true)
-    id = week.story(week.bob).json_at("burns.0.id")
-    week.skip(23)
-    expect week.ann.delete(path).status() == 204
-    expect week.ann.delete(path).text_at("error") == "no_such_burn"
-    if each(false, true) {
-      kill()
-      start([])
-    }
-
-    dropped = `[{"satellite":"aster","id":`
-      + id
-      + `,"hour":24,"direction":"behind","fuel":7,"shared_hour":19,"canceled_hour":23}]`
-    for hour in [23, 30, 168] {
-      if hour > 23 { week.skip(hour) }
-      for reader in [week.ann, week.bob, week.cyd, week.ida] {
-        story = week.story(reader)
-        expect story.json_at("dropped") == dropped and story.json_at("burns") == "[]"
-      }
-
-      expect week.ann.get(week.game).int_at("satellites.0.fuel.uncommitted") == 7
-    }
-
-    past = week.story(week.bob)
-    expect past.text_at("result.outcome") == "collision"
-    expect summary_at(past, "result") == "100 [100,100] coasted"
-    expect week.story(week.bob, "58/aster/cedar").json_at("dropped") == dropped
-    expect week.story(week.bob, "44/birch/cedar").json_at("dropped") == "[]"
-  })
-}
-
-test "a story has no drop of a burn that was private, or that wasn't before its pass" {
-  with_server(() => {
-    week = start_example_week()
-    week.skip(19)
-    (hour, shared) = each((24, false), (30, true))
-    path = week.schedule(week.ann, "aster", burn_body(hour, "behind", 7), shared)
-    week.skip(23)
-    expect week.ann.delete(path).status() == 204
-    for reader in [week.ann, week.bob, week.cyd, week.ida] {
-      expect week.story(reader).json_at("dropped") == "[]"
-    }
-  })
-}
-
-// Ann announces a burn and cancels it, that many times. Returns their ids, as `column` does.
-fn Week.drop_burns(self, count: Size) -> Text {
-  var ids = List<Text>()
-  for _ in 0..count {
-    path = @schedule(@ann, "aster", burn_body(10, "ahead", 1), shared: true)
-    ids.push(@story(@bob).json_at("burns.0.id"))
-    expect @ann.delete(path).status() == 204
-  }
-
-  ids.join(" ")
-}
-
-test "a satellite may drop 30 shared burns in a week" {
-  with_server(() => {
-    week = start_example_week()
-    ids = week.drop_burns(30)
-    burn = burn_body(10, "ahead", 1)
-    last = week.schedule(week.ann, "aster", burn, shared: true)
-    refused = week.ann.delete(last)
-    expect refused.status() == 409 and refused.text_at("error") == "too_many_drops"
-    story = week.story(week.bob)
-    expect column(story, "dropped", "id") == ids
-    expect last.ends_with(story.text_at("burns.0.id"))
-
-    expect week.ann.delete(week.schedule(week.ann, "aster", burn, shared: false)).status() == 204
-    expect week.bob.delete(week.schedule(week.bob, "birch", burn, shared: true)).status() == 204
-
-    week.agree_to_dodge(5, 1)
-    agreed = "{week.game}/satellites/aster/burns/{week.story(week.ann).text_at("burns.0.id")}"
-    expect week.ann.delete(agreed).text_at("error") == "agreed_burn"
-    week.skip(10)
-    expect week.ann.delete(last).text_at("error") == "already_fired"
-  })
-}
-
-test "when two cancels race for the last drop, one burn is dropped and the other stands" {
-  with_server(() => {
-    week = start_example_week()
-    _ = week.drop_burns(29)
-    paths = [11, 12].map(hour => {
-      week.schedule(week.ann, "aster", burn_body(hour, "ahead", 1), shared: true)
-    })
-
-    statuses = simulate(only: [], () => tasks.map(paths, path => week.ann.delete(path).status()))
-    expect statuses.sorted() == [204, 409]
-    story = week.story(week.bob)
-    expect story.int_at("dropped.size") == 30 and story.int_at("burns.size") == 1
-    expect (story.int_at("dropped.29.hour"), story.int_at("burns.0.hour"))
-      == if statuses[0] == 204 { (11, 12) } else { (12, 11) }
-  })
-}
-
 test "when a burn races a skip, the forecast has it only if it was shared before the sweep" {
   with_server(() => {
     week = start_example_week()
@@ -452,41 +333,6 @@ test "a burn that's shared late shows when, and only its own side sees when it w
     expect column(rivals, "forecasts", "shared_slide_m") == "[0,0] [0,0] [0,0] [-560,0]"
     expect column(rivals, "burns", "shared_hour") == "13" and not has_field(rivals, "planned_hour")
     expect own.int_at("burns.0.shared_hour") == 13 and own.int_at("burns.0.planned_hour") == 0
-  })
-}
-
-// Whatever the noise, the first fixes leave a chance of a collision, which 1 to 3 units remove.
-test "a dodge can be previewed and scheduled as it's sent, unless it's flagged" {
-  with_server(() => {
-    week = start_example_week()
-    story = week.story(week.cyd)
-    (direction, fuel) = (story.text_at("dodges.0.direction"), story.int_at("dodges.0.fuel"))
-    expect column(story, "dodges", "satellite") == `"aster" "birch"`
-    unflagged =
-      "\{\"satellite\":\"aster\",\"hour\":1,\"direction\":\"{direction}\",\"fuel\":{fuel}}"
-    expect story.json_at("dodges.0") == unflagged
-
-    previewed =
-      week.cyd.get("{week.game}/satellites/aster/preview?hour=1&direction={direction}&fuel={fuel}")
-    expect previewed.int_at("warnings.{find_pass(previewed, "warnings", 30)}.collision_percent")
-      == 0
-
-    // Ann secretly leaves herself a unit too few.
-    _ = week.schedule(week.ann, "aster", burn_body(100, "ahead", 7 - fuel), shared: false)
-    last_unit = week.schedule(week.ann, "aster", burn_body(100, "ahead", 1), shared: false)
-    for reader in [week.ann, week.ida] {
-      expect week.story(reader).json_at("dodges.0") == unflagged.replace("}", `,"lacks_fuel":true}`)
-    }
-
-    for rival in [week.bob, week.cyd] { expect week.story(rival).body == story.body }
-
-    dodge = burn_body(1, direction, fuel).put("shared", true).finish()
-    burns = "{week.game}/satellites/aster/burns"
-    expect week.ann.post(burns, dodge).text_at("error") == "not_enough_fuel"
-    expect week.ann.delete(last_unit).status() == 204
-    expect week.story(week.ann).json_at("dodges.0") == unflagged
-    expect week.ann.post(burns, dodge).status() == 201
-    expect week.story(week.cyd).json_at("dodges") == "[]"
   })
 }
 

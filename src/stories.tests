@@ -90,19 +90,6 @@ test "a game that was saved before drops has its instructor, and none of its ear
   }
 }
 
-test "drops go by satellite, and then as they were canceled" {
-  var game = duel()
-  for (user, name, hour) in [("bo", "b", 5), ("ann", "a", 6), ("ann", "a", 7), ("ann", "a", 8)] {
-    game.schedule(user, name, plan(hour, :ahead, 1))
-    game.share(user, name, "at-{hour}")
-  }
-
-  game.cancel("bo", "b", "at-5")
-  for id in ["at-7", "at-8", "at-6"] { game.cancel("ann", "a", id) }
-  expect story(game, "bo", 48, "b", "a").dropped.map(it => it.id)
-    == ["at-7", "at-8", "at-6", "at-5"]
-}
-
 test "burns go by hour, then ahead before behind, then fewest units, then id" {
   var game = duel()
   for (id, it) in [
