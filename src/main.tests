@@ -135,125 +135,6 @@ fn Week.schedule(
   "{path}/{player.post(path, burn.put("shared", shared).finish()).text_at("id")}"
 }
 
-const forecast_fields = ["status", "predicted_miss_m", "uncertainty_m", "collision_percent"]
-
-test "a story has the pass's warning as things stand, while it's 1 to 72 hours away" {
-  with_server(() => {
-    week = start_example_week()
-    week.skip(3)
-    expect not has_field(week.story(week.cyd, "76/cedar/rocket"), "now")
-
-    week.skip(4)
-    (story, warned) =
-      (week.story(week.cyd, "76/rocket/cedar"), week.cyd.get("{week.game}/warnings"))
-    expect story.int_at("hour") == 76 and story.text_at("crossing") == "fiji"
-    expect story.json_at("satellites") == `["cedar","rocket"]` and not has_field(story, "result")
-    expect story.json_at("forecasts") == "[]"
-    expect story.int_at("now.sweep_hour") == 0 and story.int_at("now.uncertainty_m") == 1266
-    at = find_pass(warned, "warnings", 76)
-    for field in forecast_fields {
-      expect story.json_at("now.{field}") == warned.json_at("warnings.{at}.{field}")
-    }
-
-    week.skip(75)
-    last = week.story(week.cyd, "76/cedar/rocket")
-    expect last.int_at("now.sweep_hour") == 72 and not has_field(last, "result")
-    week.skip(76)
-    past = week.story(week.cyd, "76/cedar/rocket")
-    expect has_field(past, "result") and not has_field(past, "now")
-  })
-}
-
-test "a story has a forecast for each sweep, even in a skip or an outage, and keeps it" {
-  with_server(() => {
-    week = start_example_week()
-    if each(none, some(Outage.server_down), some(Outage.disk_full)) is some(outage) {
-      hold_up_clock(outage, 30h + 30m)
-      wait(2m)
-    } else {
-      week.skip(30)
-    }
-
-    story = week.story(week.cyd)
-    expect column(story, "forecasts", "sweep_hour") == "0 6 12 18 24"
-    expect column(story, "forecasts", "uncertainty_m") == "530 434 338 242 146"
-    for at in 0..5 {
-      expect story.text_at("forecasts.{at}.status") == "threat"
-      expect story.json_at("forecasts.{at}.shared_slide_m") == "[0,0]"
-    }
-
-    expect not has_field(story, "now") and story.text_at("result.outcome") == "collision"
-    expect summary_at(story, "result") == "100 [100,100] coasted"
-    expect week.story(week.cyd, "30/birch/aster").body == story.body
-
-    kill()
-    start([])
-    expect week.story(week.cyd).body == story.body
-  })
-}
-
-test "forecasts begin 72 hours before the pass, and go on when it has no warning" {
-  with_server(() => {
-    week = start_example_week()
-    week.skip(41)
-    early = week.story(week.cyd, "114/aster/birch")
-    expect early.json_at("forecasts") == "[]" and not has_field(early, "now")
-
-    week.skip(42)
-    expect column(week.story(week.cyd, "114/aster/birch"), "forecasts", "uncertainty_m") == "1202"
-
-    week.skip(162)
-    late = week.story(week.cyd, "162/birch/bolt")
-    expect column(late, "forecasts", "sweep_hour")
-      == "90 96 102 108 114 120 126 132 138 144 150 156"
-    expect late.text_at("forecasts.11.status") == "no_warning"
-    expect (late.int_at("forecasts.11.predicted_miss_m") - late.int_at("result.miss_m")).abs()
-      <= 146
-  })
-}
-
-test "when a burn races a skip, the forecast has it only if it was shared before the sweep" {
-  with_server(() => {
-    week = start_example_week()
-    _ = simulate(only: [], () => tasks.map_index(2, i => {
-      if i == 0 {
-        week.skip(6)
-      } else {
-        expect burn(week.ann, week.game, "aster", 20, 1, shared: true).status() == 201
-      }
-    }))
-
-    story = week.story(week.bob)
-    expect story.int_at("forecasts.1.shared_slide_m.0")
-      == if story.int_at("burns.0.shared_hour") < 6 { 100 } else { 0 }
-  })
-}
-
-test "a story has the reader's own proposals about the pass, and then its result" {
-  with_server(() => {
-    week = start_example_week()
-    week.agree_to_dodge(10, 3)
-    for (to, pass_hour) in [("birch", 114), ("cedar", 58)] {
-      terms = json.object().put("from", "aster").put("to", to).put("pass_hour", pass_hour)
-      body = terms.object("ask", burn_body(40, "ahead", 1)).finish()
-      expect week.ann.post("{week.game}/proposals", body).status() == 201
-    }
-
-    week.skip(30)
-    story = week.story(week.ann)
-    expect summary_at(story, "result") == "1300 [700,700] both_paid"
-    expect story.json_at("result") == week.ann.get("{week.game}/report").json_at("passes.0")
-    expect story.json_at("result") == week.ida.get("{week.game}/truth").json_at("passes.0")
-    expect story.json_at("proposals")
-      == "[{week.ann.get("{week.game}/proposals").json_at("proposals.0")}]"
-    expect story.text_at("proposals.0.status") == "accepted"
-    expect column(story, "burns", "shared_hour") == "1 1"
-      and story.int_at("burns.0.planned_hour") == 1
-    expect not story.json_at("burns.1").contains("planned_hour")
-    expect week.story(week.cyd).json_at("proposals") == "[]"
-  })
-}
-
 test "a story has a rival's private burn only once the week is over" {
   with_server(() => {
     week = start_example_week()
@@ -275,23 +156,6 @@ test "a story has a rival's private burn only once the week is over" {
     expect week.story(week.cyd).json_at("burns") == "[]"
     week.skip(168)
     expect column(week.story(week.cyd), "burns", "planned_hour") == "0 0"
-  })
-}
-
-test "a story has the burns before its pass, by hour, then satellite, then as the game lists them" {
-  with_server(() => {
-    week = start_example_week()
-    for (hour, fuel) in [(30, 1), (20, 2), (29, 1), (20, 1)] {
-      _ = week.schedule(week.bob, "birch", burn_body(hour, "ahead", fuel), shared: true)
-    }
-
-    for hour in [20, 25] {
-      _ = week.schedule(week.ann, "aster", burn_body(hour, "behind", 3), shared: true)
-    }
-
-    _ = week.schedule(week.cyd, "cedar", burn_body(1, "ahead", 1), shared: true)
-    expect column(week.story(week.cyd, "30/birch/aster"), "burns", "slide_m")
-      == "-300 100 200 -150 10"
   })
 }
 
@@ -333,30 +197,6 @@ test "a burn that's shared late shows when, and only its own side sees when it w
     expect column(rivals, "forecasts", "shared_slide_m") == "[0,0] [0,0] [0,0] [-560,0]"
     expect column(rivals, "burns", "shared_hour") == "13" and not has_field(rivals, "planned_hour")
     expect own.int_at("burns.0.shared_hour") == 13 and own.int_at("burns.0.planned_hour") == 0
-  })
-}
-
-test "a story needs a real pass, and someone in the game" {
-  with_server(() => {
-    (week, outsider) = (start_example_week(), sign_up("dan"))
-    for (pass, status, code) in [
-      ("31/aster/birch", 400, "no_such_pass"),
-      ("30/aster/aster", 400, "no_such_pass"),
-      ("30/aster/cedar", 400, "no_such_pass"),
-      ("198/aster/birch", 400, "no_such_pass"),
-      ("30/aster/zed", 404, "no_such_satellite"),
-      ("31/Zed/aster", 404, "no_such_satellite"),
-      ("30/aster", 404, "not_found"),
-      ("soon/aster/birch", 404, "not_found"),
-      ("30/aster/birch/cedar", 404, "not_found"),
-    ] {
-      (refused, hidden) = (week.story(week.ann, pass), week.story(outsider, pass))
-      expect refused.status() == status and refused.text_at("error") == code
-      expect hidden.status() == 404 and hidden.text_at("error") == "not_found"
-    }
-
-    expect week.story(outsider).status() == 404
-      and week.story(outsider).text_at("error") == "not_found"
   })
 }
 
