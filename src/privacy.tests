@@ -4,9 +4,10 @@ import json
 import server/scenarios { anonymous }
 import server/two_worlds
 import ./burns { Burn, Direction }
+import ./example { first_pass }
 import ./main { with_server }
 import ./samples { burn, empty_game, satellite, skip_to }
-import ./scenes { dodge_apart, start_duel }
+import ./scenes { column, dodge_apart, has_field, start_duel, start_example_week, summary_at }
 
 type Delay = Int where 0 <= it <= 4
 type Small = Int where 1 <= it <= 3
@@ -81,6 +82,72 @@ test "a rival sees a burn once it's shared, and the fuel once the week is over" 
     ida.skip(168)
     expect bo.view().int_at("satellites.0.burns.size") == 2
     expect bo.view().int_at("satellites.0.fuel.remaining") == 5
+  })
+}
+
+test "a story has a rival's private burn only once the week is over" with scenarios {
+  with_server(() => {
+    (ida, ann, bob, cyd) = start_example_week()
+    expect bob.schedule("birch", burn(10, :ahead, 4), shared: false).status() == 201
+    expect ann.schedule("aster", burn(10, :ahead, 4), shared: false).status() == 201
+    ida.skip(30)
+    told = ann.story(first_pass)
+    expect summary_at(told, "result") == "100 [700,900] clashed"
+    expect told.text_at("result.outcome") == "collision"
+    id = ann.view().json_at("satellites.0.burns.0.id")
+    expect told.json_at("burns")
+      == `[{"id":`
+        + id
+        + `,"hour":10,"direction":"ahead","fuel":4,"sharing":"private","has_fired":true,`
+        + `"satellite":"aster","slide_m":800,"planned_hour":0}]`
+    expect column(ida.story(first_pass), "burns", "satellite") == `"aster" "birch"`
+
+    ida.skip(167)
+    expect cyd.story(first_pass).json_at("burns") == "[]"
+    ida.skip(168)
+    expect column(cyd.story(first_pass), "burns", "planned_hour") == "0 0"
+  })
+}
+
+test "the order of a satellite's burns doesn't show when they were planned" with scenarios {
+  with_server(() => {
+    (ida, ann, bob, _) = start_example_week()
+    (x_hour, expected) = each((25, `"ahead" "behind"`), (24, `"behind" "ahead"`))
+    plan_x = each(0, 20)
+    var x = ""
+    for hour in [0, 1, 20] {
+      if hour > 0 { ida.skip(hour) }
+      if hour == 1 {
+        expect ann.schedule("aster", burn(25, :ahead, 1), shared: true).status() == 201
+      }
+
+      if hour == plan_x {
+        x = ann.schedule("aster", burn(x_hour, :behind, 2), shared: false).text_at("id")
+      }
+    }
+
+    expect ann.share("aster", x).status() == 204
+    for reader in [bob, ann, ida] {
+      expect column(reader.view(), "satellites.0.burns", "direction") == expected
+      expect column(reader.story(first_pass), "burns", "direction") == expected
+    }
+  })
+}
+
+test "a burn that's shared late shows when, and only its own side sees when it was planned"
+    with scenarios {
+  with_server(() => {
+    (ida, ann, bob, _) = start_example_week()
+    id = ann.schedule("aster", burn(2, :behind, 2), shared: false).text_at("id")
+    for hour in [13, 18] {
+      ida.skip(hour)
+      expect ann.share("aster", id).status() == 204
+    }
+
+    (rivals, own) = (bob.story(first_pass), ann.story(first_pass))
+    expect column(rivals, "forecasts", "shared_slide_m") == "[0,0] [0,0] [0,0] [-560,0]"
+    expect column(rivals, "burns", "shared_hour") == "13" and not has_field(rivals, "planned_hour")
+    expect own.int_at("burns.0.shared_hour") == 13 and own.int_at("burns.0.planned_hour") == 0
   })
 }
 
