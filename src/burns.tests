@@ -2,7 +2,7 @@ import tasks
 import server/scenarios
 import ./main { with_server }
 import ./samples { burn }
-import ./scenes { start_duel }
+import ./scenes { refusal_in, set_up_example, sign_up, start_duel, start_example_week }
 
 fn plan(id: Str, hour: Hour, fuel: Units) -> Plan {
   Plan { id, burn: Burn { hour, direction: :ahead, fuel }, sharing: :private }
@@ -71,6 +71,27 @@ test "a burn takes whole units of fuel" with scenarios {
     refused = ann.schedule("a", burn(1, :ahead, 11), shared: false)
     expect refused.text_at("error") == "not_enough_fuel"
     expect ann.schedule("a", burn(1, :ahead, 10), shared: false).status() == 201
+  })
+}
+
+test "before the start, a burn is refused first for whose it is" with scenarios {
+  with_server(() => {
+    (ann, bob, _) = (sign_up("ann"), sign_up("bob"), sign_up("cyd"))
+    ida = set_up_example(sign_up("ida"))
+    for (player, refusal) in [(ann, "409 not_started"), (bob, "403 not_your_satellite")] {
+      reply = ida.seat_for(player).schedule("aster", burn(5, :ahead, 1), shared: true)
+      expect refusal_in(reply) == refusal
+    }
+  })
+}
+
+test "a burn that's both late and short of fuel is refused as late" with scenarios {
+  with_server(() => {
+    (ida, ann, _, _) = start_example_week()
+    ida.skip(5)
+    for (hour, refusal) in [(5, "409 hour_has_come"), (6, "409 not_enough_fuel")] {
+      expect refusal_in(ann.schedule("aster", burn(hour, :ahead, 8), shared: true)) == refusal
+    }
   })
 }
 

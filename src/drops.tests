@@ -74,6 +74,26 @@ test "forecasts show a dodge that was announced and then dropped" with scenarios
   })
 }
 
+test "a drop says when it was shared and canceled, and never when it was planned" with scenarios {
+  with_server(() => {
+    (ida, ann, bob, _) = start_example_week()
+    id = ann.schedule("aster", burn(20, :behind, 2), shared: false).text_at("id")
+    ida.skip(3)
+    expect ann.share("aster", id).status() == 204
+    ida.skip(7)
+    expect ann.cancel("aster", id).status() == 204
+
+    dropped = `[{"satellite":"aster","id":"`
+      + id
+      + `","hour":20,"direction":"behind","fuel":2,"shared_hour":3,"canceled_hour":7}]`
+    for reader in [ann, bob, ida] {
+      told = reader.story(first_pass)
+      expect told.json_at("dropped") == dropped
+      expect column(told, "forecasts", "shared_slide_m") == "[0,0] [-200,0]"
+    }
+  })
+}
+
 test "a story has no drop of a burn that was private, or that wasn't before its pass"
     with scenarios {
   with_server(() => {

@@ -1,7 +1,7 @@
 // Scenes in which a game is created and set up, and its players find it.
 import server/scenarios { anonymous, kill }
 import ./main { with_server }
-import ./scenes { create_game, new_game, set_up_example, sign_up, start_example_week }
+import ./scenes { create_game, has_field, new_game, set_up_example, sign_up, start_example_week }
 
 with scenarios
 
@@ -39,6 +39,27 @@ test "a player is in a game for as long as they have a satellite in it" {
     for name in ["a", "b"] { expect ida.remove(name).status() == 204 }
     expect ann.view().status() == 404 and ann.client.get("/games").int_at("games.size") == 0
     expect ida.client.delete(ida.game).status() == 204 and ida.view().status() == 404
+  })
+}
+
+test "games are listed 50 at a time" {
+  with_server(() => {
+    eve = sign_up("eve")
+    created = List.filled_by(51, _ => create_game(eve).game)
+    first = eve.get("/games")
+    second = eve.get("/games?from={first.text_at("next")}")
+    expect first.int_at("games.size") == 50
+    expect second.int_at("games.size") == 1 and not has_field(second, "next")
+
+    var listed = List<Text>()
+    for page in [first, second] {
+      for at in 0..page.int_at("games.size") {
+        expect page.text_at("games.{at}.instructor") == "eve"
+        listed.push("/games/{page.text_at("games.{at}.id")}")
+      }
+    }
+
+    expect listed.sorted() == created.sorted()
   })
 }
 

@@ -1,9 +1,13 @@
 import tasks
 import server/scenarios { kill, start }
+import ./example { first_pass }
 import ./game { Game }
 import ./main { with_server }
 import ./samples { burn, duel, empty_game, plan, satellite, skip_to, split_dodge }
-import ./scenes { create_game, dodge_apart, sign_up, start_duel }
+import ./scenes {
+  column, create_game, dodge_apart, has_field, refusal_in, set_up_example, sign_up, start_duel,
+  start_example_week, summary_at,
+}
 
 fn statuses(game: Game) -> List<Status> { game.proposals.map(it => it.status(game.hour)) }
 
@@ -157,6 +161,50 @@ test "a proposal's prediction becomes the warning once it's accepted" with scena
     ida.skip(48)
     expect ann.get("proposals").text_at("proposals.0.status") == "accepted"
     expect ann.get("report").int_at("passes.0.miss_m") == 2000
+  })
+}
+
+test "an offer holds its fuel until the hour of the ask, if that comes first" with scenarios {
+  with_server(() => {
+    (ida, ann, _, _) = start_example_week()
+    ida.skip(5)
+    (offer, ask) = (burn(20, :behind, 5), burn(10, :ahead, 1))
+    terms = Terms { from: "aster", to: "birch", pass_hour: 30, offer, ask }
+    expect ann.propose(terms).status() == 201
+
+    ida.skip(9)
+    expect ann.view().json_at("satellites.0.fuel") == `{"remaining":7,"offered":5,"uncommitted":2}`
+
+    ida.skip(10)
+    listed = ann.get("proposals")
+    expect listed.text_at("proposals.0.status") == "expired"
+      and not has_field(listed, "if_accepted")
+    expect ann.view().json_at("satellites.0.fuel") == `{"remaining":7,"offered":0,"uncommitted":7}`
+  })
+}
+
+test "someone who operates both sides can agree with themselves, and is bound by it"
+    with scenarios {
+  with_server(() => {
+    players = ["ann", "cyd"].map(name => sign_up(name))
+    ida = set_up_example(sign_up("ida"), birch_operator: "ann")
+    (ann, cyd) = (ida.seat_for(players[0]), ida.seat_for(players[1]))
+    expect ida.start().status() == 200
+
+    (offer, ask) = (burn(2, :behind, 1), burn(2, :ahead, 1))
+    id = ann.propose(Terms { from: "aster", to: "birch", pass_hour: 30, offer, ask }).text_at("id")
+    expect ann.answer(id, :accept).status() == 204
+    ida.skip(1)
+    expect ann.share("aster", id).status() == 204
+
+    told = cyd.story(first_pass)
+    expect column(told, "burns", "id") == "\"{id}\" \"{id}\""
+    expect column(told, "burns", "sharing") == `"agreed" "agreed"`
+    expect column(told, "burns", "shared_hour") == "0 0"
+    expect refusal_in(ann.cancel("aster", id)) == "409 agreed_burn"
+
+    ida.skip(30)
+    expect summary_at(cyd.story(first_pass), "result") == "660 [380,380] helped"
   })
 }
 

@@ -3,7 +3,8 @@ import ./burns { Direction }
 import ./main { with_server }
 import ./samples { burn, duel, empty_game, plan, satellite, skip_to }
 import ./scenes {
-  agree_to_dodge, create_game, find_pass, sign_up, start_duel, start_example_week, summary_at,
+  agree_to_dodge, column, create_game, find_pass, refusal_in, sign_up, start_duel,
+  start_example_week, summary_at,
 }
 
 expect [199, 200, 499, 500].map(miss_m => outcome_of(miss_m))
@@ -101,6 +102,21 @@ test "a player returns to the true miss distances and their fuel" with scenarios
       and report.int_at("standings.0.score") == 8
     expect bo.get("report").json_at("standings.0")
       == `{"satellite":"a","operator":"class-ann","collisions":0}`
+  })
+}
+
+test "narrowing a report narrows its passes, and not its standings" with scenarios {
+  with_server(() => {
+    (ida, ann, _, _) = start_example_week()
+    ida.skip(114)
+    report = ann.get("report?satellite=aster&after_hour=30")
+    expect column(report, "passes", "hour") == "58 92 114"
+    expect column(report, "passes", "miss_m") == "674 1636 740"
+    expect report.json_at("standings")
+      == `[{"satellite":"aster","operator":"ann","collisions":1,"fuel_remaining":7,"score":-13},`
+        + `{"satellite":"birch","operator":"bob","collisions":2},`
+        + `{"satellite":"cedar","operator":"cyd","collisions":1}]`
+    expect refusal_in(ann.get("report?satellite=zed")) == "404 no_such_satellite"
   })
 }
 

@@ -49,11 +49,12 @@ pub fn dodge_apart() -> Terms {
   }
 }
 
-// The example week before its start. Ann, Bob and Cyd have to have joined.
-pub fn set_up_example(take instructor: TestClient) -> Seat {
+// The example week before its start. Its operators have to have joined.
+pub fn set_up_example(take instructor: TestClient, birch_operator: Text = "bob") -> Seat {
   ida = create_game(instructor, "\{\"title\": \"Example\", \"tracks\": {example_tracks}}")
   for it in example_satellites {
-    placed = ida.place(it.name, it.operator, it.track, 0, it.offset_m, it.drift, it.fuel)
+    operator: Text? = if it.name == "birch" { birch_operator } else { it.operator }
+    placed = ida.place(it.name, operator, it.track, 0, it.offset_m, it.drift, it.fuel)
     expect placed.status() == 201
   }
 
@@ -179,6 +180,9 @@ pub fn hold_up_clock(outage: Outage, time: Duration) {
 }
 
 // Reading replies.
+
+// A refusal's status and code, such as "409 not_started".
+pub fn refusal_in(reply: Reply) -> Text { "{reply.status()} {reply.text_at("error")}" }
 
 pub fn has_field(reply: Reply, name: Str) -> Bool { reply.body.contains("\"{name}\":") }
 

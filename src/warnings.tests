@@ -3,7 +3,7 @@ import server/scenarios
 import ./burns { Burn }
 import ./main { with_server }
 import ./samples { burn }
-import ./scenes { start_duel }
+import ./scenes { refusal_in, set_up_example, sign_up, start_duel }
 import ./tracking { Fix }
 import ./tracks { Slot, Tracks }
 
@@ -59,5 +59,22 @@ test "both operators are sent the same warning, which follows shared burns" with
     expect after.body == bo.get("warnings?satellite=b").body and after.body == previewed.body
     expect after.json_at("warnings.0") != before and after.text_at("warnings.0.status") == "cleared"
     expect ann.get("warnings?satellite=z").status() == 404
+  })
+}
+
+test "a preview has only that satellite's passes, and needs neither the start nor the fuel"
+    with scenarios {
+  with_server(() => {
+    (_, player, _) = (sign_up("ann"), sign_up("bob"), sign_up("cyd"))
+    bob = set_up_example(sign_up("ida")).seat_for(player)
+    previewed = bob.preview("aster", burn(1, :behind, 100))
+    for at in 0..previewed.int_at("warnings.size") {
+      expect previewed.json_at("warnings.{at}.satellites").contains(`"aster"`)
+    }
+
+    expect previewed.int_at("warnings.0.hour") == 30
+    expect previewed.text_at("warnings.0.status") == "cleared"
+    expect previewed.int_at("warnings.0.collision_percent") == 0
+    expect refusal_in(bob.preview("zed", burn(0, :behind, 100))) == "404 no_such_satellite"
   })
 }
