@@ -15,6 +15,9 @@ import ./fairness
 import ./instructing
 import ./playing
 import ./privacy
+import ./proofs/fixed_past
+import ./proofs/honest_warnings
+import ./proofs/safe_dodges
 import ./state { database }
 import ./watching
 
