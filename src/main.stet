@@ -11,13 +11,13 @@ import server/members
 import server/saved_state
 import ./accounts
 import ./clock
-import ./fairness
 import ./instructing
 import ./playing
-import ./privacy
 import ./proofs/fixed_past
 import ./proofs/honest_warnings
 import ./proofs/safe_dodges
+import ./proofs/secret_moves
+import ./proofs/secret_replies
 import ./state { database }
 import ./watching
 

@@ -3,11 +3,15 @@
 import json
 import server/scenarios { anonymous }
 import server/two_worlds
-import ./burns { Burn, Direction }
+import ./burns { Burn, Direction, Plan }
 import ./example { first_pass }
+import ./game { Game }
 import ./main { with_server }
+import ./proposals { Terms }
 import ./samples { burn, empty_game, satellite, skip_to }
 import ./scenes { column, dodge_apart, has_field, start_duel, start_example_week, summary_at }
+import ./stories { story }
+import ./views { game_view, report }
 
 type Delay = Int where 0 <= it <= 4
 type Small = Int where 1 <= it <= 3
