@@ -31,15 +31,15 @@ pub data Fix { hour: Hour, offset_m: Int, drift_m_per_hour: Int }
 pub data Tracked { name: Name, slot: Slot, fix: Fix, shared: List<Burn> }
 
 // Whether the two are the same but for the order of their burns, which shows when each was planned.
-pub spec fn Tracked.is_like(self, other: Tracked) -> Bool {
+pub spec fn Tracked.differs_only_in_burn_order(self, other: Tracked) -> Bool {
   @name == other.name
     and @slot == other.slot
     and @fix == other.fix
     and is_permutation(@shared, other.shared)
 }
 
-pub spec fn are_alike(one: [Tracked], other: [Tracked]) -> Bool {
-  one.size == other.size and every i in 0..one.size { one[i].is_like(other[i]) }
+pub spec fn each_differs_only_in_burn_order(one: [Tracked], other: [Tracked]) -> Bool {
+  one.size == other.size and every i in 0..one.size { one[i].differs_only_in_burn_order(other[i]) }
 }
 
 // All that warnings had to go on straight after a sweep, with the satellites in the game's order.
@@ -52,7 +52,7 @@ pub fn Tracked.predict(self, at: Hour) -> Int {
 }
 
 pub proof fn order_changes_no_prediction(one: Tracked, other: Tracked, at: Hour) {
-  require one.is_like(other)
+  require one.differs_only_in_burn_order(other)
 
   claim one.predict(at) == other.predict(at)
   claim total_slide(one.shared, at) == total_slide(other.shared, at)

@@ -4,8 +4,8 @@ import ../burns { Plan }
 import ../game { Game }
 import ../proposals { Proposal, Terms }
 import ../refusal { Refusal }
-import ./twins { are_tracked_alike, differ_only_in_secrets, is_found_alike }
-import ../units
+import ./twins { games_agree_in_public, differ_only_in_secrets, is_found_alike }
+import ../units { Hour }
 
 fn refusal_of(edit game: Game, make_move: fn(edit Game) fails Refusal) -> Refusal? {
   make_move(edit game) catch refusal { return refusal }
@@ -104,7 +104,7 @@ pub fn accept_is_refused_alike(one: Game, other: Game, player: Str, id: Str) -> 
 }
 
 // What accepting the proposal announces for that satellite.
-spec fn agreed_side(proposal: Proposal, name: Str, now: units.Hour) -> [Plan] {
+spec fn agreed_side(proposal: Proposal, name: Str, now: Hour) -> [Plan] {
   side = if name == proposal.terms.from {
     proposal.terms.offer
   } else if name == proposal.terms.to {
@@ -152,7 +152,7 @@ pub fn accept_tells_nothing(one: Game, other: Game, player: Str, id: Str) -> Pro
   }
 
   prove first.proposals == second.proposals
-  prove are_tracked_alike(first, second)
+  prove games_agree_in_public(first, second)
   proof_only(differ_only_in_secrets(first, second, player))
 }
 
@@ -254,6 +254,6 @@ pub fn early_planning_is_secret(
     early.satellites[at].announced() + [added],
   )
   prove is_permutation(shared.satellites[at].announced(), scheduled.satellites[at].announced())
-  prove are_tracked_alike(shared, scheduled)
+  prove games_agree_in_public(shared, scheduled)
   proof_only(differ_only_in_secrets(shared, scheduled, rival))
 }

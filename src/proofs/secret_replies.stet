@@ -8,7 +8,7 @@ import ../refusal { Refusal }
 import ../results { Encounter, encounter, so_far }
 import ../satellite { Satellite, flew_alike }
 import ../stories { burns_before, drops_before, forecast_view, forecasts, latest, story }
-import ../tracking { Sweep, Tracked, are_alike, order_changes_no_prediction }
+import ../tracking { Sweep, Tracked, each_differs_only_in_burn_order, order_changes_no_prediction }
 import ../tracks { Pass, Track }
 import ../units { Hour }
 import ../views {
@@ -17,13 +17,14 @@ import ../views {
 }
 import ../warnings { forecast, is_in_horizon, upcoming, warning }
 import ./twins {
-  are_tracked_alike, differ_only_in_secrets, is_found_alike, is_tracked_alike, tracking_is_alike,
+  games_agree_in_public, differ_only_in_secrets, is_found_alike,
+  satellite_is_tracked_without_secrets, game_is_tracked_without_secrets,
 }
 
 // A refusal can give a secret away too, so the proofs compare those as well as replies.
-type Outcome<T> = replied(T) | refused(Refusal)
+type ReplyOrRefusal<T> = replied(T) | refused(Refusal)
 
-fn outcome<T>(reply: fn() -> T fails Refusal) -> Outcome<T> {
+fn reply_or_refusal<T>(reply: fn() -> T fails Refusal) -> ReplyOrRefusal<T> {
   :replied(reply() catch refusal { return :refused(refusal) })
 }
 
@@ -34,7 +35,7 @@ proof fn order_changes_no_warning(
   twin_b: Tracked,
   pass: Pass,
 ) {
-  require a.is_like(twin_a) and b.is_like(twin_b)
+  require a.differs_only_in_burn_order(twin_a) and b.differs_only_in_burn_order(twin_b)
 
   claim if forecast(a, b, pass.hour) returns ours {
     if forecast(twin_a, twin_b, pass.hour) returns theirs { ours == theirs }
@@ -46,7 +47,7 @@ proof fn order_changes_no_warning(
 }
 
 proof fn order_changes_no_rating(one: [Tracked], other: [Tracked]) {
-  require are_alike(one, other)
+  require each_differs_only_in_burn_order(one, other)
 
   claim one.map(it => it.slot) == other.map(it => it.slot)
   claim every pass: Pass {
@@ -61,7 +62,7 @@ proof fn order_changes_no_rating(one: [Tracked], other: [Tracked]) {
 }
 
 fn order_changes_no_list(tracks: [Track], one: [Tracked], other: [Tracked], now: Hour) -> Bool {
-  proved require are_alike(one, other)
+  proved require each_differs_only_in_burn_order(one, other)
 
   claim result
 
@@ -72,47 +73,50 @@ fn order_changes_no_list(tracks: [Track], one: [Tracked], other: [Tracked], now:
 // Warnings use only tracking data and shared plans: two games that agree on those get the same
 // ones.
 pub fn secrets_change_no_warning(one: Game, other: Game) -> Bool {
-  proved require are_tracked_alike(one, other)
+  proved require games_agree_in_public(one, other)
 
   claim result
 
-  proof tracking_is_alike(one, other)
+  proof game_is_tracked_without_secrets(one, other)
   order_changes_no_list(one.tracks, one.tracked(), other.tracked(), one.hour)
     and one.warnings() == other.warnings()
 }
 
 // The same goes for every other prediction that players are sent, and for its refusals.
 pub fn secrets_change_no_list(one: Game, other: Game, satellite: Str?) -> Bool fails nothing {
-  proved require are_tracked_alike(one, other)
+  proved require games_agree_in_public(one, other)
 
   claim result
 
   secrets_change_no_warning(one, other)
-    and outcome(() => one.warnings_about(satellite))
-      == outcome(() => other.warnings_about(satellite))
+    and reply_or_refusal(() => one.warnings_about(satellite))
+      == reply_or_refusal(() => other.warnings_about(satellite))
 }
 
 pub fn secrets_change_no_preview(one: Game, other: Game, satellite: Str, burn: Burn) -> Bool
     fails nothing {
-  proved require are_tracked_alike(one, other)
+  proved require games_agree_in_public(one, other)
 
   claim result
 
-  proof tracking_is_alike(one, other)
+  proof game_is_tracked_without_secrets(one, other)
   proof is_found_alike(one, other, satellite)
   if one.satellites.find_where(it => it.name == satellite) is some(at) {
     var ours = one.tracked(), theirs = other.tracked()
     ours[at].shared.push(burn)
     theirs[at].shared.push(burn)
-    prove ours[at].is_like(theirs[at])
+    prove ours[at].differs_only_in_burn_order(theirs[at])
     if not order_changes_no_list(one.tracks, ours, theirs, one.hour) { return false }
   }
 
-  outcome(() => one.preview(satellite, burn)) == outcome(() => other.preview(satellite, burn))
+  reply_or_refusal(() => one.preview(satellite, burn))
+    == reply_or_refusal(() => other.preview(satellite, burn))
 }
 
 fn with_burn(take one: Tracked, take other: Tracked, burn: Burn?) -> (Tracked, Tracked) {
-  claim if (old one).is_like(old other) { result.0.is_like(result.1) }
+  claim if (old one).differs_only_in_burn_order(old other) {
+    result.0.differs_only_in_burn_order(result.1)
+  }
 
   if burn is some(added) {
     one.shared.push(added)
@@ -124,7 +128,7 @@ fn with_burn(take one: Tracked, take other: Tracked, burn: Burn?) -> (Tracked, T
 
 pub fn secrets_change_no_proposal(one: Game, other: Game, proposal: Proposal) -> Bool
     fails nothing {
-  proved require are_tracked_alike(one, other)
+  proved require games_agree_in_public(one, other)
 
   claim result
 
@@ -139,7 +143,8 @@ pub fn secrets_change_no_proposal(one: Game, other: Game, proposal: Proposal) ->
     proof order_changes_no_prediction(b, twin_b, pass_hour)
   }
 
-  outcome(() => proposal_view(one, proposal)) == outcome(() => proposal_view(other, proposal))
+  reply_or_refusal(() => proposal_view(one, proposal))
+    == reply_or_refusal(() => proposal_view(other, proposal))
 }
 
 pub fn secrets_change_no_new_threat(
@@ -149,13 +154,13 @@ pub fn secrets_change_no_new_threat(
   after_hour: Hour,
   satellite: Str?,
 ) -> Bool fails nothing {
-  proved require are_tracked_alike(one, other)
+  proved require games_agree_in_public(one, other)
 
   claim result
 
   secrets_change_no_warning(one, other)
-    and outcome(() => report(one, user, after_hour, satellite).new_threats)
-      == outcome(() => report(other, user, after_hour, satellite).new_threats)
+    and reply_or_refusal(() => report(one, user, after_hour, satellite).new_threats)
+      == reply_or_refusal(() => report(other, user, after_hour, satellite).new_threats)
 }
 
 // Where the order of a satellite's shared burns differs, no two of them have the same id. That's
@@ -250,8 +255,8 @@ pub fn secrets_change_no_report(
   if past != so_far(other) { return true }
 
   proof standings_are_alike(one, other, player, past)
-  outcome(() => report(one, player, after_hour, about))
-    == outcome(() => report(other, player, after_hour, about))
+  reply_or_refusal(() => report(one, player, after_hour, about))
+    == reply_or_refusal(() => report(other, player, after_hour, about))
 }
 
 // Each of those passes shows only where its two satellites were then, and how far they had slid.
@@ -275,7 +280,7 @@ proof fn fuel_is_shown_alike(one: Game, other: Game, player: Str, at: Size) {
     if visible_fuel(other, other.satellites[at], player) returns theirs { ours == theirs }
   }
 
-  is_tracked_alike(one.satellites[at], other.satellites[at])
+  satellite_is_tracked_without_secrets(one.satellites[at], other.satellites[at])
   permutation_sum(
     one.satellites[at].tank.shared(),
     other.satellites[at].tank.shared(),
@@ -320,13 +325,13 @@ proof fn pass_is_told_alike(one: Game, other: Game, player: Str, pass: Pass) {
 }
 
 proof fn order_changes_no_forecast(one: [Tracked], other: [Tracked], pass: Pass) {
-  claim if are_alike(one, other) and pass.a < one.size and pass.b < one.size {
+  claim if each_differs_only_in_burn_order(one, other) and pass.a < one.size and pass.b < one.size {
     if forecast_view(one[pass.a], one[pass.b], pass) returns ours {
       if forecast_view(other[pass.a], other[pass.b], pass) returns theirs { ours == theirs }
     }
   }
 
-  if are_alike(one, other) and pass.a < one.size and pass.b < one.size {
+  if each_differs_only_in_burn_order(one, other) and pass.a < one.size and pass.b < one.size {
     order_changes_no_warning(one[pass.a], one[pass.b], other[pass.a], other[pass.b], pass)
     order_changes_no_prediction(one[pass.a], other[pass.a], pass.hour)
     order_changes_no_prediction(one[pass.b], other[pass.b], pass.hour)
@@ -339,7 +344,7 @@ fn secrets_change_no_forecast(one: Game, other: Game, player: Str, pass: Pass) -
   claim result
 
   (ours, theirs) = (forecasts(one, pass), forecasts(other, pass))
-  proof tracking_is_alike(one, other)
+  proof game_is_tracked_without_secrets(one, other)
   proof order_changes_no_forecast(one.tracked(), other.tracked(), pass)
   proof sweeps_are_told_alike(one.sweeps, other.sweeps, pass)
   spec near = one.sweeps.filter(sweep => is_in_horizon(pass, sweep.hour))
@@ -353,13 +358,14 @@ fn secrets_change_no_forecast(one: Game, other: Game, player: Str, pass: Pass) -
 
 proof fn sweeps_are_told_alike(one: [Sweep], other: [Sweep], pass: Pass) {
   require one.size == other.size and every i, it in one {
-    it.hour == other[i].hour and are_alike(it.satellites, other[i].satellites)
+    it.hour == other[i].hour and each_differs_only_in_burn_order(it.satellites, other[i].satellites)
   }
 
   spec ours = one.filter(sweep => is_in_horizon(pass, sweep.hour))
   spec theirs = other.filter(sweep => is_in_horizon(pass, sweep.hour))
-  claim ours.size == theirs.size
-    and every i, it in ours { are_alike(it.satellites, theirs[i].satellites) }
+  claim ours.size == theirs.size and every i, it in ours {
+    each_differs_only_in_burn_order(it.satellites, theirs[i].satellites)
+  }
 
   if one.size > 0 {
     sweeps_are_told_alike(one[..one.size - 1], other[..one.size - 1], pass)
@@ -384,15 +390,17 @@ pub fn secrets_change_no_story(
   proof is_found_alike(one, other, b)
   prove one.satellites.map(it => it.slot) == other.satellites.map(it => it.slot)
   if so_far(one) != so_far(other) { return true }
-  if outcome(() => proposal_views(one, player)) != outcome(() => proposal_views(other, player)) {
+  if reply_or_refusal(() => proposal_views(one, player))
+      != reply_or_refusal(() => proposal_views(other, player)) {
     return true
   }
 
-  if outcome(() => one.find_pass(hour, one.find(a), one.find(b))) is :replied(pass) {
+  if reply_or_refusal(() => one.find_pass(hour, one.find(a), one.find(b))) is :replied(pass) {
     if not secrets_change_no_forecast(one, other, player, pass) { return false }
     proof pass_is_told_alike(one, other, player, pass)
     proof dodges_are_alike(one, other, player, pass)
   }
 
-  outcome(() => story(one, player, hour, a, b)) == outcome(() => story(other, player, hour, a, b))
+  reply_or_refusal(() => story(one, player, hour, a, b))
+    == reply_or_refusal(() => story(other, player, hour, a, b))
 }
