@@ -6,7 +6,7 @@ import ./satellite { Satellite }
 import ./tracks { Pass }
 import ./units { Hour, Name }
 import ./views { visible_fuel, visible_tracking }
-import ./warnings { Forecast, forecast, is_in_horizon }
+import ./warnings { Prediction, prediction, is_in_horizon }
 
 pub data Dodge {
   satellite: Name,
@@ -16,7 +16,7 @@ pub data Dodge {
 
 // Whether the burn would leave no chance of a collision, and any smaller one like it would leave
 // some. `side` is 1 for the first satellite and -1 for the second.
-spec fn is_just_enough(burn: Burn, side: Int, planned: Forecast, pass_hour: Hour) -> Bool {
+spec fn is_just_enough(burn: Burn, side: Int, planned: Prediction, pass_hour: Hour) -> Bool {
   safe_m = 200 + planned.uncertainty_m
   (planned.gap_m + side * burn.slide(pass_hour)).abs() >= safe_m and every less: Units {
     less >= burn.fuel
@@ -26,7 +26,7 @@ spec fn is_just_enough(burn: Burn, side: Int, planned: Forecast, pass_hour: Hour
 
 // The least burn at that hour for the first satellite, and the least for the second. Each widens
 // the gap, and in a dead heat the first goes ahead.
-fn least_burns(planned: Forecast, hour: Hour, pass_hour: Hour) -> (Burn, Burn) {
+fn least_burns(planned: Prediction, hour: Hour, pass_hour: Hour) -> (Burn, Burn) {
   claim result.0.hour == hour and result.1.hour == hour
   claim if hour < pass_hour {
     is_just_enough(result.0, 1, planned, pass_hour)
@@ -57,7 +57,7 @@ pub fn dodges(game: Game, user: Str, pass: Pass) -> List<Dodge> {
   if next_hour == pass.hour { return [] }  // A burn has slid nothing by its own hour.
 
   (a, b) = (game.satellites[pass.a], game.satellites[pass.b])
-  planned = forecast(visible_tracking(game, a, user), visible_tracking(game, b, user), pass.hour)
+  planned = prediction(visible_tracking(game, a, user), visible_tracking(game, b, user), pass.hour)
   if planned.collision_percent() == 0 { return [] }
 
   (a_burn, b_burn) = least_burns(planned, next_hour, pass.hour)

@@ -242,7 +242,7 @@ test "someone who operates both sides gets dodges that count the private burns o
 }
 
 // A dead heat, two hours before the pass, on a sweep that's five hours old.
-expect least_burns(Forecast { gap_m: 0, uncertainty_m: 50 + 16 * 7 }, 30, 31).0.fuel == 37
+expect least_burns(Prediction { gap_m: 0, uncertainty_m: 50 + 16 * 7 }, 30, 31).0.fuel == 37
 
 // Whatever the noise, the first fixes leave a chance of a collision, which 1 to 3 units remove.
 test "a dodge can be previewed and scheduled as it's sent, unless it's flagged" with scenarios {

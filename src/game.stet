@@ -11,7 +11,7 @@ import ./satellite { Satellite }
 import ./tracking { Sweep, Tracked, draw_noise, sweep_hours }
 import ./tracks { Pass, Tracks, check_layout, passes }
 import ./units { Hour, week_hours }
-import ./warnings { Forecast, Warning, about, forecast, upcoming }
+import ./warnings { Prediction, Warning, about, prediction, upcoming }
 
 const max_satellites = 30
 const max_passes = 2_000

@@ -92,9 +92,9 @@ pub fn Game.withdraw(edit self, user: Str, id: Str) {
 }
 
 // The prediction for the pass if both of these burns were shared.
-pub fn Game.forecast_if_agreed(self, terms: Terms) -> Forecast {
+pub fn Game.prediction_if_agreed(self, terms: Terms) -> Prediction {
   var from = @satellites[@find(terms.from)].tracked(), to = @satellites[@find(terms.to)].tracked()
   if terms.offer is some(burn) { from.shared.push(burn) }
   if terms.ask is some(burn) { to.shared.push(burn) }
-  forecast(from, to, terms.pass_hour)
+  prediction(from, to, terms.pass_hour)
 }

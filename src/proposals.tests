@@ -17,7 +17,7 @@ test "a proposal moves nothing until it's accepted, and then binds both sides" {
   var game = duel()
   game.propose("ann", "p", split_dodge())
   expect game.warnings() == duel().warnings() and uncommitted(game) == [8, 10]
-  expect game.forecast_if_agreed(split_dodge()).gap_m == 1700
+  expect game.prediction_if_agreed(split_dodge()).gap_m == 1700
 
   game.accept("bo", "p")
   expect game.warnings()[0].predicted_miss_m == 1700 and uncommitted(game) == [8, 7]

@@ -11,7 +11,7 @@ import ./tracking { Tracked }
 import ./tracks { Pass }
 import ./units { Hour, Name }
 import ./views { BurnView, ProposalView }
-import ./warnings { forecast, is_in_horizon, warning }
+import ./warnings { prediction, is_in_horizon, warning }
 
 pub data ForecastView {
   sweep_hour: Hour,
@@ -64,7 +64,7 @@ pub fn forecast_view(a: Tracked, b: Tracked, pass: Pass) -> ForecastView {
     }
   }
 
-  planned = forecast(a, b, pass.hour)
+  planned = prediction(a, b, pass.hour)
   ForecastView {
     sweep_hour: a.fix.hour,
     status: if warning(a, b, pass) is some(warned) { warned.status.name } else { "no_warning" },

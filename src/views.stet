@@ -214,11 +214,11 @@ pub fn proposal_view(game: Game, proposal: Proposal) -> ProposalView {
 }
 
 fn outlook(game: Game, terms: Terms) -> Outlook {
-  forecast = game.forecast_if_agreed(terms)
+  predicted = game.prediction_if_agreed(terms)
   Outlook {
-    predicted_miss_m: forecast.gap_m.abs(),
-    uncertainty_m: forecast.uncertainty_m,
-    collision_percent: forecast.collision_percent(),
+    predicted_miss_m: predicted.gap_m.abs(),
+    uncertainty_m: predicted.uncertainty_m,
+    collision_percent: predicted.collision_percent(),
   }
 }
 

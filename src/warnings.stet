@@ -23,21 +23,21 @@ pub data Warning is Json {
   ahead: Name?,  // which should reach the crossing first, or none for a dead heat
 }
 
-pub data Forecast { gap_m: Int, uncertainty_m: Int }  // The gap is how far `a` is ahead of `b`.
+pub data Prediction { gap_m: Int, uncertainty_m: Int }  // The gap is how far `a` is ahead of `b`.
 
-pub fn forecast(a: Tracked, b: Tracked, at: Hour) -> Forecast {
-  Forecast { gap_m: a.predict(at) - b.predict(at), uncertainty_m: a.margin(at) + b.margin(at) }
+pub fn prediction(a: Tracked, b: Tracked, at: Hour) -> Prediction {
+  Prediction { gap_m: a.predict(at) - b.predict(at), uncertainty_m: a.margin(at) + b.margin(at) }
 }
 
-fn Forecast.could_be_close(self) -> Bool { @gap_m.abs() - @uncertainty_m < close_m }
+fn Prediction.could_be_close(self) -> Bool { @gap_m.abs() - @uncertainty_m < close_m }
 
-pub fn Forecast.ahead(self, a: Tracked, b: Tracked) -> Name? {
+pub fn Prediction.ahead(self, a: Tracked, b: Tracked) -> Name? {
   if @gap_m > 0 { a.name } else if @gap_m < 0 { b.name } else { none }
 }
 
 // The chance of a collision if no plan changes. Two evenly spread errors add up to a triangle, so
 // each possible error is weighted by its distance from the edge. It's rounded up, so 0 means none.
-pub fn Forecast.collision_percent(self) -> Int {
+pub fn Prediction.collision_percent(self) -> Int {
   claim result >= 0
     and (result == 0) == (@uncertainty_m < 0 or @gap_m.abs() - @uncertainty_m >= 200)
 
@@ -54,13 +54,13 @@ pub fn Forecast.collision_percent(self) -> Int {
 }
 
 // How much wider the gap would have to be for that chance to be 0.
-pub fn Forecast.shortfall_m(self) -> Int { collision_m + @uncertainty_m - @gap_m.abs() }
+pub fn Prediction.shortfall_m(self) -> Int { collision_m + @uncertainty_m - @gap_m.abs() }
 
 // Returns none if the pass is safe, and would be without the shared burns too.
 pub fn warning(a: Tracked, b: Tracked, pass: Pass) -> Warning? {
-  planned = forecast(a, b, pass.hour)
+  planned = prediction(a, b, pass.hour)
   dodged_m = total_slide(a.shared, pass.hour) - total_slide(b.shared, pass.hour)
-  coasting = Forecast { ..planned, gap_m: planned.gap_m - dodged_m }
+  coasting = Prediction { ..planned, gap_m: planned.gap_m - dodged_m }
   status: Status = match (coasting.could_be_close(), planned.could_be_close()) {
     (true, true) => :threat
     (false, true) => :new_threat

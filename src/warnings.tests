@@ -38,7 +38,7 @@ test "a burn that the fix has measured isn't counted twice" {
 test "the chance of a collision is 0 only if there can't be one" {
   chance = [0, 400, 633, 634].map(offset_m => warned(offset_m)?.collision_percent)
   expect chance == [some(71), some(15), some(1), some(0)]
-  expect Forecast { gap_m: -133, uncertainty_m: 66 }.collision_percent() == 100
+  expect Prediction { gap_m: -133, uncertainty_m: 66 }.collision_percent() == 100
 }
 
 test "warnings cover the next 72 hours" {

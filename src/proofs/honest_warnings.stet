@@ -5,7 +5,7 @@ import ../satellite { Satellite, prediction_is_within_margin }
 import ../tracking { Tracked }
 import ../tracks { Pass }
 import ../units { Hour }
-import ../warnings { about, forecast, warning }
+import ../warnings { about, prediction, warning }
 
 // A warning in one satellite's list is in the other's too, with the same numbers.
 pub proof fn both_sides_get_the_same_warning(game: Game, mine: Text, theirs: Text) {
@@ -44,7 +44,9 @@ pub proof fn tracking_improves(
 ) {
   require a.fix.hour < later_a.fix.hour <= at and b.fix.hour < later_b.fix.hour <= at
 
-  claim if forecast(a, b, at) returns earlier {
-    if forecast(later_a, later_b, at) returns later { later.uncertainty_m < earlier.uncertainty_m }
+  claim if prediction(a, b, at) returns earlier {
+    if prediction(later_a, later_b, at) returns later {
+      later.uncertainty_m < earlier.uncertainty_m
+    }
   }
 }

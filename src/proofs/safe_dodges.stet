@@ -8,7 +8,7 @@ import ../satellite { Satellite, open_prediction_is_within_margin, prediction_is
 import ../tracks { Pass }
 import ../units { Hour }
 import ../views { is_rival, visible_tracking }
-import ../warnings { forecast, warning }
+import ../warnings { prediction, warning }
 
 // The chance that a preview of this burn gives the pass, which is 0 if it has no warning.
 fn previewed_chance(game: Game, pass: Pass, name: Str, burn: Burn) -> Int {
@@ -19,7 +19,7 @@ fn previewed_chance(game: Game, pass: Pass, name: Str, burn: Burn) -> Int {
   spec first = game.satellites[pass.a]
   spec second = game.satellites[pass.b]
   claim result >= 0
-  claim if forecast(first.tracked(), second.tracked(), pass.hour) returns planned {
+  claim if prediction(first.tracked(), second.tracked(), pass.hour) returns planned {
     side = if name == first.name { 1 } else if name == second.name { -1 } else { 0 }
     (result == 0)
       == ((planned.gap_m + side * burn.slide(pass.hour)).abs() >= 200 + planned.uncertainty_m)

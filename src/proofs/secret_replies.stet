@@ -15,7 +15,7 @@ import ../views {
   game_view, in_listed_order, is_rival, proposal_view, proposal_views, report, standings,
   visible_fuel, visible_plans, visible_tracking,
 }
-import ../warnings { forecast, is_in_horizon, upcoming, warning }
+import ../warnings { prediction, is_in_horizon, upcoming, warning }
 import ./twins {
   games_agree_in_public, differ_only_in_secrets, is_found_alike,
   satellite_is_tracked_without_secrets, game_is_tracked_without_secrets,
@@ -37,8 +37,8 @@ proof fn order_changes_no_warning(
 ) {
   require a.differs_only_in_burn_order(twin_a) and b.differs_only_in_burn_order(twin_b)
 
-  claim if forecast(a, b, pass.hour) returns ours {
-    if forecast(twin_a, twin_b, pass.hour) returns theirs { ours == theirs }
+  claim if prediction(a, b, pass.hour) returns ours {
+    if prediction(twin_a, twin_b, pass.hour) returns theirs { ours == theirs }
   }
 
   claim if warning(a, b, pass) returns ours {
