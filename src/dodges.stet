@@ -6,7 +6,7 @@ import ./satellite { Satellite }
 import ./tracks { Pass }
 import ./units { Hour, Name }
 import ./views { visible_fuel, visible_tracking }
-import ./warnings { Prediction, prediction, is_in_horizon }
+import ./warnings { Prediction, is_in_horizon, prediction }
 
 pub data Dodge {
   satellite: Name,

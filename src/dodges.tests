@@ -13,7 +13,8 @@ fn story_for(game: Game, user: Str) -> Story { stories.story(game, user, 30, "as
 
 fn Story.outlook(self) -> Text {
   now = @now else panic("the pass is near")
-  "{now.predicted_miss_m} m, {now.ahead else "neither"} ahead, give or take {now.uncertainty_m}"
+  said = now.outlook.value
+  "{said.predicted_miss_m} m, {now.ahead else "neither"} ahead, give or take {said.uncertainty_m}"
 }
 
 fn Story.advice(self) -> List<Text> {
@@ -32,7 +33,7 @@ test "each side has the least burn that leaves no chance of a collision" {
 
   for (fuel, miss_m, percent) in [(3, 970, 0), (2, 680, 1)] {
     previewed = game.preview("aster", Burn { hour: 1, direction: :behind, fuel })
-    expect previewed.first_where(it => it.hour == 30) is some(it)
+    expect previewed.first_where(it => it.hour == 30)?.outlook.value is some(it)
       and (it.predicted_miss_m, it.collision_percent) == (miss_m, percent)
   }
 }
@@ -97,7 +98,7 @@ test "in a dead heat with debris that comes first, the other goes behind" {
 
 test "before the start, no story has a dodge" {
   game = example_draft()
-  expect story_for(game, "ann").now is some(now) and now.collision_percent > 0
+  expect story_for(game, "ann").now?.outlook.value is some(now) and now.collision_percent > 0
   for pass in game.passes() {
     (a, b) = (game.satellites[pass.a], game.satellites[pass.b])
     expect stories.story(game, "ann", pass.hour, a.name, b.name).dodges == []
@@ -226,7 +227,8 @@ test "a private burn that undoes a shared one brings my dodges back" {
   game.schedule("ann", "aster", plan(1, :behind, 3, :shared))
   game.schedule("ann", "aster", Plan { ..plan(1, :ahead, 3), id: "undo" })
   own = story_for(game, "ann")
-  expect own.now is some(now) and (now.predicted_miss_m, now.collision_percent) == (970, 0)
+  expect own.now?.outlook.value is some(now)
+    and (now.predicted_miss_m, now.collision_percent) == (970, 0)
   expect own.advice() == ["aster 1 behind 3 flagged", "birch 1 ahead 3"]
   expect story_for(game, "bob").advice() == []
 }

@@ -88,7 +88,7 @@ test "tracking improves at each sweep as a pass nears" {
   var game = duel(), uncertainties = List<Int>()
   for hour in [5, 6, 24, 47] {
     skip_to(edit game, hour)
-    uncertainties.push(game.warnings()[0].uncertainty_m)
+    uncertainties.push(game.warnings()[0].outlook.value.uncertainty_m)
   }
 
   expect uncertainties == [818, 722, 434, 146]
@@ -111,7 +111,7 @@ test "a preview shows what sharing that burn would" {
   dodge = plan(8, :behind, 4, :shared)
   previewed = game.preview("b", dodge.burn)
   game.schedule("bo", "b", dodge)
-  expect previewed == game.warnings() and previewed[0].predicted_miss_m == 1600
+  expect previewed == game.warnings() and previewed[0].outlook.value.predicted_miss_m == 1600
   expect game.preview("b", plan(0, :ahead, 1).burn) fails :hour_has_come
 }
 

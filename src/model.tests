@@ -267,8 +267,9 @@ fn expect_honest_warnings(game: Game, model: Model) {
       found =
         warnings.first_where(it => it.hour == future.hour and it.satellites == ["s{a}", "s{b}"])
       if miss_m < 500 { expect found is some(it) and it.status is not :cleared }
-      if miss_m < 200 { expect found is some(it) and it.collision_percent > 0 }
-      if found is some(it) {
+      said = found?.outlook.value
+      if miss_m < 200 { expect said is some(it) and it.collision_percent > 0 }
+      if said is some(it) {
         expect (it.predicted_miss_m - miss_m).abs() <= it.uncertainty_m
       }
     }
@@ -277,19 +278,19 @@ fn expect_honest_warnings(game: Game, model: Model) {
 
 fn expect_forecast(seen: stories.ForecastView, told: Told, hour: Int, a: Int, b: Int) {
   expect seen.sweep_hour == told.hour - told.hour % 6
-  expect seen.uncertainty_m == 50 + 16 * (hour - seen.sweep_hour)
+  said = seen.outlook.value
+  expect said.uncertainty_m == 50 + 16 * (hour - seen.sweep_hour)
   expect seen.shared_slide_m == [slide(told.shared[a], hour), slide(told.shared[b], hour)]
 
   warned = told.warnings.first_where(
     it => it.hour == hour and it.satellites == ["s{a}", "s{b}"]
   ) else {
-    expect seen.status == "no_warning" and seen.predicted_miss_m >= 500 + seen.uncertainty_m
+    expect seen.status == "no_warning" and said.predicted_miss_m >= 500 + said.uncertainty_m
     return
   }
 
   expect seen.status == warned.status.name and seen.ahead == warned.ahead
-  expect seen.predicted_miss_m == warned.predicted_miss_m
-  expect seen.collision_percent == warned.collision_percent
+  expect seen.outlook == warned.outlook
 }
 
 // 0 is a collision, 1 is close and 2 is clear.
@@ -400,7 +401,9 @@ fn dodge_by_trial(game: Game, warned: Warning, side: Int) -> Burn {
   for fuel in 1..=100 {
     burn = Burn { hour: game.hour + 1, direction, fuel }
     has_chance = game.preview(name, burn).any(it => {
-      it.hour == warned.hour and it.satellites == warned.satellites and it.collision_percent > 0
+      it.hour == warned.hour
+        and it.satellites == warned.satellites
+        and it.outlook.value.collision_percent > 0
     })
 
     if not has_chance { return burn }
@@ -422,7 +425,7 @@ fn shared_first(take game: Game, model: Model, reader: Int) -> Game {
 fn dodges_by_trial(game: Game, hour: Int, a: Int, b: Int) -> List<(Int, Burn)> {
   warned = game.warnings().first_where(it => it.hour == hour and it.satellites == ["s{a}", "s{b}"])
     else return []
-  if warned.collision_percent == 0 or hour == game.hour + 1 { return [] }
+  if warned.outlook.value.collision_percent == 0 or hour == game.hour + 1 { return [] }
   [(a, dodge_by_trial(game, warned, 0)), (b, dodge_by_trial(game, warned, 1))]
 }
 

@@ -20,7 +20,7 @@ test "a proposal moves nothing until it's accepted, and then binds both sides" {
   expect game.prediction_if_agreed(split_dodge()).gap_m == 1700
 
   game.accept("bo", "p")
-  expect game.warnings()[0].predicted_miss_m == 1700 and uncommitted(game) == [8, 7]
+  expect game.warnings()[0].outlook.value.predicted_miss_m == 1700 and uncommitted(game) == [8, 7]
   expect game.cancel("ann", "a", "p") fails :agreed_burn
   expect game.accept("bo", "p") fails :proposal_closed
 }

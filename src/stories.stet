@@ -11,14 +11,12 @@ import ./tracking { Tracked }
 import ./tracks { Pass }
 import ./units { Hour, Name }
 import ./views { BurnView, ProposalView }
-import ./warnings { prediction, is_in_horizon, warning }
+import ./warnings { Outlook, is_in_horizon, prediction, warning }
 
 pub data ForecastView {
   sweep_hour: Hour,
   status: Text,  // a warning's, or "no_warning"
-  predicted_miss_m: Int,
-  uncertainty_m: Int,
-  collision_percent: Int,
+  outlook: Flat<Outlook>,
   ahead: Name?,
   shared_slide_m: List<Int>,
 }
@@ -56,9 +54,7 @@ pub fn forecast_view(a: Tracked, b: Tracked, pass: Pass) -> ForecastView {
   claim if warning(a, b, pass) returns given {
     match given {
       some(warned) => result.status == warned.status.name
-        and result.predicted_miss_m == warned.predicted_miss_m
-        and result.uncertainty_m == warned.uncertainty_m
-        and result.collision_percent == warned.collision_percent
+        and result.outlook == warned.outlook
         and result.ahead == warned.ahead
       none => result.status == "no_warning"
     }
@@ -68,9 +64,7 @@ pub fn forecast_view(a: Tracked, b: Tracked, pass: Pass) -> ForecastView {
   ForecastView {
     sweep_hour: a.fix.hour,
     status: if warning(a, b, pass) is some(warned) { warned.status.name } else { "no_warning" },
-    predicted_miss_m: planned.gap_m.abs(),
-    uncertainty_m: planned.uncertainty_m,
-    collision_percent: planned.collision_percent(),
+    outlook: Flat(planned.outlook()),
     ahead: planned.ahead(a, b),
     shared_slide_m: [total_slide(a.shared, pass.hour), total_slide(b.shared, pass.hour)],
   }

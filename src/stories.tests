@@ -18,7 +18,7 @@ test "before the start, a story follows the warnings and has no forecasts" {
   game.place("ida", satellite("a", "ann", "polar", 0, offset_m: 30))
   early = story(game, "ann", 48, "a", "b")
   expect early.satellites == ["b", "a"] and early.forecasts == []
-  expect early.now is some(now) and now.predicted_miss_m == 30 and now.ahead == "a"
+  expect early.now is some(now) and now.outlook.value.predicted_miss_m == 30 and now.ahead == "a"
 
   game.start("ida", Moment.epoch())
   expect story(game, "ann", 48, "a", "b").forecasts.map(it => some(it)) == [early.now]

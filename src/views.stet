@@ -9,7 +9,7 @@ import ./satellite { Satellite }
 import ./tracking { Tracked }
 import ./tracks { Track }
 import ./units { Hour }
-import ./warnings { Warning }
+import ./warnings { Outlook, Warning }
 
 pub data BurnView is Json {
   id: Text,
@@ -192,8 +192,6 @@ pub fn report(game: Game, user: Str, after_hour: Hour, about: Str?) -> Report {
   }
 }
 
-pub data Outlook { predicted_miss_m: Int, uncertainty_m: Int, collision_percent: Int }
-
 pub data ProposalView is Json {
   id: Text,
   from: Text,
@@ -209,17 +207,13 @@ pub data ProposalView is Json {
 pub fn proposal_view(game: Game, proposal: Proposal) -> ProposalView {
   Terms { from, to, pass_hour, offer, ask, note } = proposal.terms
   status = proposal.status(game.hour)
-  if_accepted: Outlook? = if status is :open { outlook(game, proposal.terms) } else { none }
-  ProposalView { id: proposal.id, from, to, pass_hour, offer, ask, note, status, if_accepted }
-}
-
-fn outlook(game: Game, terms: Terms) -> Outlook {
-  predicted = game.prediction_if_agreed(terms)
-  Outlook {
-    predicted_miss_m: predicted.gap_m.abs(),
-    uncertainty_m: predicted.uncertainty_m,
-    collision_percent: predicted.collision_percent(),
+  if_accepted: Outlook? = if status is :open {
+    game.prediction_if_agreed(proposal.terms).outlook()
+  } else {
+    none
   }
+
+  ProposalView { id: proposal.id, from, to, pass_hour, offer, ask, note, status, if_accepted }
 }
 
 spec fn is_party(game: Game, terms: Terms, user: Str) -> Bool {

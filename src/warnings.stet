@@ -1,4 +1,5 @@
 // Predicts close passes. It's given only `Tracked` satellites, and isn't told who is asking.
+import format { Flat }
 import json { Json }
 import ./burns { total_slide }
 import ./tracking { Tracked }
@@ -12,14 +13,15 @@ const horizon_hours = 72
 // one, and `cleared` if they're what has made it safe.
 pub type Status = threat | new_threat | cleared
 
+// A prediction as players are sent it: in a warning, a story's forecast or a proposal.
+pub data Outlook { predicted_miss_m: Int, uncertainty_m: Int, collision_percent: Int }
+
 pub data Warning is Json {
   hour: Hour,
   crossing: Name,
   satellites: List<Name>,
   status: Status,
-  predicted_miss_m: Int,
-  uncertainty_m: Int,
-  collision_percent: Int,
+  outlook: Flat<Outlook>,
   ahead: Name?,  // which should reach the crossing first, or none for a dead heat
 }
 
@@ -53,6 +55,14 @@ pub fn Prediction.collision_percent(self) -> Int {
   (100 * weight).ceil_div(edge * edge)
 }
 
+pub fn Prediction.outlook(self) -> Outlook {
+  Outlook {
+    predicted_miss_m: @gap_m.abs(),
+    uncertainty_m: @uncertainty_m,
+    collision_percent: @collision_percent(),
+  }
+}
+
 // How much wider the gap would have to be for that chance to be 0.
 pub fn Prediction.shortfall_m(self) -> Int { collision_m + @uncertainty_m - @gap_m.abs() }
 
@@ -73,9 +83,7 @@ pub fn warning(a: Tracked, b: Tracked, pass: Pass) -> Warning? {
     crossing: pass.crossing,
     satellites: [a.name, b.name],
     status,
-    predicted_miss_m: planned.gap_m.abs(),
-    uncertainty_m: planned.uncertainty_m,
-    collision_percent: planned.collision_percent(),
+    outlook: Flat(planned.outlook()),
     ahead: planned.ahead(a, b),
   }
 }

@@ -18,25 +18,29 @@ fn warned(offset_m: Int, shared: List<Burn> = []) -> Warning? {
   warning(tracked("a", "polar", offset_m, shared), tracked("b", "low", 0), pass)
 }
 
+fn outlook_of(offset_m: Int, shared: List<Burn> = []) -> Outlook? {
+  warned(offset_m, shared)?.outlook.value
+}
+
 test "a pass is warned of if its uncertainty reaches inside 500 m" {
-  expect warned(-300) is some(it) and it.predicted_miss_m == 300 and it.ahead == "b"
-  expect warned(0)?.uncertainty_m == 434 and warned(0)?.ahead is none
+  expect outlook_of(-300)?.predicted_miss_m == 300 and warned(-300)?.ahead == "b"
+  expect outlook_of(0)?.uncertainty_m == 434 and warned(0)?.ahead is none
   expect warned(933)?.status == :threat and warned(934) is none
 }
 
 test "shared burns move the prediction, and can clear a threat or make one" {
   dodge: List<Burn> = [Burn { hour: 28, direction: :ahead, fuel: 5 }]
-  expect warned(0, dodge)?.status == :cleared and warned(0, dodge)?.predicted_miss_m == 1000
+  expect warned(0, dodge)?.status == :cleared and outlook_of(0, dodge)?.predicted_miss_m == 1000
   expect warned(-1100, dodge)?.status == :new_threat and warned(-1100, dodge)?.ahead == "b"
 }
 
 test "a burn that the fix has measured isn't counted twice" {
-  expect warned(100, [Burn { hour: 24, direction: :ahead, fuel: 1 }])?.predicted_miss_m == 100
-  expect warned(100, [Burn { hour: 25, direction: :ahead, fuel: 1 }])?.predicted_miss_m == 330
+  expect outlook_of(100, [Burn { hour: 24, direction: :ahead, fuel: 1 }])?.predicted_miss_m == 100
+  expect outlook_of(100, [Burn { hour: 25, direction: :ahead, fuel: 1 }])?.predicted_miss_m == 330
 }
 
 test "the chance of a collision is 0 only if there can't be one" {
-  chance = [0, 400, 633, 634].map(offset_m => warned(offset_m)?.collision_percent)
+  chance = [0, 400, 633, 634].map(offset_m => outlook_of(offset_m)?.collision_percent)
   expect chance == [some(71), some(15), some(1), some(0)]
   expect Prediction { gap_m: -133, uncertainty_m: 66 }.collision_percent() == 100
 }

@@ -21,7 +21,8 @@ pub proof fn warning_is_honest(a: Satellite, b: Satellite, pass: Pass) {
   require a.fix.hour <= pass.hour and b.fix.hour <= pass.hour
 
   claim if warning(a.tracked(), b.tracked(), pass) is some(warned) {
-    (warned.predicted_miss_m - encounter(a, b, pass).miss_m).abs() <= warned.uncertainty_m
+    said = warned.outlook.value
+    (said.predicted_miss_m - encounter(a, b, pass).miss_m).abs() <= said.uncertainty_m
   }
 
   claim if warning(a.tracked(), b.tracked(), pass) returns given {

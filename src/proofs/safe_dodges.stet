@@ -27,7 +27,7 @@ fn previewed_chance(game: Game, pass: Pass, name: Str, burn: Burn) -> Int {
 
   var a = game.satellites[pass.a].tracked(), b = game.satellites[pass.b].tracked()
   if name == a.name { a.shared.push(burn) } else if name == b.name { b.shared.push(burn) }
-  warning(a, b, pass)?.collision_percent else 0
+  warning(a, b, pass)?.outlook.value.collision_percent else 0
 }
 
 // Whether `later` is this game once every private burn that the user may see has been shared.

@@ -15,7 +15,7 @@ import ../views {
   game_view, in_listed_order, is_rival, proposal_view, proposal_views, report, standings,
   visible_fuel, visible_plans, visible_tracking,
 }
-import ../warnings { prediction, is_in_horizon, upcoming, warning }
+import ../warnings { is_in_horizon, prediction, upcoming, warning }
 import ./twins {
   games_agree_in_public, differ_only_in_secrets, is_found_alike,
   satellite_is_tracked_without_secrets, game_is_tracked_without_secrets,
