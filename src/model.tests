@@ -285,11 +285,11 @@ fn expect_forecast(seen: stories.ForecastView, told: Told, hour: Int, a: Int, b:
   warned = told.warnings.first_where(
     it => it.hour == hour and it.satellites == ["s{a}", "s{b}"]
   ) else {
-    expect seen.status == "no_warning" and said.predicted_miss_m >= 500 + said.uncertainty_m
+    expect seen.status is :no_warning and said.predicted_miss_m >= 500 + said.uncertainty_m
     return
   }
 
-  expect seen.status == warned.status.name and seen.ahead == warned.ahead
+  expect seen.status == warned.status and seen.ahead == warned.ahead
   expect seen.outlook == warned.outlook
 }
 

@@ -11,11 +11,11 @@ import ./tracking { Tracked }
 import ./tracks { Pass }
 import ./units { Hour, Name }
 import ./views { BurnView, ProposalView }
-import ./warnings { Outlook, is_in_horizon, prediction, warning }
+import ./warnings { Outlook, Status, is_in_horizon, prediction, warning }
 
 pub data ForecastView {
   sweep_hour: Hour,
-  status: Text,  // a warning's, or "no_warning"
+  status: Status,
   outlook: Flat<Outlook>,
   ahead: Name?,
   shared_slide_m: List<Int>,
@@ -53,17 +53,17 @@ pub data Story is Json {
 pub fn forecast_view(a: Tracked, b: Tracked, pass: Pass) -> ForecastView {
   claim if warning(a, b, pass) returns given {
     match given {
-      some(warned) => result.status == warned.status.name
+      some(warned) => result.status == warned.status
         and result.outlook == warned.outlook
         and result.ahead == warned.ahead
-      none => result.status == "no_warning"
+      none => result.status is :no_warning
     }
   }
 
   planned = prediction(a, b, pass.hour)
   ForecastView {
     sweep_hour: a.fix.hour,
-    status: if warning(a, b, pass) is some(warned) { warned.status.name } else { "no_warning" },
+    status: planned.status(a, b, pass.hour),
     outlook: Flat(planned.outlook()),
     ahead: planned.ahead(a, b),
     shared_slide_m: [total_slide(a.shared, pass.hour), total_slide(b.shared, pass.hour)],

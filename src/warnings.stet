@@ -10,8 +10,9 @@ import ./units { Hour, Name, close_m, collision_m }
 const horizon_hours = 72
 
 // A pass is a threat if it could be close. It's a `new_threat` if only shared burns have made it
-// one, and `cleared` if they're what has made it safe.
-pub type Status = threat | new_threat | cleared
+// one, and `cleared` if they're what has made it safe. If it's safe either way, it gets no warning.
+pub type Status = threat | new_threat | cleared | no_warning
+pub type WarningStatus = Status where it is not :no_warning
 
 // A prediction as players are sent it: in a warning, a story's forecast or a proposal.
 pub data Outlook { predicted_miss_m: Int, uncertainty_m: Int, collision_percent: Int }
@@ -20,7 +21,7 @@ pub data Warning is Json {
   hour: Hour,
   crossing: Name,
   satellites: List<Name>,
-  status: Status,
+  status: WarningStatus,
   outlook: Flat<Outlook>,
   ahead: Name?,  // which should reach the crossing first, or none for a dead heat
 }
@@ -32,6 +33,18 @@ pub fn prediction(a: Tracked, b: Tracked, at: Hour) -> Prediction {
 }
 
 fn Prediction.could_be_close(self) -> Bool { @gap_m.abs() - @uncertainty_m < close_m }
+
+// Compares it with what would have been predicted had neither side shared a burn.
+pub fn Prediction.status(self, a: Tracked, b: Tracked, at: Hour) -> Status {
+  dodged_m = total_slide(a.shared, at) - total_slide(b.shared, at)
+  coasting = Prediction { ..self, gap_m: @gap_m - dodged_m }
+  match (coasting.could_be_close(), @could_be_close()) {
+    (true, true) => :threat
+    (false, true) => :new_threat
+    (true, false) => :cleared
+    (false, false) => :no_warning
+  }
+}
 
 pub fn Prediction.ahead(self, a: Tracked, b: Tracked) -> Name? {
   if @gap_m > 0 { a.name } else if @gap_m < 0 { b.name } else { none }
@@ -66,17 +79,10 @@ pub fn Prediction.outlook(self) -> Outlook {
 // How much wider the gap would have to be for that chance to be 0.
 pub fn Prediction.shortfall_m(self) -> Int { collision_m + @uncertainty_m - @gap_m.abs() }
 
-// Returns none if the pass is safe, and would be without the shared burns too.
 pub fn warning(a: Tracked, b: Tracked, pass: Pass) -> Warning? {
   planned = prediction(a, b, pass.hour)
-  dodged_m = total_slide(a.shared, pass.hour) - total_slide(b.shared, pass.hour)
-  coasting = Prediction { ..planned, gap_m: planned.gap_m - dodged_m }
-  status: Status = match (coasting.could_be_close(), planned.could_be_close()) {
-    (true, true) => :threat
-    (false, true) => :new_threat
-    (true, false) => :cleared
-    (false, false) => return none
-  }
+  status = planned.status(a, b, pass.hour)
+  if status is :no_warning { return none }
 
   Warning {
     hour: pass.hour,
