@@ -275,7 +275,7 @@ pub fn Game.warnings_about(self, satellite: Str?) -> List<Warning> {
   about(@warnings(), name)
 }
 
-// The warnings as they'd be if that satellite shared this burn too. It uses nothing secret, so a
+// A satellite's warnings as they'd be if it shared this burn too. It uses nothing secret, so a
 // player may try it on a rival's satellite, and it doesn't look at the fuel.
 pub fn Game.preview(self, name: Str, burn: Burn) -> List<Warning> {
   at = @find(name)
@@ -283,5 +283,5 @@ pub fn Game.preview(self, name: Str, burn: Burn) -> List<Warning> {
 
   var tracked = @tracked()
   tracked[at].shared.push(burn)
-  upcoming(@tracks, tracked, @hour)
+  about(upcoming(@tracks, tracked, @hour), name)
 }

@@ -67,7 +67,7 @@ fn preview(
 ) -> WarningList {
   burn = Burn { hour: trial.hour, direction: trial.direction, fuel: trial.fuel }
   access.read_game(request, caller, id, game => {
-    WarningList { hour: game.hour, warnings: warnings.about(game.preview(name, burn), name) }
+    WarningList { hour: game.hour, warnings: game.preview(name, burn) }
   })
 }
 
