@@ -8,6 +8,6 @@ limits src/main.stet
   may edit ($DATA or data) including $MORE_DATA
   only src/results may use src/satellite.Satellite.true_offset
   only src/proofs/honest_warnings, src/proofs/safe_dodges, src/proofs/secret_replies may use src/results.encounter
-  only src/views may use src/satellite.Satellite.tracked_openly
+  only src/visibility may use src/satellite.Satellite.tracked_openly
   only src/changes may use src/satellite.Satellite.was_placed_like
   nobody may use saved_state.Tx.skip_proof

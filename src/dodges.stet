@@ -5,7 +5,7 @@ import ./game { Game }
 import ./satellite { Satellite }
 import ./tracks { Pass }
 import ./units { Hour, Name }
-import ./views { visible_fuel, visible_tracking }
+import ./visibility { visible_fuel, visible_tracking }
 import ./warnings { Prediction, is_in_horizon, prediction }
 
 pub data Dodge {

@@ -23,7 +23,7 @@ pub fn Game.propose(edit self, user: Str, id: Str, take terms: Terms) {
   @proposals.push(Proposal { id, terms })
 }
 
-pub fn Game.may_see(self, user: Str, proposal: Proposal) -> Bool {
+pub fn Game.may_see_proposal(self, user: Str, proposal: Proposal) -> Bool {
   user == @instructor or @satellites.any(it => {
     it.is_operated_by(user) and (it.name == proposal.terms.from or it.name == proposal.terms.to)
   })
@@ -36,7 +36,7 @@ fn Game.find_open(self, user: Str, id: Str) -> Size {
       and @proposals[result].status(@hour) is :open
   }
 
-  at = @proposals.find_where(it => it.id == id and @may_see(user, it))
+  at = @proposals.find_where(it => it.id == id and @may_see_proposal(user, it))
     else fail Refusal.no_such_proposal
   if @proposals[at].status(@hour) is not :open { fail Refusal.proposal_closed }
   at

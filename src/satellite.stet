@@ -126,7 +126,7 @@ pub fn Satellite.tracked(self) -> Tracked {
 }
 
 // The same, if all of its burns were shared. package.stet keeps this from every module but
-// views.stet.
+// visibility.stet.
 pub fn Satellite.tracked_openly(self) -> Tracked { Tracked { ..@tracked(), shared: @tank.burns() } }
 
 pub fn Satellite.is_operated_by(self, user: Str) -> Bool {

@@ -11,6 +11,7 @@ import ./tracking { Tracked }
 import ./tracks { Pass }
 import ./units { Hour, Name }
 import ./views { BurnView, ProposalView }
+import ./visibility { visible_plans }
 import ./warnings { Outlook, Status, is_in_horizon, prediction, warning }
 
 pub data ForecastView {
@@ -82,15 +83,13 @@ pub fn latest(game: Game, pass: Pass) -> ForecastView? {
 }
 
 pub fn burns_before(game: Game, satellite: Satellite, user: Str, at: Hour) -> List<StoryBurn> {
-  views.visible_plans(game, satellite, user)
-    .filter(plan => plan.burn.hour < at)
-    .map(plan => StoryBurn {
-      usual: Flat(views.burn_view(plan, game.hour)),
-      satellite: satellite.name,
-      slide_m: plan.burn.slide(at),
-      shared_hour: plan.shared_hour,
-      planned_hour: plan.planned_hour,
-    })
+  visible_plans(game, satellite, user).filter(plan => plan.burn.hour < at).map(plan => StoryBurn {
+    usual: Flat(views.burn_view(plan, game.hour)),
+    satellite: satellite.name,
+    slide_m: plan.burn.slide(at),
+    shared_hour: plan.shared_hour,
+    planned_hour: plan.planned_hour,
+  })
 }
 
 pub fn drops_before(satellite: Satellite, at: Hour) -> List<StoryDrop> {

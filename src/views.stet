@@ -6,9 +6,9 @@ import ./game { Game }
 import ./proposals { Proposal, Status, Terms, offered }
 import ./results { Encounter }
 import ./satellite { Satellite }
-import ./tracking { Tracked }
 import ./tracks { Track }
 import ./units { Hour }
+import ./visibility { is_rival, may_see_secrets, visible_plans }
 import ./warnings { Outlook, Warning }
 
 pub data BurnView is Json {
@@ -47,51 +47,6 @@ pub data GameView is Json {
 pub fn burn_view(plan: Plan, now: Hour) -> BurnView {
   Burn { hour, direction, fuel } = plan.burn
   BurnView { id: plan.id, hour, direction, fuel, sharing: plan.sharing, has_fired: hour <= now }
-}
-
-// Someone who is still playing against this satellite, and so mustn't see its private plans or its
-// fuel.
-pub spec fn is_rival(game: Game, satellite: Satellite, user: Str) -> Bool {
-  game.hour < 168 and user != game.instructor and satellite.operator?.id != user
-}
-
-fn may_see_secrets(game: Game, satellite: Satellite, user: Str) -> Bool {
-  satellite.is_operated_by(user) or user == game.instructor or game.stage is :over
-}
-
-// A tank has its plans in the order that they were made, which is a secret.
-pub fn in_listed_order(plans: [Plan]) -> List<Plan> {
-  plans.sorted_by(it => (it.burn.hour, it.burn.direction is :behind, it.burn.fuel, it.id[..]))
-}
-
-// A rival isn't told when a shared burn was planned, which would show how long it was kept private.
-pub fn visible_plans(game: Game, satellite: Satellite, user: Str) -> List<Plan> {
-  if may_see_secrets(game, satellite, user) { return in_listed_order(satellite.tank.plans) }
-  in_listed_order(
-    satellite.tank.plans
-      .filter(plan => plan.sharing is not :private)
-      .map(plan => Plan { ..plan, planned_hour: none })
-  )
-}
-
-// The satellite as it would be tracked if the private burns that this user may see were shared.
-pub fn visible_tracking(game: Game, satellite: Satellite, user: Str) -> Tracked {
-  if may_see_secrets(game, satellite, user) {
-    satellite.tracked_openly()
-  } else {
-    satellite.tracked()
-  }
-}
-
-// The satellite's uncommitted fuel, as far as this user can tell. For a rival that leaves out its
-// private plans and its offers to others, so it may really have less.
-pub fn visible_fuel(game: Game, satellite: Satellite, user: Str) -> Int {
-  claim result >= game.uncommitted(satellite)
-
-  if may_see_secrets(game, satellite, user) { return game.uncommitted(satellite) }
-  satellite.tank.capacity
-    - satellite.tank.shared().sum(burn => burn.fuel)
-    - offered(game.proposals.filter(it => game.may_see(user, it)), satellite.name, game.hour)
 }
 
 fn satellite_view(game: Game, satellite: Satellite, user: Str) -> SatelliteView {
@@ -231,5 +186,5 @@ pub fn proposal_views(game: Game, user: Str) -> List<ProposalView> {
     }
   }
 
-  game.proposals.filter(it => game.may_see(user, it)).map(it => proposal_view(game, it))
+  game.proposals.filter(it => game.may_see_proposal(user, it)).map(it => proposal_view(game, it))
 }

@@ -7,7 +7,7 @@ import ../results { encounter }
 import ../satellite { Satellite, open_prediction_is_within_margin, prediction_is_within_margin }
 import ../tracks { Pass }
 import ../units { Hour }
-import ../views { is_rival, visible_tracking }
+import ../visibility { is_rival, visible_tracking }
 import ../warnings { prediction, warning }
 
 // The chance that a preview of this burn gives the pass, which is 0 if it has no warning.

@@ -119,7 +119,7 @@ spec fn agreed_side(proposal: Proposal, name: Str, now: Hour) -> [Plan] {
 
 fn accept_announcing(edit game: Game, player: Str, id: Str) {
   claim if succeeds {
-    (old game).proposals.find_where(it => it.id == id and (old game).may_see(player, it))
+    (old game).proposals.find_where(it => it.id == id and (old game).may_see_proposal(player, it))
         is some(at)
       and game.satellites.size == (old game).satellites.size
       and every i, was in (old game).satellites {
@@ -140,7 +140,7 @@ pub fn accept_tells_nothing(one: Game, other: Game, player: Str, id: Str) -> Pro
   var first = copy one, second = copy other
   accept_announcing(edit first, player, id)
   accept_announcing(edit second, player, id)
-  spec at = one.proposals.find_where(it => it.id == id and one.may_see(player, it)) else 0
+  spec at = one.proposals.find_where(it => it.id == id and one.may_see_proposal(player, it)) else 0
   prove every i, was in one.satellites {
     is_permutation(first.satellites[i].announced(), second.satellites[i].announced())
   } by {
@@ -177,8 +177,8 @@ pub fn withdraw_tells_nothing(one: Game, other: Game, player: Str, id: Str) -> P
 proof fn proposal_is_found_alike(one: Game, other: Game, player: Str, id: Str) {
   require differ_only_in_secrets(one, other, player)
 
-  claim one.proposals.find_where(it => it.id == id and one.may_see(player, it))
-    == other.proposals.find_where(it => it.id == id and other.may_see(player, it))
+  claim one.proposals.find_where(it => it.id == id and one.may_see_proposal(player, it))
+    == other.proposals.find_where(it => it.id == id and other.may_see_proposal(player, it))
   claim every name: Text {
     one.satellites.find_where(it => it.name == name)
       == other.satellites.find_where(it => it.name == name)

@@ -11,10 +11,8 @@ import ../stories { burns_before, drops_before, forecast_view, forecasts, latest
 import ../tracking { Sweep, Tracked, each_differs_only_in_burn_order, order_changes_no_prediction }
 import ../tracks { Pass, Track }
 import ../units { Hour }
-import ../views {
-  game_view, in_listed_order, is_rival, proposal_view, proposal_views, report, standings,
-  visible_fuel, visible_plans, visible_tracking,
-}
+import ../views { game_view, proposal_view, proposal_views, report, standings }
+import ../visibility { in_listed_order, is_rival, visible_fuel, visible_plans, visible_tracking }
 import ../warnings { is_in_horizon, prediction, upcoming, warning }
 import ./twins {
   games_agree_in_public, differ_only_in_secrets, is_found_alike,
@@ -286,7 +284,11 @@ proof fn fuel_is_shown_alike(one: Game, other: Game, player: Str, at: Size) {
     other.satellites[at].tank.shared(),
     burn => burn.fuel,
   )
-  filter_same(one.proposals, it => one.may_see(player, it), it => other.may_see(player, it))
+  filter_same(
+    one.proposals,
+    it => one.may_see_proposal(player, it),
+    it => other.may_see_proposal(player, it),
+  )
 }
 
 proof fn dodges_are_alike(one: Game, other: Game, player: Str, pass: Pass) {
