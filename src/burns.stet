@@ -97,20 +97,17 @@ pub fn Tank.unplanned(self) -> Int {
   @capacity - @plans.sum(plan => plan.burn.fuel)
 }
 
-pub fn Tank.refusal(self, burn: Burn, now: Hour) -> Refusal? {
-  if burn.hour <= now { return :hour_has_come }
-  if burn.fuel > @unplanned() { return :not_enough_fuel }
-  none
-}
-
-pub fn Tank.schedule(edit self, plan: Plan, now: Hour) {
+// `held` is the fuel that open offers hold, which a tank keeps no record of.
+pub fn Tank.schedule(edit self, plan: Plan, now: Hour, held: Size = 0) {
   claim fails
-    == (plan.burn.hour <= now or (old @plans).sum(it => it.burn.fuel) + plan.burn.fuel > @capacity)
+    == (plan.burn.hour <= now
+      or (old @plans).sum(it => it.burn.fuel) + held + plan.burn.fuel > @capacity)
   claim @plans == if succeeds { old @plans + [plan.made_at(now)] } else { old @plans }
   claim @capacity == old @capacity
   claim @fired(now) == (old self).fired(now)
 
-  if @refusal(plan.burn, now) is some(reason) { fail reason }
+  if plan.burn.hour <= now { fail Refusal.hour_has_come }
+  if plan.burn.fuel > @unplanned() - held { fail Refusal.not_enough_fuel }
   @plans.push(plan.made_at(now))
 }
 

@@ -243,9 +243,7 @@ pub fn Game.schedule(edit self, user: Str, name: Str, plan: Plan) {
   claim if plan.sharing is not :agreed { changes.keeps_agreements(old self, self, user) }
 
   at = @find_own(user, name)
-  if plan.burn.hour <= @hour { fail Refusal.hour_has_come }
-  if plan.burn.fuel > @uncommitted(@satellites[at]) { fail Refusal.not_enough_fuel }
-  @satellites[at].schedule(plan, @hour)
+  @satellites[at].schedule(plan, @hour, held: offered(@proposals, name, @hour))
 }
 
 pub fn Game.cancel(edit self, user: Str, name: Str, burn_id: Str) {

@@ -69,6 +69,8 @@ pub fn Game.accept(edit self, user: Str, id: Str) {
       <= @satellites[i].tank.capacity
   }
 
+  // A tank can't refuse either burn by now. The ask was checked above because a refusal here would
+  // come after the offer had been scheduled.
   @proposals = answered
   if terms.offer is some(burn) {
     @satellites[from].schedule(Plan { id, burn, sharing: :agreed }, @hour)

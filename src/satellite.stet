@@ -82,10 +82,10 @@ pub spec fn Satellite.has_fix(self, hour: Hour, noise: Noise) -> Bool {
       == @truth.drift_m_per_hour + @tank.drift(hour) + noise.drift_m_per_hour
 }
 
-pub fn Satellite.schedule(edit self, plan: Plan, now: Hour) {
+pub fn Satellite.schedule(edit self, plan: Plan, now: Hour, held: Size = 0) {
   require @fix.hour <= now
 
-  claim succeeds == (plan.burn.hour > now and plan.burn.fuel <= (old @tank).unplanned())
+  claim succeeds == (plan.burn.hour > now and plan.burn.fuel <= (old @tank).unplanned() - held)
   claim @tank.plans
     == if succeeds { old @tank.plans + [plan.made_at(now)] } else { old @tank.plans }
   claim @announced()
@@ -102,7 +102,7 @@ pub fn Satellite.schedule(edit self, plan: Plan, now: Hour) {
     if at <= now { @true_offset(at) == (old self).true_offset(at) }
   }
 
-  @tank.schedule(plan, now)
+  @tank.schedule(plan, now, held)
 }
 
 pub fn Satellite.cancel(edit self, burn_id: Str, now: Hour) {

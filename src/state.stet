@@ -27,69 +27,71 @@ pub State is store.Tables
 
 pub const database = saved_state.Database<State>.new()
 
+// Whether each game that the write edited passes this rule, which is given it before and after. A
+// game that was created or deleted isn't looked at.
+fn all_edits(before: State, after: State, rule: pure fn(Game, Game) -> Bool) -> Bool {
+  after.games.all_changes(before.games, (_, was, became) => {
+    (some(earlier), some(later)) = (was, became) else return true
+    rule(earlier, later)
+  })
+}
+
 pub State is saved_state.Stored {
   keeps_members = true
 
   fn rules(before: State, after: State, edit tx: Tx) {
     State { games } = after
+    (user, now) = (copy tx.user_id, tx.now)
 
-    by_instructor = games.all_changes(before.games, (_, was, now) => match (was, now) {
-      (some(earlier), some(later)) => earlier.instructor == later.instructor
-      (some(game), none) | (none, some(game)) => game.instructor == tx.user_id
-      (none, none) => true
-    })
+    // `keeps_rule` checks each write as it runs. The `proved require` after it never runs, and is
+    // what has the prover show that no route or job can break the rule.
+    has_one_instructor = tx.keeps_rule(
+      "a game is created and deleted only by its one instructor",
+      games.all_changes(before.games, (_, was, became) => match (was, became) {
+        (some(earlier), some(later)) => earlier.instructor == later.instructor
+        (some(game), none) | (none, some(game)) => game.instructor == user
+        (none, none) => true
+      }),
+    )
+    proved require has_one_instructor
 
-    kept_by_instructor =
-      tx.keeps_rule("a game is created and deleted only by its one instructor", by_instructor)
-    proved require kept_by_instructor
+    keeps_time = tx.keeps_rule(
+      "a game keeps to its clock",
+      all_edits(before, after, (earlier, later) => changes.keeps_time(earlier, later, user, now)),
+    )
+    proved require keeps_time
 
-    time_is_kept = games.all_changes(before.games, (_, was, now) => {
-      (some(earlier), some(later)) = (was, now) else return true
-      changes.keeps_time(earlier, later, tx.user_id, tx.now)
-    })
+    keeps_past = tx.keeps_rule(
+      "what has happened stays as it was",
+      all_edits(before, after, changes.keeps_past),
+    )
+    proved require keeps_past
 
-    kept_time = tx.keeps_rule("a game keeps to its clock", time_is_kept)
-    proved require kept_time
+    keeps_sweeps =
+      tx.keeps_rule("a forecast never changes", all_edits(before, after, changes.keeps_sweeps))
+    proved require keeps_sweeps
 
-    past_is_kept = games.all_changes(before.games, (_, was, now) => {
-      (some(earlier), some(later)) = (was, now) else return true
-      changes.keeps_past(earlier, later)
-    })
+    keeps_shared_burns = tx.keeps_rule(
+      "a shared burn never vanishes",
+      all_edits(before, after, changes.keeps_shared_burns),
+    )
+    proved require keeps_shared_burns
 
-    kept_past = tx.keeps_rule("what has happened stays as it was", past_is_kept)
-    proved require kept_past
+    is_steered_by_operators = tx.keeps_rule(
+      "nobody steers another's satellite",
+      all_edits(
+        before,
+        after,
+        (earlier, later) => changes.is_steered_by_operators(earlier, later, user),
+      ),
+    )
+    proved require is_steered_by_operators
 
-    sweeps_are_kept = games.all_changes(before.games, (_, was, now) => {
-      (some(earlier), some(later)) = (was, now) else return true
-      changes.keeps_sweeps(earlier, later)
-    })
-
-    kept_sweeps = tx.keeps_rule("a forecast never changes", sweeps_are_kept)
-    proved require kept_sweeps
-
-    shared_burns_are_kept = games.all_changes(before.games, (_, was, now) => {
-      (some(earlier), some(later)) = (was, now) else return true
-      changes.keeps_shared_burns(earlier, later)
-    })
-
-    kept_shared_burns = tx.keeps_rule("a shared burn never vanishes", shared_burns_are_kept)
-    proved require kept_shared_burns
-
-    steered_by_operators = games.all_changes(before.games, (_, was, now) => {
-      (some(earlier), some(later)) = (was, now) else return true
-      changes.is_steered_by_operators(earlier, later, tx.user_id)
-    })
-
-    kept_steering = tx.keeps_rule("nobody steers another's satellite", steered_by_operators)
-    proved require kept_steering
-
-    agreements_are_kept = games.all_changes(before.games, (_, was, now) => {
-      (some(earlier), some(later)) = (was, now) else return true
-      changes.keeps_agreements(earlier, later, tx.user_id)
-    })
-
-    kept_agreements = tx.keeps_rule("an agreement binds both sides, for good", agreements_are_kept)
-    proved require kept_agreements
+    keeps_agreements = tx.keeps_rule(
+      "an agreement binds both sides, for good",
+      all_edits(before, after, (earlier, later) => changes.keeps_agreements(earlier, later, user)),
+    )
+    proved require keeps_agreements
 
     within_quota = games.all_new_values(
       before.games,
