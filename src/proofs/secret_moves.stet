@@ -5,14 +5,14 @@ import ../game { Game }
 import ../proposals { Proposal, Terms }
 import ../refusal { Refusal }
 import ./twins { games_agree_in_public, differ_only_in_secrets, is_found_alike }
-import ../units { Hour }
 
 fn refusal_of(edit game: Game, make_move: fn(edit Game) fails Refusal) -> Refusal? {
   make_move(edit game) catch refusal { return refusal }
   none
 }
 
-// Makes the move in a copy of each game.
+// Makes the move in a copy of each game, and says whether it gets the same refusal, or none, and
+// leaves them twins.
 fn ends_alike(
   take one: Game,
   take other: Game,
@@ -87,73 +87,13 @@ pub fn propose_tells_nothing(
   ends_alike(one, other, player, (edit game) => game.propose(player, id, terms))
 }
 
-proof fn gaining_alike(one: [Plan], other: [Plan], gained: [Plan]) {
-  claim if is_permutation(one, other) { is_permutation(one + gained, other + gained) }
-}
-
-// A refused acceptance changes nothing, so these two cover it between them.
-pub fn accept_is_refused_alike(one: Game, other: Game, player: Str, id: Str) -> Bool {
+pub fn accept_tells_nothing(one: Game, other: Game, player: Str, id: Str) -> ProofOnly<Bool> {
   proved require differ_only_in_secrets(one, other, player)
 
   claim succeeds and result
 
   proof proposal_is_found_alike(one, other, player, id)
-  var first = copy one, second = copy other
-  refusal_of(edit first, (edit game) => game.accept(player, id))
-    == refusal_of(edit second, (edit game) => game.accept(player, id))
-}
-
-// What accepting the proposal announces for that satellite.
-spec fn agreed_side(proposal: Proposal, name: Str, now: Hour) -> [Plan] {
-  side = if name == proposal.terms.from {
-    proposal.terms.offer
-  } else if name == proposal.terms.to {
-    proposal.terms.ask
-  } else {
-    none
-  }
-
-  burn = side else return []
-  [Plan { id: proposal.id, burn, sharing: :agreed, shared_hour: now }]
-}
-
-fn accept_announcing(edit game: Game, player: Str, id: Str) {
-  claim if succeeds {
-    (old game).proposals.find_where(it => it.id == id and (old game).may_see_proposal(player, it))
-        is some(at)
-      and game.satellites.size == (old game).satellites.size
-      and every i, was in (old game).satellites {
-        game.satellites[i].announced()
-          == was.announced() + agreed_side((old game).proposals[at], was.name, game.hour)
-      }
-  }
-
-  game.accept(player, id)
-}
-
-pub fn accept_tells_nothing(one: Game, other: Game, player: Str, id: Str) -> ProofOnly<Bool> {
-  proved require differ_only_in_secrets(one, other, player)
-
-  claim if succeeds { result }
-
-  proof proposal_is_found_alike(one, other, player, id)
-  var first = copy one, second = copy other
-  accept_announcing(edit first, player, id)
-  accept_announcing(edit second, player, id)
-  spec at = one.proposals.find_where(it => it.id == id and one.may_see_proposal(player, it)) else 0
-  prove every i, was in one.satellites {
-    is_permutation(first.satellites[i].announced(), second.satellites[i].announced())
-  } by {
-    gaining_alike(
-      was.announced(),
-      other.satellites[i].announced(),
-      agreed_side(one.proposals[at], was.name, one.hour),
-    )
-  }
-
-  prove first.proposals == second.proposals
-  prove games_agree_in_public(first, second)
-  proof_only(differ_only_in_secrets(first, second, player))
+  ends_alike(one, other, player, (edit game) => game.accept(player, id))
 }
 
 pub fn decline_tells_nothing(one: Game, other: Game, player: Str, id: Str) -> ProofOnly<Bool> {
