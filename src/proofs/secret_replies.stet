@@ -1,5 +1,9 @@
 // Proofs that what a player reads doesn't depend on a rival's secrets. There's a
 // `secrets_change_no_…` for each kind of reply, so add one for a new kind. None of this runs.
+//
+// Each makes the same call in two games, and claims that the answers are equal. They're ordinary
+// functions, which `proof` can't cite, so one that builds on another just calls it. The prover then
+// knows what that one found to be equal.
 import ../burns { Burn, Plan }
 import ../dodges { dodges }
 import ../game { Game }
@@ -104,7 +108,7 @@ pub fn secrets_change_no_preview(one: Game, other: Game, satellite: Str, burn: B
     ours[at].shared.push(burn)
     theirs[at].shared.push(burn)
     prove ours[at].differs_only_in_burn_order(theirs[at])
-    if not order_changes_no_list(one.tracks, ours, theirs, one.hour) { return false }
+    _ = order_changes_no_list(one.tracks, ours, theirs, one.hour)
   }
 
   reply_or_refusal(() => one.preview(satellite, burn))
@@ -235,7 +239,7 @@ proof fn standings_are_alike(one: Game, other: Game, player: Str, past: [Encount
   }
 }
 
-// A report does show the passes so far.
+// A report shows no more than the passes so far.
 pub fn secrets_change_no_report(
   one: Game,
   other: Game,
@@ -247,10 +251,9 @@ pub fn secrets_change_no_report(
 
   claim result
 
-  if not secrets_change_no_warning(one, other) { return false }
-
+  _ = secrets_change_no_warning(one, other)
   past = so_far(one)
-  if past != so_far(other) { return true }
+  if past != so_far(other) { return true }  // Games whose pasts differ may be told apart.
 
   proof standings_are_alike(one, other, player, past)
   reply_or_refusal(() => report(one, player, after_hour, about))
@@ -398,7 +401,7 @@ pub fn secrets_change_no_story(
   }
 
   if reply_or_refusal(() => one.find_pass(hour, one.find(a), one.find(b))) is :replied(pass) {
-    if not secrets_change_no_forecast(one, other, player, pass) { return false }
+    _ = secrets_change_no_forecast(one, other, player, pass)
     proof pass_is_told_alike(one, other, player, pass)
     proof dodges_are_alike(one, other, player, pass)
   }
