@@ -5,7 +5,7 @@ import ./example { example_draft, example_week, first_pass }
 import ./main { with_server }
 import ./proposals { Terms }
 import ./refusal { Refusal }
-import ./samples { burn, plan, skip_to }
+import ./samples { burn, plan, satellite, skip_to, week_with }
 import ./scenes { column, find_pass, start_example_week }
 import ./stories { Story }
 
@@ -89,10 +89,7 @@ test "debris has no dodge, and nor has a pass that's over 72 hours away" {
 }
 
 test "in a dead heat with debris that comes first, the other goes behind" {
-  var game = samples.empty_game("ida")
-  game.place("ida", samples.satellite("junk", none, "low", 0))
-  game.place("ida", samples.satellite("a", "ann", "polar", 0))
-  game.start("ida", Moment.epoch())
+  var game = week_with([satellite("junk", none, "low", 0), satellite("a", "ann", "polar", 0)])
   expect stories.story(game, "ann", 48, "a", "junk").advice() == ["a 1 behind 3"]
 }
 
@@ -234,10 +231,7 @@ test "a private burn that undoes a shared one brings my dodges back" {
 }
 
 test "someone who operates both sides gets dodges that count the private burns of both" {
-  var game = samples.empty_game("ida")
-  game.place("ida", samples.satellite("a", "ann", "polar", 0))
-  game.place("ida", samples.satellite("b", "ann", "low", 0))
-  game.start("ida", Moment.epoch())
+  var game = week_with([satellite("a", "ann", "polar", 0), satellite("b", "ann", "low", 0)])
   game.schedule("ann", "a", plan(1, :ahead, 3))
   game.schedule("ann", "b", plan(1, :ahead, 4))
   expect stories.story(game, "ann", 48, "a", "b").advice() == ["a 1 behind 2", "b 1 ahead 2"]

@@ -8,7 +8,7 @@ import ./example { first_pass }
 import ./game { Game }
 import ./main { with_server }
 import ./proposals { Terms }
-import ./samples { burn, empty_game, satellite, skip_to }
+import ./samples { burn, satellite, skip_to, week_with }
 import ./scenes { column, dodge_apart, has_field, start_duel, start_example_week, summary_at }
 import ./stories { story }
 import ./views { game_view, report }
@@ -40,10 +40,8 @@ fn sent_to_bo(game: Game) -> List<Text> {
 }
 
 test "a rival can't tell how early I planned, or what I canceled while private" (ideas: Ideas) {
-  var early = empty_game("ida")
-  early.place("ida", satellite("a", "ann", "polar", 0, fuel: 100))
-  early.place("ida", satellite("b", "bo", "low", 0))
-  early.start("ida", Moment.epoch())
+  var early =
+    week_with([satellite("a", "ann", "polar", 0, fuel: 100), satellite("b", "bo", "low", 0)])
   var late = copy early
   for now in 0..12 {
     for number, idea in ideas {

@@ -3,7 +3,7 @@ import server/scenarios { kill, start }
 import ./example { first_pass }
 import ./game { Game }
 import ./main { with_server }
-import ./samples { burn, duel, empty_game, plan, satellite, skip_to, split_dodge }
+import ./samples { burn, duel, plan, satellite, skip_to, split_dodge, week_with }
 import ./scenes {
   column, create_game, dodge_apart, has_field, refusal_in, set_up_example, sign_up, start_duel,
   start_example_week, summary_at,
@@ -138,10 +138,7 @@ test "a proposal needs a real pass, and a burn that could change it" {
 }
 
 test "debris can't be asked" {
-  var game = empty_game("ida")
-  game.place("ida", satellite("a", "ann", "polar", 0))
-  game.place("ida", satellite("b", none, "low", 0))
-  game.start("ida", Moment.epoch())
+  var game = week_with([satellite("a", "ann", "polar", 0), satellite("b", none, "low", 0)])
   expect game.propose("ann", "p", split_dodge()) fails :debris_cannot_answer
 }
 

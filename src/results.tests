@@ -1,7 +1,7 @@
 import server/scenarios
 import ./burns { Direction }
 import ./main { with_server }
-import ./samples { burn, duel, empty_game, plan, satellite, skip_to }
+import ./samples { burn, duel, plan, satellite, skip_to, week_with }
 import ./scenes {
   agree_to_dodge, column, create_game, find_pass, refusal_in, sign_up, start_duel,
   start_example_week, summary_at,
@@ -31,10 +31,10 @@ test "two who dodge the same way collide, and two who dodge apart don't" {
 }
 
 test "a dodge for one pass can create a later encounter" {
-  var game = empty_game("ida")
-  game.place("ida", satellite("a", "ann", "polar", 0, offset_m: 1000, drift: -20))
-  game.place("ida", satellite("b", "bo", "low", 0))
-  game.start("ida", Moment.epoch())
+  var game = week_with([
+    satellite("a", "ann", "polar", 0, offset_m: 1000, drift: -20),
+    satellite("b", "bo", "low", 0),
+  ])
   game.schedule("ann", "a", plan(44, :ahead, 2))
   skip_to(edit game, 168)
 
@@ -47,10 +47,8 @@ test "a dodge for one pass can create a later encounter" {
 // The pass at hour 48, where "a" would be `gap_m` ahead of "b" if neither burned. Each burns that
 // many units at hour 38, which slides it 100 m a unit. Negative ones are behind.
 fn pass_after_burns(gap_m: Int, a_units: Int, b_units: Int) -> Encounter {
-  var game = empty_game("ida")
-  game.place("ida", satellite("a", "ann", "polar", 0, offset_m: gap_m))
-  game.place("ida", satellite("b", "ann", "low", 0))
-  game.start("ida", Moment.epoch())
+  var game =
+    week_with([satellite("a", "ann", "polar", 0, offset_m: gap_m), satellite("b", "ann", "low", 0)])
   for (name, units) in [("a", a_units), ("b", b_units)] {
     direction: Direction = if units > 0 { :ahead } else { :behind }
     if units != 0 { game.schedule("ann", name, plan(38, direction, units.abs())) }

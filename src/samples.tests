@@ -50,13 +50,23 @@ pub fn satellite(
   )
 }
 
-// A game at hour 0, in which Ann's "a" and Bo's "b" will collide at hours 48 and 144.
-pub fn duel() -> Game {
+// A game on the two tracks that Ida hasn't started yet.
+pub fn draft_with(satellites: [Satellite]) -> Game {
   var game = empty_game("ida")
-  game.place("ida", satellite("a", "ann", "polar", 0))
-  game.place("ida", satellite("b", "bo", "low", 0))
+  for it in satellites { game.place("ida", it) }
+  game
+}
+
+// The same, just started.
+pub fn week_with(satellites: [Satellite]) -> Game {
+  var game = draft_with(satellites)
   game.start("ida", Moment.epoch())
   game
+}
+
+// A game at hour 0, in which Ann's "a" and Bo's "b" will collide at hours 48 and 144.
+pub fn duel() -> Game {
+  week_with([satellite("a", "ann", "polar", 0), satellite("b", "bo", "low", 0)])
 }
 
 pub fn burn(hour: Hour, direction: Direction, fuel: Units) -> Burn {

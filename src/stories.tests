@@ -6,16 +6,15 @@ import ./burns { Plan }
 import ./example { first_pass }
 import ./main { with_server }
 import ./proposals { Terms }
-import ./samples { burn, duel, empty_game, plan, satellite, skip_to }
+import ./samples { burn, draft_with, duel, plan, satellite, skip_to }
 import ./scenes {
   Outage, agree_to_dodge, column, find_pass, has_field, hold_up_clock, sign_up, start_example_week,
   summary_at,
 }
 
 test "before the start, a story follows the warnings and has no forecasts" {
-  var game = empty_game("ida")
-  game.place("ida", satellite("b", "bo", "low", 0))
-  game.place("ida", satellite("a", "ann", "polar", 0, offset_m: 30))
+  var game =
+    draft_with([satellite("b", "bo", "low", 0), satellite("a", "ann", "polar", 0, offset_m: 30)])
   early = story(game, "ann", 48, "a", "b")
   expect early.satellites == ["b", "a"] and early.forecasts == []
   expect early.now is some(now) and now.outlook.value.predicted_miss_m == 30 and now.ahead == "a"
