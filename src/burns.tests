@@ -1,12 +1,8 @@
 import tasks
 import server/scenarios
 import ./main { with_server }
-import ./samples { burn }
+import ./samples { burn, plan }
 import ./scenes { refusal_in, set_up_example, sign_up, start_duel, start_example_week }
-
-fn plan(id: Str, hour: Hour, fuel: Units) -> Plan {
-  Plan { id, burn: Burn { hour, direction: :ahead, fuel }, sharing: :private }
-}
 
 test "a burn slides its satellite 10 m an hour for each unit, from its hour on" {
   burn = Burn { hour: 10, direction: :behind, fuel: 3 }
@@ -16,18 +12,18 @@ test "a burn slides its satellite 10 m an hour for each unit, from its hour on" 
 
 test "fuel is committed when a burn is scheduled, and spent when it fires" {
   var tank = Tank(10)
-  tank.schedule(plan("first", 5, 6), 0)
+  tank.schedule(plan("first", 5, :ahead, 6), 0)
   expect tank.unplanned() == 4 and tank.remaining(4) == 10 and tank.remaining(5) == 4
-  expect tank.schedule(plan("second", 9, 5), 0) fails :not_enough_fuel
-  expect tank.schedule(plan("second", 9, 5), 6) fails :not_enough_fuel
+  expect tank.schedule(plan("second", 9, :ahead, 5), 0) fails :not_enough_fuel
+  expect tank.schedule(plan("second", 9, :ahead, 5), 6) fails :not_enough_fuel
 
-  tank.schedule(plan("second", 9, 4), 0)
+  tank.schedule(plan("second", 9, :ahead, 4), 0)
   expect tank.unplanned() == 0
 }
 
 test "canceling frees a burn's fuel, until it fires" {
   var tank = Tank(10)
-  tank.schedule(plan("first", 5, 6), 0)
+  tank.schedule(plan("first", 5, :ahead, 6), 0)
   expect tank.cancel("first", 5) fails :already_fired
   expect tank.cancel("other", 0) fails :no_such_burn
 
@@ -37,12 +33,12 @@ test "canceling frees a burn's fuel, until it fires" {
 
 test "a burn can't be scheduled for an hour that has come" {
   var tank = Tank(10)
-  expect tank.schedule(plan("late", each(0, 4, 5), 1), 5) fails :hour_has_come
+  expect tank.schedule(plan("late", each(0, 4, 5), :ahead, 1), 5) fails :hour_has_come
 }
 
 test "only shared burns are listed as shared" {
   var tank = Tank(10)
-  for id in ["first", "second"] { tank.schedule(plan(id, id.size, 1), 0) }
+  for id in ["first", "second"] { tank.schedule(plan(id, id.size, :ahead, 1), 0) }
   expect tank.shared() == []
 
   tank.share("second", 0)
@@ -52,7 +48,7 @@ test "only shared burns are listed as shared" {
 test "a plan records when it was made, and when it was first shared" {
   var tank = Tank(10)
   sharing = each(Sharing.all)
-  tank.schedule(Plan { ..plan("first", 5, 1), sharing }, 2)
+  tank.schedule(plan("first", 5, :ahead, 1, sharing), 2)
   expect (tank.plans[0].shared_hour is none) == (sharing is :private)
 
   for now in [7, 9] { tank.share("first", now) }

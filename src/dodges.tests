@@ -104,12 +104,12 @@ test "before the start, no story has a dodge" {
 
 test "a shared burn makes both dodges cheaper, until none is needed" {
   var game = example_week()
-  game.schedule("ann", "aster", plan(1, :behind, 1, :shared))
+  game.schedule("ann", "aster", plan("x", 1, :behind, 1, :shared))
   story = story_for(game, "cyd")
   expect story.outlook() == "390 m, birch ahead, give or take 530"
   expect story.advice() == ["aster 1 behind 2", "birch 1 ahead 2"]
 
-  game.schedule("ann", "aster", Plan { ..plan(1, :behind, 2, :shared), id: "more" })
+  game.schedule("ann", "aster", plan("more", 1, :behind, 2, :shared))
   expect story_for(game, "cyd").dodges == []
 }
 
@@ -131,10 +131,10 @@ fn schedule_asters_dodge(edit game: Game) {
 
 test "a dodge is flagged for everyone once shared burns have taken its fuel" {
   var game = example_week()
-  game.schedule("ann", "aster", plan(100, :ahead, 4, :shared))
+  game.schedule("ann", "aster", plan("x", 100, :ahead, 4, :shared))
   expect told_aster_lacks_fuel(game) == []
 
-  game.schedule("ann", "aster", Plan { ..plan(100, :ahead, 1, :shared), id: "more" })
+  game.schedule("ann", "aster", plan("more", 100, :ahead, 1, :shared))
   expect told_aster_lacks_fuel(game) == everyone
   expect schedule_asters_dodge(edit game) fails Refusal.not_enough_fuel
 }
@@ -177,11 +177,11 @@ test "an offer about another pass holds fuel too, and an ask holds none" {
 
 test "a private burn flags a dodge for no rival, until it's shared" {
   var game = example_week()
-  game.schedule("ann", "aster", plan(100, :ahead, 5))
+  game.schedule("ann", "aster", plan("x", 100, :ahead, 5))
   expect told_aster_lacks_fuel(game) == ["ann", "ida"]
   expect schedule_asters_dodge(edit game) fails Refusal.not_enough_fuel
 
-  game.share("ann", "aster", "at-100")
+  game.share("ann", "aster", "x")
   expect told_aster_lacks_fuel(game) == everyone
 }
 
@@ -190,7 +190,7 @@ test "a private burn that makes the pass safe leaves no dodge for those who may 
   before = story_for(game, "ann")
   expect before.outlook() == "100 m, birch ahead, give or take 530"
 
-  game.schedule("ann", "aster", plan(1, :ahead, 3))
+  game.schedule("ann", "aster", plan("x", 1, :ahead, 3))
   for user in ["ann", "ida"] { expect story_for(game, user).advice() == [] }
   for user in ["bob", "cyd"] {
     expect story_for(game, user).advice() == ["aster 1 behind 3", "birch 1 ahead 3"]
@@ -201,10 +201,10 @@ test "a private burn that makes the pass safe leaves no dodge for those who may 
 
 test "my dodges count my private burn just as if I'd shared it" {
   var game = example_week()
-  game.schedule("ann", "aster", plan(1, :ahead, 1))
+  game.schedule("ann", "aster", plan("x", 1, :ahead, 1))
   expect story_for(game, "ann").advice() == ["aster 1 ahead 2", "birch 1 behind 2"]
 
-  game.share("ann", "aster", "at-1")
+  game.share("ann", "aster", "x")
   for user in ["ann", "bob"] {
     expect story_for(game, user).advice() == ["aster 1 ahead 2", "birch 1 behind 2"]
   }
@@ -212,7 +212,7 @@ test "my dodges count my private burn just as if I'd shared it" {
 
 test "a private burn that a sweep has measured counts only once" {
   var game = example_week()
-  game.schedule("ann", "aster", plan(1, :ahead, 1))
+  game.schedule("ann", "aster", plan("x", 1, :ahead, 1))
   swept = swept_to(game, 6, "190 m, aster ahead, give or take 434")
   for user in ["ann", "bob"] {
     expect story_for(swept, user).advice() == ["aster 7 ahead 2", "birch 7 behind 2"]
@@ -221,8 +221,8 @@ test "a private burn that a sweep has measured counts only once" {
 
 test "a private burn that undoes a shared one brings my dodges back" {
   var game = example_week()
-  game.schedule("ann", "aster", plan(1, :behind, 3, :shared))
-  game.schedule("ann", "aster", Plan { ..plan(1, :ahead, 3), id: "undo" })
+  game.schedule("ann", "aster", plan("x", 1, :behind, 3, :shared))
+  game.schedule("ann", "aster", plan("undo", 1, :ahead, 3))
   own = story_for(game, "ann")
   expect own.now?.outlook.value is some(now)
     and (now.predicted_miss_m, now.collision_percent) == (970, 0)
@@ -232,8 +232,8 @@ test "a private burn that undoes a shared one brings my dodges back" {
 
 test "someone who operates both sides gets dodges that count the private burns of both" {
   var game = week_with([satellite("a", "ann", "polar", 0), satellite("b", "ann", "low", 0)])
-  game.schedule("ann", "a", plan(1, :ahead, 3))
-  game.schedule("ann", "b", plan(1, :ahead, 4))
+  game.schedule("ann", "a", plan("x", 1, :ahead, 3))
+  game.schedule("ann", "b", plan("y", 1, :ahead, 4))
   expect stories.story(game, "ann", 48, "a", "b").advice() == ["a 1 behind 2", "b 1 ahead 2"]
 }
 

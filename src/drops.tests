@@ -10,7 +10,7 @@ import ./stories { story }
 test "drops go by satellite, and then as they were canceled" {
   var game = duel()
   for (user, name, hour) in [("bo", "b", 5), ("ann", "a", 6), ("ann", "a", 7), ("ann", "a", 8)] {
-    game.schedule(user, name, plan(hour, :ahead, 1))
+    game.schedule(user, name, plan("at-{hour}", hour, :ahead, 1))
     game.share(user, name, "at-{hour}")
   }
 

@@ -1,5 +1,5 @@
 import ./changes { is_steered_by_operators, keeps_agreements, keeps_past, keeps_sweeps }
-import ./samples { duel, empty_game, plan, satellite, skip_to, split_dodge }
+import ./samples { burn, duel, empty_game, plan, satellite, skip_to, split_dodge }
 import ./tracks { Crossing, Track }
 
 test "a satellite needs a free mark on a real track, and its own name" {
@@ -74,14 +74,14 @@ test "time only goes forward, and stops after 168 hours" {
 
 test "only its operator steers a satellite, and only while the week runs" {
   var game = duel()
-  game.schedule("ann", "a", plan(5, :ahead, 1))
+  game.schedule("ann", "a", plan("x", 5, :ahead, 1))
   other = each("bo", "ida")
-  expect game.schedule(other, "a", plan(6, :ahead, 1)) fails :not_your_satellite
-  expect game.cancel(other, "a", "at-5") fails :not_your_satellite
-  expect game.share(other, "a", "at-5") fails :not_your_satellite
+  expect game.schedule(other, "a", plan("y", 6, :ahead, 1)) fails :not_your_satellite
+  expect game.cancel(other, "a", "x") fails :not_your_satellite
+  expect game.share(other, "a", "x") fails :not_your_satellite
 
   skip_to(edit game, 168)
-  expect game.schedule("ann", "a", plan(168, :ahead, 1)) fails :week_is_over
+  expect game.schedule("ann", "a", plan("y", 168, :ahead, 1)) fails :week_is_over
 }
 
 test "tracking improves at each sweep as a pass nears" {
@@ -96,7 +96,7 @@ test "tracking improves at each sweep as a pass nears" {
 
 test "a private burn is in no warning until a sweep has measured it" {
   var quiet = duel(), sly = duel()
-  sly.schedule("ann", "a", plan(6, :ahead, 1))
+  sly.schedule("ann", "a", plan("x", 6, :ahead, 1))
   for hour in 1..=6 {
     expect sly.warnings() == quiet.warnings()
     skip_to(edit quiet, hour)
@@ -108,11 +108,11 @@ test "a private burn is in no warning until a sweep has measured it" {
 
 test "a preview shows what sharing that burn would" {
   var game = duel()
-  dodge = plan(8, :behind, 4, :shared)
+  dodge = plan("x", 8, :behind, 4, :shared)
   previewed = game.preview("b", dodge.burn)
   game.schedule("bo", "b", dodge)
   expect previewed == game.warnings() and previewed[0].outlook.value.predicted_miss_m == 1600
-  expect game.preview("b", plan(0, :ahead, 1).burn) fails :hour_has_come
+  expect game.preview("b", burn(0, :ahead, 1)) fails :hour_has_come
 }
 
 test "an hour lasts as long as the instructor chose" {
@@ -133,7 +133,7 @@ test "catching up begins just the hours that are due, with their sweeps" {
 
 test "the open offers of a game that was saved before they held fuel all lapse" {
   var game = duel()
-  game.schedule("ann", "a", plan(9, :ahead, each(1, 9)))
+  game.schedule("ann", "a", plan("x", 9, :ahead, each(1, 9)))
   proposals: List<Proposal> = [
     Proposal { id: "offer", terms: split_dodge() },
     Proposal { id: "ask", terms: Terms { ..split_dodge(), offer: none } },
@@ -177,8 +177,8 @@ test "the rules let an acceptance through only whole, and never let it be undone
 test "the rules keep an agreed burn from being changed, or made into one that can be canceled" {
   (_, agreed) = offered_and_agreed()
   var other = duel()
-  swapped = each(plan(8, :ahead, 2, :shared), plan(8, :behind, 2, :agreed))
-  other.schedule("ann", "a", Plan { ..swapped, id: "p" })
+  swapped = each(plan("p", 8, :ahead, 2, :shared), plan("p", 8, :behind, 2, :agreed))
+  other.schedule("ann", "a", swapped)
   forged = Game { ..agreed, satellites: [other.satellites[0], agreed.satellites[1]] }
   expect not keeps_agreements(agreed, forged, "ann")
 }
@@ -186,10 +186,7 @@ test "the rules keep an agreed burn from being changed, or made into one that ca
 test "the rules keep a proposal from being reworded, reopened, dropped or sent as accepted" {
   (offered, agreed) = offered_and_agreed()
   proposal = offered.proposals[0]
-  greedier = Proposal {
-    ..proposal,
-    terms: Terms { ..proposal.terms, ask: plan(18, :behind, 9).burn },
-  }
+  greedier = Proposal { ..proposal, terms: Terms { ..proposal.terms, ask: burn(18, :behind, 9) } }
 
   expect not keeps_agreements(offered, Game { ..offered, proposals: [greedier] }, "ann")
   expect not keeps_agreements(offered, duel(), "ann")
@@ -202,7 +199,7 @@ test "the rules keep a proposal from being reworded, reopened, dropped or sent a
 
 test "the rules keep a satellite from being placed with a burn" {
   var steered = duel()
-  steered.schedule("ann", "a", plan(1, :ahead, 1))
+  steered.schedule("ann", "a", plan("x", 1, :ahead, 1))
   expect is_steered_by_operators(empty_game("ida"), duel(), "ida")
   expect not is_steered_by_operators(empty_game("ida"), steered, "ida")
 }

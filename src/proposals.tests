@@ -28,7 +28,7 @@ test "a proposal moves nothing until it's accepted, and then binds both sides" {
 test "if the receiver has since committed their fuel, neither burn is scheduled" {
   var game = duel()
   game.propose("ann", "p", split_dodge())
-  game.schedule("bo", "b", plan(9, :ahead, 9))
+  game.schedule("bo", "b", plan("x", 9, :ahead, 9))
   before = copy game
   expect game.accept("bo", "p") fails :not_enough_fuel
   expect game == before
@@ -36,11 +36,11 @@ test "if the receiver has since committed their fuel, neither burn is scheduled"
 
 test "an open offer holds its fuel, so a private burn can't make accepting fail" {
   var game = duel()
-  game.schedule("ann", "a", plan(1, :ahead, 3, :shared))
-  game.propose("ann", "p", Terms { ..split_dodge(), offer: plan(8, :ahead, 3).burn })
-  expect game.schedule("ann", "a", plan(9, :ahead, 5)) fails :not_enough_fuel
+  game.schedule("ann", "a", plan("x", 1, :ahead, 3, :shared))
+  game.propose("ann", "p", Terms { ..split_dodge(), offer: burn(8, :ahead, 3) })
+  expect game.schedule("ann", "a", plan("y", 9, :ahead, 5)) fails :not_enough_fuel
 
-  game.schedule("ann", "a", plan(9, :ahead, 4))
+  game.schedule("ann", "a", plan("y", 9, :ahead, 4))
   expect game.propose("ann", "q", Terms { ..split_dodge(), pass_hour: 144 }) fails :not_enough_fuel
   game.accept("bo", "p")
   expect uncommitted(game) == [0, 7]
@@ -57,7 +57,7 @@ test "an offer's fuel is free again once it's closed" {
     :expired => skip_to(edit game, 8)
   }
 
-  expect game.schedule("ann", "a", plan(9, :ahead, 10)) succeeds
+  expect game.schedule("ann", "a", plan("x", 9, :ahead, 10)) succeeds
 }
 
 test "accepting may use the fuel of an offer that it supersedes, and of no other" {
@@ -67,7 +67,7 @@ test "accepting may use the fuel of an offer that it supersedes, and of no other
     from: "b",
     to: "a",
     pass_hour,
-    offer: plan(8, :ahead, 8).burn,
+    offer: burn(8, :ahead, 8),
     ask: none,
   })
 
@@ -125,12 +125,12 @@ test "a proposal needs a real pass, and a burn that could change it" {
   expect game.propose("ann", "p", Terms { ..terms, offer: none, ask: none }) fails :nothing_proposed
   expect game.propose("ann", "p", Terms {
     ..terms,
-    ask: plan(48, :ahead, 1).burn,
+    ask: burn(48, :ahead, 1),
   }) fails :too_late_for_pass
 
   expect game.propose("ann", "p", Terms {
     ..terms,
-    offer: plan(8, :ahead, 11).burn,
+    offer: burn(8, :ahead, 11),
   }) fails :not_enough_fuel
 
   for i in 0..30 { game.propose("ann", "{i}", Terms { ..terms, offer: none }) }

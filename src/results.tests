@@ -23,8 +23,8 @@ test "a pass has a result from its hour on, and only the instructor sees it soon
 test "two who dodge the same way collide, and two who dodge apart don't" {
   var game = duel()
   (direction, miss_m) = each((Direction.ahead, 0), (Direction.behind, 1600))
-  game.schedule("ann", "a", plan(8, :ahead, 2))
-  game.schedule("bo", "b", plan(8, direction, 2))
+  game.schedule("ann", "a", plan("x", 8, :ahead, 2))
+  game.schedule("bo", "b", plan("y", 8, direction, 2))
   skip_to(edit game, 48)
   expect so_far(game)[0].miss_m == miss_m and so_far(game)[0].slid_m[0] == 800
   expect not so_far(game)[0].created_by_dodge
@@ -35,7 +35,7 @@ test "a dodge for one pass can create a later encounter" {
     satellite("a", "ann", "polar", 0, offset_m: 1000, drift: -20),
     satellite("b", "bo", "low", 0),
   ])
-  game.schedule("ann", "a", plan(44, :ahead, 2))
+  game.schedule("ann", "a", plan("x", 44, :ahead, 2))
   skip_to(edit game, 168)
 
   [first, second] = so_far(game) else panic("there are two passes")
@@ -51,7 +51,9 @@ fn pass_after_burns(gap_m: Int, a_units: Int, b_units: Int) -> Encounter {
     week_with([satellite("a", "ann", "polar", 0, offset_m: gap_m), satellite("b", "ann", "low", 0)])
   for (name, units) in [("a", a_units), ("b", b_units)] {
     direction: Direction = if units > 0 { :ahead } else { :behind }
-    if units != 0 { game.schedule("ann", name, plan(38, direction, units.abs())) }
+    if units != 0 {
+      game.schedule("ann", name, plan("x", 38, direction, units.abs()))
+    }
   }
 
   answer_key(game, "ida")[0]
@@ -80,8 +82,8 @@ test "a verdict is the first that fits, and compares outcomes and not meters" {
 
 test "burns that add up to no slide count as coasting" {
   var game = duel()
-  game.schedule("ann", "a", plan(8, :ahead, 1))
-  game.schedule("ann", "a", plan(28, :behind, 2))
+  game.schedule("ann", "a", plan("x", 8, :ahead, 1))
+  game.schedule("ann", "a", plan("y", 28, :behind, 2))
   expect answer_key(game, "ida").map(it => it.verdict) == [:coasted, :helped]
 }
 

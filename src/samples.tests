@@ -73,8 +73,14 @@ pub fn burn(hour: Hour, direction: Direction, fuel: Units) -> Burn {
   Burn { hour, direction, fuel }
 }
 
-pub fn plan(hour: Hour, direction: Direction, fuel: Units, sharing: Sharing = :private) -> Plan {
-  Plan { id: "at-{hour}", burn: Burn { hour, direction, fuel }, sharing }
+pub fn plan(
+  id: Str,
+  hour: Hour,
+  direction: Direction,
+  fuel: Units,
+  sharing: Sharing = :private,
+) -> Plan {
+  Plan { id, burn: burn(hour, direction, fuel), sharing }
 }
 
 pub fn skip_to(edit game: Game, hour: Hour) {
@@ -84,11 +90,5 @@ pub fn skip_to(edit game: Game, hour: Hour) {
 
 // Ann proposes that they dodge apart before the pass at hour 48.
 pub fn split_dodge() -> Terms {
-  Terms {
-    from: "a",
-    to: "b",
-    pass_hour: 48,
-    offer: plan(8, :ahead, 2).burn,
-    ask: plan(18, :behind, 3).burn,
-  }
+  Terms { from: "a", to: "b", pass_hour: 48, offer: burn(8, :ahead, 2), ask: burn(18, :behind, 3) }
 }

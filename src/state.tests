@@ -40,7 +40,7 @@ test "an instructor has at most 100 games" {
 
 test "what has happened stays as it was" {
   var burned = duel(), coasted = duel()
-  burned.schedule("ann", "a", plan(1, :ahead, 1))
+  burned.schedule("ann", "a", plan("x", 1, :ahead, 1))
   skip_to(edit burned, 1)
   skip_to(edit coasted, 1)
   expect allows("ida", duel(), coasted) and not allows("ida", coasted, duel())
@@ -78,7 +78,7 @@ test "nobody puts an hour off, and only the instructor brings one forward" {
 test "no burn is added or canceled for an hour that has come, even if it wasn't saved yet" {
   var planned = duel()
   hour: Hour = each(2, 3)
-  planned.schedule("ann", "a", plan(hour, :ahead, 1))
+  planned.schedule("ann", "a", plan("x", hour, :ahead, 1))
   (earlier, edited) = each((duel(), planned), (planned, duel()))
   expect not allows("ann", earlier, edited, at: 2h)
   expect allows("ann", earlier, on_time(edited, 2), at: 2h) == (hour == 3)
@@ -86,7 +86,7 @@ test "no burn is added or canceled for an hour that has come, even if it wasn't 
 
 test "nobody steers another's satellite" {
   var steered = duel()
-  steered.schedule("ann", "a", plan(1, :ahead, 1))
+  steered.schedule("ann", "a", plan("x", 1, :ahead, 1))
   expect allows("ann", duel(), steered) and allows("ann", steered, duel())
 
   other = each("bo", "ida", "")
@@ -95,8 +95,9 @@ test "nobody steers another's satellite" {
 
 test "a shared burn doesn't vanish, change or go back to being private" {
   var shared = duel(), later = duel()
-  shared.schedule("ann", "a", plan(9, :ahead, 1, :shared))
-  if each(none, some(plan(9, :ahead, 2, :shared)), some(plan(9, :ahead, 1))) is some(swapped) {
+  shared.schedule("ann", "a", plan("x", 9, :ahead, 1, :shared))
+  if each(none, some(plan("x", 9, :ahead, 2, :shared)), some(plan("x", 9, :ahead, 1)))
+      is some(swapped) {
     later.schedule("ann", "a", swapped)
   }
 
@@ -105,15 +106,15 @@ test "a shared burn doesn't vanish, change or go back to being private" {
 
 // Ann announces a burn of that size, and cancels it.
 fn with_drop(take game: Game, fuel: Units) -> Game {
-  game.schedule("ann", "a", plan(9, :ahead, fuel, :shared))
-  game.cancel("ann", "a", "at-9")
+  game.schedule("ann", "a", plan("x", 9, :ahead, fuel, :shared))
+  game.cancel("ann", "a", "x")
   game
 }
 
 test "a drop is recorded only for a burn that was shared, as it was and when, and for good" {
   var shared = duel(), private = duel()
-  shared.schedule("ann", "a", plan(9, :ahead, 1, :shared))
-  private.schedule("ann", "a", plan(9, :ahead, 1))
+  shared.schedule("ann", "a", plan("x", 9, :ahead, 1, :shared))
+  private.schedule("ann", "a", plan("x", 9, :ahead, 1))
   dropped = with_drop(duel(), 1)
   expect allows("ann", shared, dropped) and not allows("ann", each(duel(), private), dropped)
   expect not allows("ann", shared, with_drop(duel(), 2))
@@ -138,6 +139,6 @@ test "an offer isn't scheduled without its ask, even by its receiver" {
   var offered = duel()
   offered.propose("ann", "p", split_dodge())
   var half = copy offered
-  half.schedule("ann", "a", Plan { ..plan(8, :ahead, 2, :agreed), id: "p" })
+  half.schedule("ann", "a", plan("p", 8, :ahead, 2, :agreed))
   expect not allows(each("ann", "bo"), offered, half)
 }

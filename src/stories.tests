@@ -2,7 +2,6 @@ import bytes
 import codec
 import tasks
 import server/scenarios { kill, start, wait }
-import ./burns { Plan }
 import ./example { first_pass }
 import ./main { with_server }
 import ./proposals { Terms }
@@ -100,14 +99,14 @@ test "a game that was saved before drops has its instructor, and none of its ear
 
 test "burns go by hour, then ahead before behind, then fewest units, then id" {
   var game = duel()
-  for (id, it) in [
-    ("a", plan(10, :ahead, 1)),
-    ("b", plan(9, :behind, 1)),
-    ("c", plan(9, :ahead, 3)),
-    ("e", plan(9, :ahead, 2)),
-    ("d", plan(9, :ahead, 2)),
+  for it in [
+    plan("a", 10, :ahead, 1, :shared),
+    plan("b", 9, :behind, 1, :shared),
+    plan("c", 9, :ahead, 3, :shared),
+    plan("e", 9, :ahead, 2, :shared),
+    plan("d", 9, :ahead, 2, :shared),
   ] {
-    game.schedule("ann", "a", Plan { ..it, id, sharing: :shared })
+    game.schedule("ann", "a", it)
   }
 
   user = each("ann", "bo", "ida")
