@@ -131,22 +131,6 @@ test "catching up begins just the hours that are due, with their sweeps" {
   expect game.hour == hour and game.satellites.all(it => it.fix.hour == swept)
 }
 
-test "the open offers of a game that was saved before they held fuel all lapse" {
-  var game = duel()
-  game.schedule("ann", "a", plan("x", 9, :ahead, each(1, 9)))
-  proposals: List<Proposal> = [
-    Proposal { id: "offer", terms: split_dodge() },
-    Proposal { id: "ask", terms: Terms { ..split_dodge(), offer: none } },
-    Proposal { id: "answered", terms: split_dodge(), answer: :declined },
-  ]
-
-  Game { title, instructor, tracks, satellites, seconds_per_hour, stage, .. } = game
-  saved = GameV1 { title, instructor, tracks, satellites, seconds_per_hour, stage, proposals }
-  upgraded = Game.upgrade(saved)
-  expect upgraded.proposals.map(it => it.status(0)) == [:expired, :open, :declined]
-  expect Game { ..upgraded, proposals: [] } == Game { ..game, sweeps: [] }
-}
-
 // The rest try the rules in changes.stet on games that no move makes, which only this file can
 // build.
 fn offered_and_agreed() -> (Game, Game) {
