@@ -1,4 +1,3 @@
-import ./changes { is_steered_by_operators, keeps_agreements, keeps_past, keeps_sweeps }
 import ./samples { burn, duel, empty_game, plan, satellite, skip_to, split_dodge }
 import ./tracks { Crossing, Track }
 
@@ -131,93 +130,20 @@ test "catching up begins just the hours that are due, with their sweeps" {
   expect game.hour == hour and game.satellites.all(it => it.fix.hour == swept)
 }
 
-// The rest try the rules in changes.stet on games that no move makes, which only this file can
-// build.
-fn offered_and_agreed() -> (Game, Game) {
-  var offered = duel()
-  offered.propose("ann", "p", split_dodge())
-  var agreed = copy offered
-  agreed.accept("bo", "p")
-  (offered, agreed)
-}
-
-test "the rules let an acceptance through only whole, and never let it be undone" {
-  (offered, agreed) = offered_and_agreed()
-  (has_offer, has_ask, is_accepted) = (each(true, false), each(true, false), each(true, false))
-  mixed = Game {
-    ..offered,
-    satellites: [
-      (if has_offer { agreed } else { offered }).satellites[0],
-      (if has_ask { agreed } else { offered }).satellites[1],
-    ],
-    proposals: (if is_accepted { agreed } else { offered }).proposals,
-  }
-
-  expect keeps_agreements(offered, mixed, "bo") == (mixed == offered or mixed == agreed)
-  expect keeps_agreements(offered, mixed, "ann") == (mixed == offered)
-  expect keeps_agreements(agreed, mixed, each("ann", "bo", "ida")) == (mixed == agreed)
-}
-
-test "the rules keep an agreed burn from being changed, or made into one that can be canceled" {
-  (_, agreed) = offered_and_agreed()
-  var other = duel()
-  swapped = each(plan("p", 8, :ahead, 2, :shared), plan("p", 8, :behind, 2, :agreed))
-  other.schedule("ann", "a", swapped)
-  forged = Game { ..agreed, satellites: [other.satellites[0], agreed.satellites[1]] }
-  expect not keeps_agreements(agreed, forged, "ann")
-}
-
-test "the rules keep a proposal from being reworded, reopened, dropped or sent as accepted" {
-  (offered, agreed) = offered_and_agreed()
-  proposal = offered.proposals[0]
-  greedier = Proposal { ..proposal, terms: Terms { ..proposal.terms, ask: burn(18, :behind, 9) } }
-
-  expect not keeps_agreements(offered, Game { ..offered, proposals: [greedier] }, "ann")
-  expect not keeps_agreements(offered, duel(), "ann")
-  expect not is_steered_by_operators(duel(), Game { ..duel(), proposals: agreed.proposals }, "ann")
-
-  var withdrawn = copy offered
-  withdrawn.withdraw("ann", "p")
-  expect not keeps_agreements(withdrawn, each(offered, agreed), "bo")
-}
-
-test "the rules keep a satellite from being placed with a burn" {
-  var steered = duel()
-  steered.schedule("ann", "a", plan("x", 1, :ahead, 1))
-  expect is_steered_by_operators(empty_game("ida"), duel(), "ida")
-  expect not is_steered_by_operators(empty_game("ida"), steered, "ida")
-}
-
-test "the rules keep the tracks and satellites of a week that has started" {
-  game = duel()
-  swapped = each(
-    satellite("a", "ann", "polar", 0),
-    satellite("a", "ann", "polar", 0, offset_m: 1),
-    satellite("a", "ann", "polar", 0, drift: 1),
-    satellite("a", "ann", "polar", 1),
-    satellite("a", "bo", "polar", 0),
-    satellite("c", "ann", "polar", 0),
-  )
-
-  later = Game { ..game, satellites: [swapped, game.satellites[1]] }
-  expect keeps_past(game, later) == (later == game)
-  expect not keeps_past(game, Game { ..game, satellites: [game.satellites[0]] })
-  expect not keeps_past(game, Game { ..game, tracks: game.tracks.reversed() })
-}
-
-test "the rules keep a recorded sweep from being changed, dropped or filled in later" {
-  var game = duel()
-  skip_to(edit game, 6)
-  [first, second] = game.sweeps else panic("there have been two sweeps")
-  expect keeps_sweeps(duel(), game) and keeps_sweeps(empty_game("ida"), duel())
-
-  forged = Sweep { ..second, satellites: first.satellites }
-  for sweeps in [
-    [first][..],
-    [first, forged][..],
-    [second, first][..],
-    [first, second, second][..],
-  ] {
-    expect not keeps_sweeps(game, Game { ..game, sweeps })
+// Returns the game with these parts swapped in. state.tests needs games that no move makes, and
+// only this module can build one.
+pub fn forge(
+  game: Game,
+  take tracks: Tracks? = none,
+  take satellites: List<Satellite>? = none,
+  take proposals: List<Proposal>? = none,
+  take sweeps: List<Sweep>? = none,
+) -> Game {
+  Game {
+    ..game,
+    tracks: tracks else game.tracks,
+    satellites: satellites else game.satellites,
+    proposals: proposals else game.proposals,
+    sweeps: sweeps else game.sweeps,
   }
 }

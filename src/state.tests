@@ -1,7 +1,11 @@
 // These tests break each rule in `State.rules` on purpose, which the routes never do.
 import random
-import ./burns { Plan, Units }
-import ./samples { duel, empty_game, plan, skip_to, split_dodge }
+import ./burns { Units }
+import ./changes { is_steered_by_operators, keeps_agreements, keeps_past, keeps_sweeps }
+import ./game { forge }
+import ./proposals { Proposal, Terms }
+import ./samples { burn, duel, empty_game, plan, satellite, skip_to, split_dodge }
+import ./tracking { Sweep }
 import ./units { Hour }
 
 // Whether the rules let `user_id` make this edit to a State that has one game, "g".
@@ -122,23 +126,110 @@ test "a drop is recorded only for a burn that was shared, as it was and when, an
   expect not allows("ann", dropped, each(duel(), with_drop(duel(), 2)))
 }
 
-test "an offer is made only by its operator, and taken up only by its receiver" {
+fn offered_and_agreed() -> (Game, Game) {
   var offered = duel()
   offered.propose("ann", "p", split_dodge())
-  expect allows("ann", duel(), offered) and not allows("bo", duel(), offered)
-
   var agreed = copy offered
   agreed.accept("bo", "p")
+  (offered, agreed)
+}
+
+test "an offer is made only by its operator, and taken up only by its receiver" {
+  (offered, agreed) = offered_and_agreed()
+  expect allows("ann", duel(), offered) and not allows("bo", duel(), offered)
   expect allows("bo", offered, agreed) and not allows(each("ann", "ida"), offered, agreed)
 
-  offered.withdraw("ann", "p")
-  expect not allows("bo", offered, agreed)
+  var withdrawn = copy offered
+  withdrawn.withdraw("ann", "p")
+  expect not allows("bo", withdrawn, agreed)
 }
 
 test "an offer isn't scheduled without its ask, even by its receiver" {
-  var offered = duel()
-  offered.propose("ann", "p", split_dodge())
+  (offered, _) = offered_and_agreed()
   var half = copy offered
   half.schedule("ann", "a", plan("p", 8, :ahead, 2, :agreed))
   expect not allows(each("ann", "bo"), offered, half)
+}
+
+// The rest call the rules in changes.stet one at a time, mostly on games that no move makes.
+
+test "the rules let an acceptance through only whole, and never let it be undone" {
+  (offered, agreed) = offered_and_agreed()
+  (has_offer, has_ask, is_accepted) = (each(true, false), each(true, false), each(true, false))
+  mixed = forge(
+    offered,
+    satellites: [
+      (if has_offer { agreed } else { offered }).satellites[0],
+      (if has_ask { agreed } else { offered }).satellites[1],
+    ],
+    proposals: (if is_accepted { agreed } else { offered }).proposals,
+  )
+
+  expect keeps_agreements(offered, mixed, "bo") == (mixed == offered or mixed == agreed)
+  expect keeps_agreements(offered, mixed, "ann") == (mixed == offered)
+  expect keeps_agreements(agreed, mixed, each("ann", "bo", "ida")) == (mixed == agreed)
+}
+
+test "the rules keep an agreed burn from being changed, or made into one that can be canceled" {
+  (_, agreed) = offered_and_agreed()
+  var other = duel()
+  swapped = each(plan("p", 8, :ahead, 2, :shared), plan("p", 8, :behind, 2, :agreed))
+  other.schedule("ann", "a", swapped)
+  forged = forge(agreed, satellites: [other.satellites[0], agreed.satellites[1]])
+  expect not keeps_agreements(agreed, forged, "ann")
+}
+
+test "the rules keep a proposal from being reworded, reopened, dropped or sent as accepted" {
+  (offered, agreed) = offered_and_agreed()
+  proposal = offered.proposals[0]
+  greedier = Proposal { ..proposal, terms: Terms { ..proposal.terms, ask: burn(18, :behind, 9) } }
+
+  expect not keeps_agreements(offered, forge(offered, proposals: [greedier]), "ann")
+  expect not keeps_agreements(offered, duel(), "ann")
+  expect not is_steered_by_operators(duel(), forge(duel(), proposals: agreed.proposals), "ann")
+
+  var withdrawn = copy offered
+  withdrawn.withdraw("ann", "p")
+  expect not keeps_agreements(withdrawn, each(offered, agreed), "bo")
+}
+
+test "the rules keep a satellite from being placed with a burn" {
+  var steered = duel()
+  steered.schedule("ann", "a", plan("x", 1, :ahead, 1))
+  expect is_steered_by_operators(empty_game("ida"), duel(), "ida")
+  expect not is_steered_by_operators(empty_game("ida"), steered, "ida")
+}
+
+test "the rules keep the tracks and satellites of a week that has started" {
+  game = duel()
+  swapped = each(
+    satellite("a", "ann", "polar", 0),
+    satellite("a", "ann", "polar", 0, offset_m: 1),
+    satellite("a", "ann", "polar", 0, drift: 1),
+    satellite("a", "ann", "polar", 1),
+    satellite("a", "bo", "polar", 0),
+    satellite("c", "ann", "polar", 0),
+  )
+
+  later = forge(game, satellites: [swapped, game.satellites[1]])
+  expect keeps_past(game, later) == (later == game)
+  expect not keeps_past(game, forge(game, satellites: [game.satellites[0]]))
+  expect not keeps_past(game, forge(game, tracks: game.tracks.reversed()))
+}
+
+test "the rules keep a recorded sweep from being changed, dropped or filled in later" {
+  var game = duel()
+  skip_to(edit game, 6)
+  [first, second] = game.sweeps else panic("there have been two sweeps")
+  expect keeps_sweeps(duel(), game) and keeps_sweeps(empty_game("ida"), duel())
+
+  forged = Sweep { ..second, satellites: first.satellites }
+  for sweeps in [
+    [first][..],
+    [first, forged][..],
+    [second, first][..],
+    [first, second, second][..],
+  ] {
+    expect not keeps_sweeps(game, forge(game, sweeps: copy sweeps))
+  }
 }
