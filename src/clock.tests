@@ -1,16 +1,48 @@
-// Scenes in which time passes, with and without an outage.
+// Tests in which time passes, with and without an outage.
 import server/scenarios { day, kill, start, wait }
 import ./example { first_pass }
+import ./game { Game }
 import ./main { with_server }
 import ./proposals { Terms }
-import ./samples { burn }
+import ./samples { burn, duel, empty_game }
 import ./scenes {
   Outage, column, create_game, dodge_apart, hold_up_clock, sign_up, start_duel, start_example_week,
 }
 
-with scenarios
+test "time only goes forward, and stops after 168 hours" {
+  var game = empty_game("ida")
+  var rng = random.new(1)
+  began = Moment.epoch()
+  game.start("ida", began)
+  game.catch_up(began + 1h, edit rng)
+  expect game.hour == 1 and game.next_hour_at() == began + 2h
+  expect game.skip("ida", 1, began, edit rng) fails :hour_has_come
+  expect game.skip("ann", 2, began, edit rng) fails :not_the_instructor
 
-test "the week runs by itself, and catches up after the server has been down" {
+  game.skip("ida", 167, began + 90m, edit rng)
+  expect game.hour == 167 and game.next_hour_at() == began + 150m
+  game.catch_up(began + 150m, edit rng)
+  expect game.stage is :over and game.next_hour_at() is none
+  expect game.skip("ida", 168, began, edit rng) fails :week_is_over
+}
+
+test "an hour lasts as long as the instructor chose" {
+  var game = Game("Quick", "ida", empty_game("ida").tracks, 5), rng = random.new(1)
+  game.start("ida", Moment.epoch())
+  game.catch_up(Moment.epoch() + 5s, edit rng)
+  expect game.next_hour_at() == Moment.epoch() + 10s
+}
+
+test "catching up begins just the hours that are due, with their sweeps" {
+  var game = duel(), rng = random.new(1)
+  (elapsed, hour, swept) =
+    each((-1h, 0, 0), (1h - 1us, 0, 0), (12h - 1us, 11, 6), (12h, 12, 12), (9000h, 168, 168))
+
+  game.catch_up(Moment.epoch() + elapsed, edit rng)
+  expect game.hour == hour and game.satellites.all(it => it.fix.hour == swept)
+}
+
+test "the week runs by itself, and catches up after the server has been down" with scenarios {
   with_server(() => {
     ida = create_game(sign_up("ida"))
     wait(2h)
@@ -34,7 +66,7 @@ test "the week runs by itself, and catches up after the server has been down" {
 
 type LateMove = burn | cancel | accept | propose | skip
 
-test "a move that comes straight after an outage can't reach back into it" {
+test "a move that comes straight after an outage can't reach back into it" with scenarios {
   with_server(() => {
     (ida, ann, bo) = start_duel()
     planned = ann.schedule("a", burn(30, :ahead, 1), shared: false).text_at("id")
@@ -60,7 +92,8 @@ test "a move that comes straight after an outage can't reach back into it" {
   })
 }
 
-test "a move that comes straight after an outage is in none of that outage's forecasts" {
+test "a move that comes straight after an outage is in none of that outage's forecasts"
+    with scenarios {
   with_server(() => {
     (_, ann, bob, _) = start_example_week()
     hold_up_clock(each(Outage.all), 12h + 30m)

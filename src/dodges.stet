@@ -1,6 +1,6 @@
 // What it would take for one side alone to make a pass safe. It's only advice, and changes nothing.
 import format { Flat }
-import ./burns { Burn, Direction, Units, fuel_to_slide }
+import ./burns { Burn, Units, fuel_to_slide }
 import ./game { Game }
 import ./satellite { Satellite }
 import ./tracks { Pass }

@@ -1,6 +1,6 @@
 import random
 import server/scenarios
-import ./burns { Plan }
+import ./burns { Direction, Plan }
 import ./example { example_draft, example_week, first_pass }
 import ./main { with_server }
 import ./proposals { Terms }

@@ -3,7 +3,7 @@ import server/scenarios { kill, start, wait }
 import ./example { first_pass }
 import ./main { with_server }
 import ./proposals { Terms }
-import ./samples { burn, draft_with, duel, plan, satellite, skip_to }
+import ./samples { burn, draft_with, duel, plan, satellite }
 import ./scenes {
   Outage, agree_to_dodge, column, find_pass, has_field, hold_up_clock, sign_up, start_example_week,
   summary_at,

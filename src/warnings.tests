@@ -2,7 +2,7 @@ import json
 import server/scenarios
 import ./burns { Burn }
 import ./main { with_server }
-import ./samples { burn }
+import ./samples { burn, duel, plan, skip_to }
 import ./scenes { refusal_in, set_up_example, sign_up, start_duel }
 import ./tracking { Fix }
 import ./tracks { Slot, Tracks }
@@ -50,6 +50,37 @@ test "warnings cover the next 72 hours" {
   both = [tracked("a", "polar", 0), tracked("b", "low", 0)]
   hours = ([47, 48, 71, 72]).map(now => upcoming(tracks, both, now).map(it => it.hour))
   expect hours == [[48], [], [], [144]]
+}
+
+test "tracking improves at each sweep as a pass nears" {
+  var game = duel(), uncertainties = List<Int>()
+  for hour in [5, 6, 24, 47] {
+    skip_to(edit game, hour)
+    uncertainties.push(game.warnings()[0].outlook.value.uncertainty_m)
+  }
+
+  expect uncertainties == [818, 722, 434, 146]
+}
+
+test "a private burn is in no warning until a sweep has measured it" {
+  var quiet = duel(), sly = duel()
+  sly.schedule("ann", "a", plan("x", 6, :ahead, 1))
+  for hour in 1..=6 {
+    expect sly.warnings() == quiet.warnings()
+    skip_to(edit quiet, hour)
+    skip_to(edit sly, hour)
+  }
+
+  expect sly.tracked()[0].predict(48) == quiet.tracked()[0].predict(48) + 420
+}
+
+test "a preview shows what sharing that burn would" {
+  var game = duel()
+  dodge = plan("x", 8, :behind, 4, :shared)
+  previewed = game.preview("b", dodge.burn)
+  game.schedule("bo", "b", dodge)
+  expect previewed == game.warnings() and previewed[0].outlook.value.predicted_miss_m == 1600
+  expect game.preview("b", burn(0, :ahead, 1)) fails :hour_has_come
 }
 
 test "both operators are sent the same warning, which follows shared burns" with scenarios {

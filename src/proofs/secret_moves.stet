@@ -2,7 +2,7 @@
 // rivals nothing. None of this runs.
 import ../burns { Plan }
 import ../game { Game }
-import ../proposals { Proposal, Terms }
+import ../proposals { Terms }
 import ../refusal { Refusal }
 import ./twins { games_agree_in_public, differ_only_in_secrets, is_found_alike }
 
