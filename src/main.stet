@@ -13,13 +13,15 @@ import ./accounts
 import ./clock
 import ./instructing
 import ./playing
+import ./state { database }
+import ./watching
+
+// Nothing calls the proofs. They're imported so that they're proved with the program.
 import ./proofs/fixed_past
 import ./proofs/honest_warnings
 import ./proofs/safe_dodges
 import ./proofs/secret_moves
 import ./proofs/secret_replies
-import ./state { database }
-import ./watching
 
 fn add_routes(edit router: http.Router<Text>) {
   accounts.add_routes(edit router)
